@@ -1,0 +1,44 @@
+// What's wrong with one machine, and the work that it takes to put right.
+import ./dismantling { removals_for }
+import ./parts { Part }
+import ./repairs { stripped_from }
+
+pub data Job {
+  worn: List<Part> = [],
+  // A seized element can only be undone in a vise, so the boiler has to come out with it.
+  is_element_seized: Bool = false,
+}
+
+pub fn Job.adding(self, parts: [Part]) -> Job {
+  Job { ..self, worn: Part.all.filter(part => @worn.has(part) or parts.has(part)) }
+}
+
+pub fn Job.dropping(self, part: Part) -> Job {
+  Job {
+    worn: @worn.filter(other => other != part),
+    is_element_seized: @is_element_seized and part != :element,
+  }
+}
+
+// What a click on a part does.
+pub fn Job.toggling(self, part: Part) -> Job {
+  claim every other: Part {
+    result.worn.has(other) == (@worn.has(other) != (other == part))
+  }
+
+  if @worn.has(part) { @dropping(part) } else { @adding([part]) }
+}
+
+// Whether a part has to come out for its own sake, and not just because it's in the way.
+pub fn Job.wants_out(self, part: Part) -> Bool {
+  @worn.any(worn => worn == part or stripped_from(worn).has(part))
+    or (part == :boiler and @is_element_seized and @worn.has(:element))
+}
+
+pub fn Job.removals(self) -> List<Part> {
+  claim every part: Part {
+    result.has(part) == (@wants_out(part) or result.any(other => other.blockers.has(part)))
+  }
+
+  removals_for(Part.all.filter(part => @wants_out(part)))
+}
