@@ -1,0 +1,42 @@
+// What the workshop charges. Money is counted in euro cents throughout.
+import ./parts { Part }
+import ./repairs { repair_of }
+import ./seals { Seal }
+
+pub type HourlyRate = Int where 100 <= it <= 100_000
+pub type Percent = Int where 0 <= it <= 100
+pub type Price = Int where 0 <= it <= 1_000_000
+
+// Something that's taken from the shelf.
+pub type Item = spare(Part) | seal(Seal)
+
+pub fn Item.label(self) -> Str {
+  match self {
+    :spare(part) => repair_of(part).spare
+    :seal(seal) => seal.label
+  }
+}
+
+pub fn Item.list_price(self) -> Price {
+  match self {
+    :spare(part) => repair_of(part).cents
+    :seal(seal) => seal.cents
+  }
+}
+
+pub data Tariff { hourly_rate: HourlyRate = 4500, vat_percent: Percent = 22 }
+
+pub fn Tariff.price_of(self, item: Item) -> Price { item.list_price() }
+
+pub fn Tariff.labor_for(self, minutes: Int) -> Int {
+  // It's the nearest cent, and half a cent goes up.
+  claim if minutes >= 0 { -30 < 60 * result - minutes * @hourly_rate <= 30 }
+
+  (minutes * @hourly_rate + 30) / 60
+}
+
+pub fn Tariff.vat_on(self, net: Int) -> Int {
+  claim if net >= 0 { -50 < 100 * result - net * @vat_percent <= 50 }
+
+  (net * @vat_percent + 50) / 100
+}

@@ -1,0 +1,78 @@
+// Turns a job into the minutes and the parts that it takes.
+import ./job { Job }
+import ./parts { Part }
+import ./repairs { repair_of }
+import ./seals { Seal, seals_for }
+import ./tariff { Item }
+
+// Each visit begins with draining the machine and ends with a test under pressure.
+pub const visit_minutes = 20
+
+pub data Work { repairs: List<Part>, removals: List<Part>, items: List<Item>, minutes: Int }
+
+// These two go through the machine part by part, so they can't count anything twice.
+pub spec fn each_removal_once(removals: [Part]) -> Int {
+  Part.all.sum(part => if removals.has(part) { Int(part.off) + part.on } else { 0 })
+}
+
+pub spec fn each_repair_once(worn: [Part]) -> Int {
+  Part.all.sum(part => if worn.has(part) { Int(repair_of(part).minutes) } else { 0 })
+}
+
+pub fn work_for(job: Job) -> Work {
+  // What comes off is what the job wants out and what's in the way, and nothing else.
+  claim every part: Part {
+    result.removals.has(part)
+      == (job.wants_out(part) or result.removals.any(other => other.blockers.has(part)))
+  }
+
+  claim result.minutes
+    == each_removal_once(result.removals)
+      + each_repair_once(job.worn)
+      + (if job.worn.is_empty() { 0 } else { visit_minutes })
+
+  // The parts list has each disturbed seal and each worn part's spare, once, and nothing else.
+  claim every seal: Seal {
+    result.items.has(:seal(seal)) == result.removals.any(part => seal.disturbed_by.has(part))
+  }
+
+  claim every part: Part { result.items.has(:spare(part)) == job.worn.has(part) }
+  claim result.items.all_distinct(item => item)
+
+  repairs = in_working_order(job.worn)
+  removals = job.removals()
+  visit = if job.worn.is_empty() { 0 } else { visit_minutes }
+  minutes = visit + dismantling_minutes(removals) + bench_minutes(job.worn)
+  Work { repairs, removals, items: parts_list(repairs, seals_for(removals)), minutes }
+}
+
+fn in_working_order(parts: [Part]) -> List<Part> {
+  claim every part: Part { result.has(part) == parts.has(part) }
+  claim result.all_distinct(part => part)
+
+  prove Part.all.all_distinct(part => part)
+  Part.all.filter(part => parts.has(part))
+}
+
+fn dismantling_minutes(removals: [Part]) -> Int {
+  claim result == each_removal_once(removals)
+
+  proof filter_sum(Part.all, part => removals.has(part), part => part.minutes_off_and_on())
+  in_working_order(removals).sum(part => part.minutes_off_and_on())
+}
+
+fn bench_minutes(worn: [Part]) -> Int {
+  claim result == each_repair_once(worn)
+
+  proof filter_sum(Part.all, part => worn.has(part), part => Int(repair_of(part).minutes))
+  in_working_order(worn).sum(part => Int(repair_of(part).minutes))
+}
+
+fn parts_list(repairs: [Part], seals: [Seal]) -> List<Item> {
+  proved require repairs.all_distinct(part => part) and seals.all_distinct(seal => seal)
+  claim every part: Part { result.has(:spare(part)) == repairs.has(part) }
+  claim every seal: Seal { result.has(:seal(seal)) == seals.has(seal) }
+  claim result.all_distinct(item => item)
+
+  repairs.map(part => Item.spare(part)) + seals.map(seal => Item.seal(seal))
+}
