@@ -7,7 +7,7 @@ pub data Job {
   worn: List<Part> = [],
   // A seized element can only be undone in a vise, so the boiler has to come out with it.
   is_element_seized: Bool = false,
-}
+} where worn.has(:element) or not is_element_seized
 
 pub fn Job.adding(self, parts: [Part]) -> Job {
   Job { ..self, worn: Part.all.filter(part => @worn.has(part) or parts.has(part)) }
@@ -29,10 +29,15 @@ pub fn Job.toggling(self, part: Part) -> Job {
   if @worn.has(part) { @dropping(part) } else { @adding([part]) }
 }
 
+// An element can only be found seized by someone who is replacing it.
+pub fn Job.with_element_seized(self, is_seized: Bool) -> Job {
+  Job { ..self, is_element_seized: is_seized and @worn.has(:element) }
+}
+
 // Whether a part has to come out for its own sake, and not just because it's in the way.
 pub fn Job.wants_out(self, part: Part) -> Bool {
   @worn.any(worn => worn == part or stripped_from(worn).has(part))
-    or (part == :boiler and @is_element_seized and @worn.has(:element))
+    or (part == :boiler and @is_element_seized)
 }
 
 pub fn Job.removals(self) -> List<Part> {

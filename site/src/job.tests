@@ -22,3 +22,8 @@ test "a boiler is stripped of its fittings only to be descaled" {
   more = Job { worn: [:boiler] }.removals().filter(part => not seized.removals().has(part))
   expect more == [:safety_valve, :vacuum_valve, :level_probe]
 }
+
+test "an element that isn't on the job can't be seized" {
+  expect Job {}.with_element_seized(true).toggling(:element) == element
+  expect element.with_element_seized(true) == seized
+}

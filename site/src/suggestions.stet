@@ -1,0 +1,50 @@
+// Finds the other repairs that have become cheap, and compares doing them now with coming back.
+import ./estimate { estimate_for }
+import ./job { Job }
+import ./parts { Part }
+import ./repairs { repair_of }
+import ./tariff { Tariff }
+import ./work { work_for }
+
+// What some more repairs would cost with this job, and on a visit of their own. Both include VAT.
+pub data Comparison { now: Int, later: Int }
+
+pub fn Comparison.saving(self) -> Int { @later - @now }
+
+// Both prices come from whole estimates, so they take in every shared seal and every rounded cent.
+pub fn compare(job: Job, more: [Part], tariff: Tariff) -> Comparison {
+  Comparison {
+    now: estimate_for(job.adding(more), tariff).total - estimate_for(job, tariff).total,
+    later: estimate_for(Job { worn: more }, tariff).total,
+  }
+}
+
+pub data Suggestion { key part: Part, price: Comparison }
+
+// The biggest saving comes first.
+pub fn suggestions_for(job: Job, tariff: Tariff) -> List<Suggestion> {
+  // The price shown is exactly what the total rises by when that part is clicked.
+  claim every suggestion in result {
+    estimate_for(job.toggling(suggestion.part), tariff).total
+      == estimate_for(job, tariff).total + suggestion.price.now
+  }
+
+  claim every suggestion in result { not job.worn.has(suggestion.part) }
+
+  Part.all
+    .filter(part => not job.worn.has(part) and has_become_cheap(part, job))
+    .map(part => Suggestion { part, price: compare(job, [part], tariff) })
+    .sorted_by(suggestion => -suggestion.price.saving())
+}
+
+// A repair is worth suggesting if its part wears out, it shares some dismantling with the job, and
+// the job already pays for at least half of its labor.
+fn has_become_cheap(part: Part, job: Job) -> Bool {
+  if repair_of(part).symptom is none { return false }
+
+  current = work_for(job)
+  alone = work_for(Job { worn: [part] })
+  extra_minutes = work_for(job.adding([part])).minutes - current.minutes
+  alone.removals.any(removal => current.removals.has(removal))
+    and 2 * extra_minutes <= alone.minutes
+}
