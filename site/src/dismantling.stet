@@ -17,7 +17,7 @@ fn find_routes() -> List<List<Part>> {
   found
 }
 
-fn is_on_route(part: Part, target: Part) -> Bool { routes[Int(target)].has(part) }
+pub fn is_on_route(part: Part, target: Part) -> Bool { routes[Int(target)].has(part) }
 
 proof fn routes_are_complete(part: Part, target: Part) {
   claim is_on_route(part, target)
@@ -27,6 +27,10 @@ proof fn routes_are_complete(part: Part, target: Part) {
 
 // The parts to remove, in the order that they come off. They go back on in reverse.
 pub fn removals_for(wanted: [Part]) -> List<Part> {
+  claim every part: Part {
+    result.has(part) == wanted.any(target => is_on_route(part, target))
+  }
+
   // A part comes off only because it's wanted, or is in the way of another that comes off.
   claim every part: Part {
     result.has(part) == (wanted.has(part) or result.any(other => other.blockers.has(part)))

@@ -40,10 +40,16 @@ pub fn Job.wants_out(self, part: Part) -> Bool {
     or (part == :boiler and @is_element_seized)
 }
 
+pub fn Job.wanted_out(self) -> List<Part> {
+  claim every part: Part { result.has(part) == @wants_out(part) }
+
+  Part.all.filter(part => @wants_out(part))
+}
+
 pub fn Job.removals(self) -> List<Part> {
   claim every part: Part {
     result.has(part) == (@wants_out(part) or result.any(other => other.blockers.has(part)))
   }
 
-  removals_for(Part.all.filter(part => @wants_out(part)))
+  removals_for(@wanted_out())
 }

@@ -1,0 +1,141 @@
+// Proves that the comparison on the customer's copy can't mislead: adding repairs never lowers the
+// total, and doing them now never costs more than coming back for them.
+import ./dismantling { is_on_route }
+import ./estimate { estimate_for }
+import ./job { Job }
+import ./parts { Part }
+import ./repairs { repair_of }
+import ./suggestions { compare }
+import ./tariff { Item, Tariff }
+import ./work { Work, each_removal_once, each_repair_once, visit_minutes, work_for }
+
+pub proof fn now_is_never_dearer(job: Job, more: [Part], tariff: Tariff) {
+  require not job.worn.is_empty() and not more.is_empty()
+  claim if compare(job, more, tariff) returns price { 0 <= price.now <= price.later }
+
+  if compare(job, more, tariff) returns _ {
+    both = job.adding(more)
+    later = Job { worn: more }
+    prove is_union(both, job, later)
+    work_is_shared(both, job, later)
+    prices_follow_work(work_for(both), work_for(job), work_for(later), tariff)
+  }
+}
+
+spec fn is_union(both: Job, first: Job, second: Job) -> Bool {
+  both.is_element_seized == (first.is_element_seized or second.is_element_seized)
+    and every part: Part {
+      both.worn.has(part) == (first.worn.has(part) or second.worn.has(part))
+    }
+}
+
+// Doing both takes all that the first does, and no more than the two visits, less one final test.
+spec fn is_shared(both: Work, first: Work, second: Work) -> Bool {
+  0 <= first.minutes <= both.minutes <= first.minutes + second.minutes - visit_minutes
+    and first.items.all_distinct(item => item)
+    and both.items.all_distinct(item => item)
+    and every item: Item {
+      both.items.has(item) == (first.items.has(item) or second.items.has(item))
+    }
+}
+
+proof fn work_is_shared(both: Job, first: Job, second: Job) {
+  require is_union(both, first, second) and not first.worn.is_empty() and not second.worn.is_empty()
+  claim is_shared(work_for(both), work_for(first), work_for(second))
+
+  prove both.worn.has(first.worn[0])
+
+  (joint_work, first_work, second_work) = (work_for(both), work_for(first), work_for(second))
+  prove every part: Part {
+    joint_work.removals.has(part)
+      == (first_work.removals.has(part) or second_work.removals.has(part))
+  } by {
+    removal_is_shared(part, both, first, second)
+  }
+
+  prove every item: Item {
+    joint_work.items.has(item) == (first_work.items.has(item) or second_work.items.has(item))
+  } by {
+    item_is_shared(item, both, first, second)
+  }
+
+  minutes_are_shared(both.worn, first.worn, second.worn)
+  minutes_are_shared(joint_work.removals, first_work.removals, second_work.removals)
+}
+
+proof fn removal_is_shared(part: Part, both: Job, first: Job, second: Job) {
+  require is_union(both, first, second)
+  claim both.removals().has(part) == (first.removals().has(part) or second.removals().has(part))
+
+  prove every target: Part {
+    both.wants_out(target) == (first.wants_out(target) or second.wants_out(target))
+  }
+
+  removal_is_on_a_route(part, both)
+  removal_is_on_a_route(part, first)
+  removal_is_on_a_route(part, second)
+}
+
+proof fn removal_is_on_a_route(part: Part, job: Job) {
+  claim job.removals().has(part)
+    == any target: Part { job.wants_out(target) and is_on_route(part, target) }
+
+  prove every target: Part { job.wanted_out().has(target) == job.wants_out(target) }
+  prove job.removals().has(part) == job.wanted_out().any(target => is_on_route(part, target))
+}
+
+proof fn item_is_shared(item: Item, both: Job, first: Job, second: Job) {
+  require is_union(both, first, second)
+  require every part: Part {
+    work_for(both).removals.has(part)
+      == (work_for(first).removals.has(part) or work_for(second).removals.has(part))
+  }
+
+  claim work_for(both).items.has(item)
+    == (work_for(first).items.has(item) or work_for(second).items.has(item))
+
+  match item {
+    :spare(part) => prove both.worn.has(part) == (first.worn.has(part) or second.worn.has(part))
+    :seal(seal) => prove work_for(both).items.has(:seal(seal)) == (work_for(first).items.has(:seal(seal)) or work_for(second).items.has(:seal(seal)))
+  }
+}
+
+proof fn minutes_are_shared(both: [Part], first: [Part], second: [Part]) {
+  require every part: Part { both.has(part) == (first.has(part) or second.has(part)) }
+  claim 0
+    <= each_removal_once(first)
+    <= each_removal_once(both)
+    <= each_removal_once(first) + each_removal_once(second)
+  claim 0
+    <= each_repair_once(first)
+    <= each_repair_once(both)
+    <= each_repair_once(first) + each_repair_once(second)
+}
+
+spec fn total_for(work: Work, tariff: Tariff) -> Int {
+  net = (work.minutes * tariff.hourly_rate + 30) / 60
+    + work.items.sum(item => tariff.price_of(item))
+  net + (net * tariff.vat_percent + 50) / 100
+}
+
+proof fn prices_follow_work(both: Work, first: Work, second: Work, tariff: Tariff) {
+  require is_shared(both, first, second)
+  claim total_for(first, tariff)
+    <= total_for(both, tariff)
+    <= total_for(first, tariff) + total_for(second, tariff)
+
+  fewer_items_cost_less(first.items, both.items, tariff)
+  fewer_items_cost_less(both.items, first.items + second.items, tariff)
+}
+
+proof fn fewer_items_cost_less(few: [Item], many: [Item], tariff: Tariff) {
+  require few.all_distinct(item => item) and every item in few { many.has(item) }
+  claim few.sum(item => tariff.price_of(item)) <= many.sum(item => tariff.price_of(item))
+
+  if few.size > 0 and many.find(few[0]) is some(at) {
+    distinct_without(few, 0, item => item)
+    sum_without(few, 0, item => tariff.price_of(item))
+    sum_without(many, at, item => tariff.price_of(item))
+    fewer_items_cost_less(few.without(0), many.without(at), tariff)
+  }
+}
