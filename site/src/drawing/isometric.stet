@@ -3,7 +3,7 @@
 
 pub type Point = (Int, Int, Int)
 pub type Axis = x | y | z
-pub type Material = steel | copper | brass | plastic | water
+pub type Material = steel | copper | brass | plastic | water | china
 
 pub type Form =
   | box(from: Point, to: Point)
