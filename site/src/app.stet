@@ -1,5 +1,11 @@
-import ./drawing/drawing { Drawing }
+import icons { Icon }
+import widgets/tooltips
+import ./bench/bench { Bench }
 
 view Page() {
-  <main><Drawing/></main>
+  <header class="masthead">
+    <h1><Icon name={icons.coffee}/>"While the Machine Is Open"</h1>
+  </header>
+  <main><Bench/></main>
+  <tooltips.Tooltips/>
 }

@@ -1,9 +1,63 @@
 import test_tabs { css, open_tab }
 import ./parts { Part }
+import ./reading { open_with, pick, total }
 
 with test_tabs
+
+const seized = "It’s seized, so the boiler comes out too"
 
 test "every part is drawn once, with its name" {
   tab = open_tab("/")
   expect tab.texts(css("svg .name")).sorted() == Part.all.map(part => "{part.label}").sorted()
+}
+
+test "a click marks a part, what's in its way and its seals, and a second click clears them" {
+  tab = open_with(["Steam tap"])
+  expect tab.texts(css("svg .worn .name")) == ["Steam tap"]
+  expect tab.texts(css("svg .comes_off .name")) == ["Left panel", "Steam pipe", "Cup tray"]
+  expect tab.count(css("svg .seal")) == 2
+  expect tab.attribute(css(".seal[aria-label='Steam pipe washer, tap end']"), "cx") == "-330"
+
+  // It takes 20 + 6 + 9 + 12 + 11 + 12 minutes, a kit at 12.00 and two washers.
+  expect tab.texts(css(".total dt")) == ["Labor, 1 h 10 min", "Parts and seals", "VAT 22%"]
+  expect tab.texts(css(".total dd")) == ["€52.50", "€14.20", "€14.67"]
+  expect total(tab) == "€81.37"
+
+  pick(tab, "Steam tap")
+  expect total(tab) == "€0.00" and tab.count(css("svg .seal, svg .worn, svg .comes_off")) == 0
+}
+
+test "a seized element brings the boiler out, until the element is left out" {
+  tab = open_tab("/")
+  tab.click(css("q", text: "It trips the power"))
+  expect total(tab) == "€193.86"
+  tab.click(seized)
+
+  // That's 88 more minutes, and six more seals for 9.60.
+  expect total(tab) == "€286.09" and tab.texts(css("svg .comes_off .name")).has("Boiler")
+
+  tab.click("Leave out: Heating element")
+  pick(tab, "Heating element")
+  expect total(tab) == "€193.86" and not tab.is_checked(seized)
+}
+
+test "parts can be picked from the keyboard" {
+  tab = open_tab("/")
+  tab.press_in("Heating element", "enter")
+  tab.press_in("Pump", "space")
+  expect tab.texts(css("#repairs .title")) == ["Replace the pump", "Replace the heating element"]
+}
+
+test "the job outlasts a reload, and two tabs work on the same one" {
+  first = open_with(["Heating element"])
+  second = open_with(["Pump"])
+  second.reload()
+  expect total(first) == "€260.96" and total(second) == "€260.96"
+}
+
+test "a saved job that makes no sense is set aside" {
+  tab = open_with(["Pump"])
+  tab.store(:local, "ticket", `{"job":{"worn":["pump"],"is_element_seized":true}}`)
+  tab.reload()
+  expect total(tab) == "€0.00"
 }

@@ -1,4 +1,5 @@
 // What's wrong with one machine, and the work that it takes to put right.
+import json { Json }
 import ./dismantling { removals_for }
 import ./parts { Part }
 import ./repairs { stripped_from }
@@ -8,6 +9,8 @@ pub data Job {
   // A seized element can only be undone in a vise, so the boiler has to come out with it.
   is_element_seized: Bool = false,
 } where worn.has(:element) or not is_element_seized
+
+pub Job is Json
 
 pub fn Job.adding(self, parts: [Part]) -> Job {
   Job { ..self, worn: Part.all.filter(part => @worn.has(part) or parts.has(part)) }
@@ -31,7 +34,7 @@ pub fn Job.toggling(self, part: Part) -> Job {
 
 // An element can only be found seized by someone who is replacing it.
 pub fn Job.with_element_seized(self, is_seized: Bool) -> Job {
-  Job { ..self, is_element_seized: is_seized and @worn.has(:element) }
+  Job { worn: @worn, is_element_seized: is_seized and @worn.has(:element) }
 }
 
 // Whether a part has to come out for its own sake, and not just because it's in the way.

@@ -1,4 +1,5 @@
 // The parts of a one-group heat exchanger machine, and what is in the way of what.
+import json { Json }
 
 // `off` and `on` are the minutes to remove and refit a part once its `blockers` are out of the way.
 pub table Part  | label: Str        | off: u8 | on: u8 | blockers: [Part] {
@@ -29,6 +30,8 @@ pub table Part  | label: Str        | off: u8 | on: u8 | blockers: [Part] {
   boiler        | "Boiler"          | 18      | 24     | boiler_connections
   element       | "Heating element" | 10      | 12     | [:thermostat, :water_pipe, :feed_pipe]
 }
+
+pub Part is Json
 
 const boiler_connections: [Part] = [
   :pressurestat, :steam_pipe, :water_pipe, :group_pipes, :feed_pipe,

@@ -1,4 +1,4 @@
-svg { display: block; width: 100%; user-select: none; }
+svg { display: block; width: 100%; height: var(--drawing-height, auto); user-select: none; }
 
 .steel { --material: #c3c8cb; }
 .copper { --material: #cf8455; }
@@ -7,19 +7,46 @@ svg { display: block; width: 100%; user-select: none; }
 .water { --material: #bcdbe2; }
 .china { --material: #fbf8f2; }
 
+/* A tint all but hides a part's own material. */
+.worn { --tint: var(--worn); --outline: #58120b; }
+.comes_off { --tint: var(--comes-off); --outline: #173a5e; }
+.stays { --tint: var(--stays); --outline: #a8998a; }
+
 path {
-  --color: var(--material);
-  stroke: var(--outline, #33271f);
+  --color: color-mix(in srgb, var(--tint, var(--material)) 88%, var(--material));
+  stroke: var(--outline, var(--espresso));
   stroke-linejoin: round;
   stroke-linecap: round;
+  transition: fill 0.2s, stroke 0.2s;
 }
 
 .bright { fill: color-mix(in srgb, var(--color), white 38%); }
 .middle { fill: var(--color); }
-.shaded { fill: color-mix(in srgb, var(--color), black 11%); }
+.shaded { fill: color-mix(in srgb, var(--color), black 8%); }
 .shine { fill: #fff6; stroke: none; }
 .line, .tube, .tube_edge { fill: none; }
 .tube { stroke: var(--color); }
 
-line { stroke: #a8998a; stroke-dasharray: 7 3 1 3; }
-.name { font-size: 14px; text-anchor: middle; }
+.part { cursor: pointer; outline: none; }
+.halo { fill: transparent; stroke: transparent; stroke-width: 16; }
+.part:focus-visible .halo { stroke: #f0b53c; }
+
+@media (hover: hover) {
+  .part:hover .halo { stroke: #f6dc9f; }
+}
+
+line { stroke: #b5a797; stroke-dasharray: 7 3 1 3; }
+
+.name {
+  font-size: 14px;
+  text-anchor: middle;
+  fill: var(--outline, var(--espresso));
+  stroke: var(--paper);
+  stroke-width: 4;
+  stroke-linejoin: round;
+  paint-order: stroke;
+}
+
+.worn .name { font-weight: 700; fill: #a82315; }
+.stays .name { fill: #74675a; }
+.seal { fill: var(--paper); stroke: var(--seal); stroke-width: 4.5; }

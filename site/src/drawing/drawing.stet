@@ -1,19 +1,47 @@
-// The exploded drawing.
+// The exploded drawing, colored by what the job does to each part.
+import ../parts { Part }
+import ../seals { Seal }
+import ../shop
 import ./isometric { Shape }
-import ./layout { Piece, Place, base_shapes, base_shift, leaders, pieces }
+import ./layout { Piece, Place, base_shapes, base_shift, leaders, pieces, place_of }
+
+// Until something is picked, every part shows its own metal.
+type Look = natural | worn | comes_off | stays
+
+fn look_of(part: Part) -> Look {
+  if shop.job.worn.is_empty() { return :natural }
+  if shop.job.worn.has(part) { return :worn }
+  if shop.estimate.work.removals.has(part) { :comes_off } else { :stays }
+}
 
 pub view Drawing() {
   <svg viewBox="-490 -475 970 875" role="group" aria-label="Exploded drawing of the machine">
     for index, (from, to) in leaders key index {
       <line x1={from.0} y1={from.1} x2={to.0} y2={to.1}/>
     }
-    <Shifted shapes={base_shapes} shift={base_shift}/>
+    <g class.stays={not shop.job.worn.is_empty()}>
+      <Shifted shapes={base_shapes} shift={base_shift}/>
+    </g>
     for piece in pieces { <DrawnPart piece={piece}/> }
+    for seal in Seal.all {
+      if shop.estimate.work.items.has(:seal(seal)) { <DrawnSeal seal={seal}/> }
+    }
   </svg>
 }
 
 view DrawnPart(piece: Piece) {
-  <g class="part">
+  live look = look_of(piece.part)
+
+  <g
+    class="part {@look.name}"
+    role="button"
+    tabindex="0"
+    aria-label={piece.part.label}
+    aria-pressed={@look == :worn}
+    on.click={shop.toggle(piece.part)}
+    on.keydown.enter={shop.toggle(piece.part)}
+    on.keydown.space.prevent={shop.toggle(piece.part)}
+  >
     <Shifted shapes={piece.shapes} shift={piece.shift}/>
     <text class="name" x={piece.label.0} y={piece.label.1}>{piece.part.label}</text>
   </g>
@@ -21,6 +49,8 @@ view DrawnPart(piece: Piece) {
 
 view Shifted(shapes: [Shape], shift: Place) {
   <g class="shifted" style.translate="{shift.0}px {shift.1}px">
+    // This wide, clear edge makes a thin pipe easy to click.
+    <path class="halo" d={shapes.map(shape => shape.path).join(" ")}/>
     for index, shape in shapes key index {
       <path
         class="{shape.material.name} {shape.paint.name}"
@@ -29,4 +59,18 @@ view Shifted(shapes: [Shape], shift: Place) {
       />
     }
   </g>
+}
+
+view DrawnSeal(seal: Seal) {
+  (x, y) = place_of(seal)
+
+  <circle
+    class="seal"
+    cx={x}
+    cy={y}
+    r="6"
+    role="img"
+    aria-label={seal.label}
+    data-tip={seal.label}
+  />
 }

@@ -1,5 +1,6 @@
 // Where everything goes on the page when the machine is pulled apart.
 import ../parts { Part }
+import ../seals { Seal }
 import ./isometric { Shape }
 import ./solids { base, solids_of }
 
@@ -71,3 +72,24 @@ pub const leaders: List<(Place, Place)> = [
   ((52, 104), (95, 134)),
   ((-419, 166), (-419, 216)),
 ]
+
+// Each seal is drawn in the gap at its joint.
+pub table place_of(seal: Seal) -> Place {
+  :group_gasket         => (-419, 195)
+  :safety_washer        => (-58, -148)
+  :vacuum_washer        => (-2, -148)
+  :probe_sleeve         => (56, -141)
+  :gauge_olive          => (-278, 197)
+  :pressurestat_washer  => (245, -76)
+  :steam_boiler_washer  => (-100, -129)
+  :steam_tap_washer     => (-330, -91)
+  :water_boiler_washer  => (-66, 71)
+  :water_tap_washer     => (-170, 165)
+  :group_boiler_washers => (-96, -30)
+  :group_head_washers   => (-197, -6)
+  :feed_boiler_washer   => (100, -48)
+  :feed_valve_washer    => (128, 79)
+  :pump_ring            => (72, 118)
+  :flange_gasket        => (-351, 100)
+  :element_gasket       => (84, -3)
+}

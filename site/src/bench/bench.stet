@@ -1,0 +1,43 @@
+// The mechanic's screen: the drawing, and the estimate that grows beside it.
+import ../drawing/sheet { DrawingSheet }
+import ../parts { Part }
+import ../shop
+import ./summary { Repairs, Total }
+
+pub view Bench() {
+  <div class="bench">
+    <DrawingSheet/>
+    <div class="side" tabindex="-1">
+      <Total/>
+      if shop.job.worn.is_empty() {
+        <Welcome/>
+      } else {
+        <Repairs/>
+      }
+    </div>
+  </div>
+}
+
+const complaints: List<(Text, Part)> = [
+  ("It trips the power", :element),
+  ("The steam wand drips", :steam_tap),
+  ("It’s loud, and the coffee trickles", :pump),
+  ("It’s full of scale", :boiler),
+]
+
+view Welcome() {
+  <section class="panel">
+    <h2>"What’s worn?"</h2>
+    <p>
+      "Click a part in the drawing. Everything in its way is gathered here and charged once, "
+      "with the seals that can’t go back in. Then you’ll see which other jobs have become cheap."
+    </p>
+    <p class="muted">"Or start from what the customer said:"</p>
+    for (complaint, part) in complaints key part {
+      <button class="complaint" on.click={shop.add(part)}>
+        <q>{complaint}</q>
+        <small>{part.label}</small>
+      </button>
+    }
+  </section>
+}

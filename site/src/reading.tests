@@ -1,0 +1,12 @@
+// Ways for the page tests to work the page and read it back.
+import test_tabs { BrowserTab, css, open_tab }
+
+pub fn pick(tab: BrowserTab, name: Str) { tab.click(css("svg .name", text: name)) }
+
+pub fn open_with(names: [Str]) -> BrowserTab {
+  tab = open_tab("/")
+  for name in names { pick(tab, name) }
+  tab
+}
+
+pub fn total(tab: BrowserTab) -> Text { tab.texts(css("#total")).join("|") }
