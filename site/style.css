@@ -39,3 +39,11 @@
 
 .panel :is(h2, p) { margin: 0; }
 .panel h2 { font: 600 1.35rem var(--font-heading); }
+.panel .details { display: flex; flex-direction: column; gap: 0.4rem; margin: 0; padding: 0; }
+
+.lines { font-variant-numeric: tabular-nums; }
+.lines tr { --row-background: transparent; }
+.lines :is(td, th) { height: auto; padding: var(--line-padding, 0.4rem) 0; background: none; }
+.lines :is(td, th) + :is(td, th) { padding-inline-start: 0.75rem; }
+.lines .title { margin-inline-end: 0.5rem; }
+.lines .note { display: inline-block; color: var(--muted-foreground); }

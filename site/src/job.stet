@@ -56,3 +56,10 @@ pub fn Job.removals(self) -> List<Part> {
 
   removals_for(@wanted_out())
 }
+
+// The repairs that would each need a part off, even if they were done alone.
+pub fn Job.repairs_needing(self, part: Part) -> List<Part> {
+  @worn.filter(
+    repair => Job { worn: [repair] }.with_element_seized(@is_element_seized).removals().has(part)
+  )
+}

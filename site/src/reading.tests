@@ -10,3 +10,11 @@ pub fn open_with(names: [Str]) -> BrowserTab {
 }
 
 pub fn total(tab: BrowserTab) -> Text { tab.texts(css("#total")).join("|") }
+
+pub fn show(tab: BrowserTab, label: Str) { tab.click(css("[role=tab] span", text: label)) }
+
+// The lines of the table that has this id, as in "Pump: 18".
+pub fn lines(tab: BrowserTab, id: Str) -> List<Text> {
+  (titles, amounts) = (tab.texts(css("#{id} .title")), tab.texts(css("#{id} .amount")))
+  List.filled_by(titles.size, at => "{titles[at]}: {amounts[at]}")
+}

@@ -1,7 +1,9 @@
 // The mechanic's screen: the drawing, and the estimate that grows beside it.
+import widgets/tabs
 import ../drawing/sheet { DrawingSheet }
 import ../parts { Part }
 import ../shop
+import ./breakdown { Labor, PartsList }
 import ./summary { Repairs, Total }
 
 pub view Bench() {
@@ -13,9 +15,47 @@ pub view Bench() {
         <Welcome/>
       } else {
         <Repairs/>
+        <Details/>
       }
     </div>
   </div>
+}
+
+table Detail | label: Str {
+  labor      | "Comes off"
+  parts      | "Parts"
+}
+
+fn count_for(detail: Detail) -> Int {
+  match detail {
+    :labor => shop.estimate.work.removals.size
+    :parts => shop.estimate.work.items.size
+  }
+}
+
+view Details() {
+  var shown = Detail.labor
+
+  <section class="panel">
+    <tabs.Tabs
+      id="details"
+      aria-label="Details"
+      items={Detail.all}
+      selected={@shown}
+      on.select={@shown = value}
+    >
+      view label(detail) {
+        <span>{detail.label}</span>
+        <span class="badge">{count_for(detail)}</span>
+      }
+    </tabs.Tabs>
+    <tabs.Panel id="details" class="details">
+      match @shown {
+        :labor => <Labor/>
+        :parts => <PartsList/>
+      }
+    </tabs.Panel>
+  </section>
 }
 
 const complaints: List<(Text, Part)> = [

@@ -1,0 +1,37 @@
+import test_tabs { css }
+import ../parts { Part }
+import ../reading { lines, open_with, show }
+
+with test_tabs
+
+test "what two repairs share is listed once, and the minutes add up" {
+  tab = open_with(["Steam tap", "Gauge"])
+  show(tab, "Comes off")
+  expect lines(tab, "labor") == [
+    "Cup tray: 6", "Left panel: 9", "Gauge: 11", "Steam pipe: 12", "Steam tap: 11",
+    "Replace the gauge: 4", "Rebuild the steam tap: 12", "Drain, refill and test: 20",
+  ]
+  expect tab.texts(css("#labor .note"))[..3]
+    == ["3 off, 3 on, once for 2 repairs", "4 off, 5 on, once for 2 repairs", "5 off, 6 on"]
+  expect tab.is_visible("Labor, 1 h 25 min")
+}
+
+test "the parts list has the spares, and the seals of pipes that were only in the way" {
+  tab = open_with(["Heating element", "Fill valve"])
+  show(tab, "Parts")
+  expect lines(tab, "parts") == [
+    "Solenoid fill valve: €29.00", "Heating element, 1400 W: €58.00",
+    "Water pipe washer, boiler end: €1.20", "Water pipe washer, tap end: €1.00",
+    "Feed pipe washer, boiler end: €1.20", "Feed pipe washer, valve end: €0.80",
+    "Pump outlet O-ring: €1.50", "Heating element gasket: €5.20",
+  ]
+  expect tab.texts(css(".total dd"))[1] == "€97.90"
+}
+
+test "no line is lost when everything is worn" {
+  tab = open_with([])
+  names = Part.all.map(part => "\"{part.name}\"").join(",")
+  tab.store(:local, "ticket", `{"job":{"worn":[` + names + "]}}")
+  show(tab, "Parts")
+  expect lines(tab, "parts").size == 26 + 17 and tab.count(css("svg .seal")) == 17
+}
