@@ -4,6 +4,7 @@ import storage
 import ./estimate { estimate_for }
 import ./job { Job }
 import ./parts { Part }
+import ./suggestions { suggestions_for }
 import ./tariff { Tariff }
 
 pub data Ticket { job: Job = Job {} }
@@ -15,6 +16,7 @@ pub live ticket = @saved_ticket.value
 pub live job = @ticket.job
 pub live tariff = Tariff {}
 pub live estimate = estimate_for(@job, @tariff)
+pub live suggestions = suggestions_for(@job, @tariff)
 
 pub fn toggle(part: Part) { @saved_ticket.change(it => it.job = it.job.toggling(part)) }
 

@@ -4,6 +4,7 @@ import ../drawing/sheet { DrawingSheet }
 import ../parts { Part }
 import ../shop
 import ./breakdown { Labor, PartsList }
+import ./cheap_jobs { CheapJobs }
 import ./summary { Repairs, Total }
 
 pub view Bench() {
@@ -22,19 +23,21 @@ pub view Bench() {
 }
 
 table Detail | label: Str {
+  cheap      | "While it’s open"
   labor      | "Comes off"
   parts      | "Parts"
 }
 
 fn count_for(detail: Detail) -> Int {
   match detail {
+    :cheap => shop.suggestions.size
     :labor => shop.estimate.work.removals.size
     :parts => shop.estimate.work.items.size
   }
 }
 
 view Details() {
-  var shown = Detail.labor
+  var shown = Detail.cheap
 
   <section class="panel">
     <tabs.Tabs
@@ -51,6 +54,7 @@ view Details() {
     </tabs.Tabs>
     <tabs.Panel id="details" class="details">
       match @shown {
+        :cheap => <CheapJobs/>
         :labor => <Labor/>
         :parts => <PartsList/>
       }

@@ -50,3 +50,5 @@ line { stroke: #b5a797; stroke-dasharray: 7 3 1 3; }
 .worn .name { font-weight: 700; fill: #a82315; }
 .stays .name { fill: #74675a; }
 .seal { fill: var(--paper); stroke: var(--seal); stroke-width: 4.5; }
+.tag rect { fill: var(--cheap); }
+.tag text { fill: #fff; font-size: 13px; font-weight: 600; text-anchor: middle; }

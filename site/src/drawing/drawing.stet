@@ -1,4 +1,5 @@
 // The exploded drawing, colored by what the job does to each part.
+import ../figures { euros }
 import ../parts { Part }
 import ../seals { Seal }
 import ../shop
@@ -44,6 +45,16 @@ view DrawnPart(piece: Piece) {
   >
     <Shifted shapes={piece.shapes} shift={piece.shift}/>
     <text class="name" x={piece.label.0} y={piece.label.1}>{piece.part.label}</text>
+    if shop.suggestions.first_where(it => it.part == piece.part) is some(suggestion) {
+      <PriceTag cents={suggestion.price.now} under={piece.label}/>
+    }
+  </g>
+}
+
+view PriceTag(cents: Int, under: Place) {
+  <g class="tag" transform="translate({under.0} {under.1})">
+    <rect x="-33" y="5" width="66" height="19" rx="9.5"/>
+    <text y="19">"+{euros(cents)}"</text>
   </g>
 }
 

@@ -30,25 +30,25 @@ pub const pieces: List<Piece> = [
   Piece(:tank, (180, -110), (208, -168)),
   Piece(:pump, (-26, 125), (-16, 124)),
   Piece(:fill_valve, (30, 150), (172, 140)),
-  Piece(:feed_pipe, (85, -25), (176, -30)),
+  Piece(:feed_pipe, (85, -25), (180, -32)),
   Piece(:boiler, (0, 0), (-52, -4)),
   Piece(:safety_valve, (-62, -118), (-94, -207)),
   Piece(:vacuum_valve, (5, -130), (0, -207)),
   Piece(:level_probe, (74, -173), (94, -207)),
   Piece(:pressurestat, (235, 10), (299, -50)),
   Piece(:thermostat, (225, 100), (290, 57)),
-  Piece(:element, (150, 86), (250, 102)),
+  Piece(:element, (150, 86), (244, 102)),
   Piece(:water_pipe, (-125, 110), (-105, 166)),
   Piece(:steam_pipe, (-95, -5), (-160, -88)),
   Piece(:group_pipes, (-104, 72), (-140, 54)),
   Piece(:right_panel, (320, 195), (415, 258)),
-  Piece(:front_panel, (-205, 112), (-302, 172)),
+  Piece(:front_panel, (-205, 112), (-308, 164)),
   Piece(:cup_tray, (0, -220), (128, -325)),
   Piece(:drip_tray, (-20, 280), (-175, 360)),
   Piece(:gauge, (-293, 225), (-325, 277)),
-  Piece(:steam_tap, (-251, 20), (-440, -15)),
+  Piece(:steam_tap, (-251, 20), (-444, -20)),
   Piece(:shower_screen, (-303, 250), (-419, 263)),
-  Piece(:group_head, (-303, 175), (-442, 76)),
+  Piece(:group_head, (-303, 175), (-442, 70)),
   Piece(:water_tap, (-150, 255), (-155, 245)),
 ]
 

@@ -31,3 +31,4 @@ li::before { content: ""; box-sizing: border-box; width: 0.8rem; height: 0.8rem;
 .comes-off::before { background: var(--comes-off); }
 .stays::before { background: var(--stays); border: 1px solid #a8998a; }
 .new-seal::before { border: 3px solid var(--seal); border-radius: 50%; }
+.cheap::before { width: 1.3rem; border-radius: 1rem; background: var(--cheap); }

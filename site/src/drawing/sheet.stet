@@ -11,6 +11,7 @@ pub view DrawingSheet() {
         <li class="comes-off">"Must come off"</li>
         <li class="stays">"Stays on"</li>
         <li class="new-seal">"New seal"</li>
+        <li class="cheap">"Cheap now"</li>
       </ul>
     </footer>
   </section>

@@ -1,0 +1,48 @@
+import test_tabs { css }
+import ../reading { open_with, pick, total }
+
+with test_tabs
+
+fn cents(text: Str) -> Int {
+  text.replace("€", "").replace(",", "").replace(".", "").to_int() else panic("That isn't a price.")
+}
+
+test "a suggestion shows its price now and later, in the list and on the drawing" {
+  tab = open_with(["Heating element"])
+
+  // The fill valve adds 15 minutes and 30.50. Alone it takes 86 minutes and 32.50.
+  // The total goes from 193.86 to 244.79. Rounding the VAT on the extra alone would be a cent out.
+  expect tab.texts(css("#suggestions .title"))[..2]
+    == ["Replace the fill valve", "Replace the pump"]
+  expect tab.texts(css("#suggestions .now"))[..2] == ["+€50.93", "+€67.10"]
+  expect tab.texts(css("#suggestions .later"))[..2] == ["€118.34 later", "€134.51 later"]
+  expect tab.attribute(css("#suggestions li:first-child .bar span"), "style") == "width: 43%;"
+  expect tab.texts(css(".part[aria-label=Pump] .tag")) == ["+€67.10"]
+  expect tab.count(css("svg .tag")) == 11
+
+  // The fill valve now pays for the O-ring that it shares with the pump.
+  pick(tab, "Fill valve")
+  expect tab.texts(css(".part[aria-label=Pump] .tag")) == ["+€65.27"]
+}
+
+test "each suggestion that's added raises the total by just what it showed" {
+  tab = open_with(["Vacuum valve"])
+  var added = 0
+  while tab.texts(css("#suggestions .now")).first() is some(shown) {
+    expected = cents(total(tab)) + cents(shown)
+    tab.click(css("#suggestions li:first-child button"))
+    expect cents(total(tab)) == expected
+    added += 1
+  }
+
+  expect added >= 10
+  expect tab.is_visible("This work doesn’t open the way to anything else that wears.")
+}
+
+test "a double click doesn't act on the row that moves under the pointer" {
+  tab = open_with(["Heating element", "Gauge"])
+  tab.double_click("Add: Pump")
+  expect tab.texts(css("svg .worn .name")) == ["Pump", "Heating element", "Gauge"]
+  tab.double_click("Leave out: Gauge")
+  expect tab.texts(css("svg .worn .name")) == ["Pump", "Heating element"]
+}
