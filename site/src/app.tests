@@ -28,7 +28,7 @@ test "a click marks a part, what's in its way and its seals, and a second click 
 }
 
 test "a seized element brings the boiler out, until the element is left out" {
-  tab = open_tab("/")
+  tab = open_with([])
   tab.click(css("q", text: "It trips the power"))
   expect total(tab) == "€193.86"
   tab.click(seized)

@@ -5,6 +5,9 @@ pub fn pick(tab: BrowserTab, name: Str) { tab.click(css("svg .name", text: name)
 
 pub fn open_with(names: [Str]) -> BrowserTab {
   tab = open_tab("/")
+
+  // Otherwise a part that's still flying into place could take a click.
+  tab.set_reduced_motion(true)
   for name in names { pick(tab, name) }
   tab
 }

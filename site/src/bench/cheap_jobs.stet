@@ -11,7 +11,7 @@ pub view CheapJobs() {
     return
   }
 
-  <p class="muted">"At least half of their labor is already paid for. Prices include VAT."</p>
+  <p class="muted">"At least half of their labor is already covered. Prices include VAT."</p>
   <ul id="suggestions">
     for suggestion in shop.suggestions { <CheapJob suggestion={suggestion}/> }
   </ul>

@@ -10,6 +10,7 @@ svg { display: block; width: 100%; height: var(--drawing-height, auto); user-sel
 /* A tint all but hides a part's own material. */
 .worn { --tint: var(--worn); --outline: #58120b; }
 .comes_off { --tint: var(--comes-off); --outline: #173a5e; }
+.would_come_off { --tint: #d5e6f6; --outline: #3f6a96; }
 .stays { --tint: var(--stays); --outline: #a8998a; }
 
 path {
@@ -52,3 +53,28 @@ line { stroke: #b5a797; stroke-dasharray: 7 3 1 3; }
 .seal { fill: var(--paper); stroke: var(--seal); stroke-width: 4.5; }
 .tag rect { fill: var(--cheap); }
 .tag text { fill: #fff; font-size: 13px; font-weight: 600; text-anchor: middle; }
+
+.shifted { transition: translate 0.8s ease-in-out, scale 0.8s ease-in-out; }
+line, .name, .tag, .seal { transition: opacity 0.3s 0.6s; }
+
+.assembled .shifted { translate: 20px 70px !important; scale: 2; }
+.assembled .halo { stroke-width: 4; }
+.assembled :is(line, .name, .tag, .seal) { opacity: 0; pointer-events: none; transition-delay: 0s; }
+
+/* A new job's machine arrives whole, and comes apart. */
+@media (prefers-reduced-motion: no-preference) {
+  .arriving .shifted { animation: come-apart 1s 0.4s ease-in-out backwards; }
+  .arriving :is(line, .name) { animation: appear 0.4s 1.2s backwards; }
+}
+
+@keyframes come-apart {
+  from { translate: 20px 70px; scale: 2; }
+}
+
+@keyframes appear {
+  from { opacity: 0; }
+}
+
+@media (prefers-reduced-motion: reduce) {
+  .shifted, line, .name, .tag, .seal { transition: none; }
+}

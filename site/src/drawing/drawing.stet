@@ -1,22 +1,32 @@
 // The exploded drawing, colored by what the job does to each part.
 import ../figures { euros }
 import ../parts { Part }
+import ../preview
 import ../seals { Seal }
 import ../shop
 import ./isometric { Shape }
 import ./layout { Piece, Place, base_shapes, base_shift, leaders, pieces, place_of }
 
 // Until something is picked, every part shows its own metal.
-type Look = natural | worn | comes_off | stays
+type Look = natural | worn | comes_off | would_come_off | stays
 
 fn look_of(part: Part) -> Look {
-  if shop.job.worn.is_empty() { return :natural }
   if shop.job.worn.has(part) { return :worn }
-  if shop.estimate.work.removals.has(part) { :comes_off } else { :stays }
+  if shop.estimate.work.removals.has(part) { return :comes_off }
+  if preview.removals.has(part) { return :would_come_off }
+  if shop.job.worn.is_empty() { :natural } else { :stays }
 }
 
-pub view Drawing() {
-  <svg viewBox="-490 -475 970 875" role="group" aria-label="Exploded drawing of the machine">
+pub view Drawing(is_assembled: Bool) {
+  var is_new_job = shop.job.worn.is_empty()
+
+  <svg
+    class.arriving={@is_new_job}
+    class.assembled={is_assembled}
+    viewBox="-490 -475 970 875"
+    role="group"
+    aria-label="Exploded drawing of the machine"
+  >
     for index, (from, to) in leaders key index {
       <line x1={from.0} y1={from.1} x2={to.0} y2={to.1}/>
     }
@@ -39,6 +49,10 @@ view DrawnPart(piece: Piece) {
     tabindex="0"
     aria-label={piece.part.label}
     aria-pressed={@look == :worn}
+    on.pointerenter={preview.start(piece.part)}
+    on.pointerleave={preview.end(piece.part)}
+    on.focus={preview.start(piece.part)}
+    on.blur={preview.end(piece.part)}
     on.click={shop.toggle(piece.part)}
     on.keydown.enter={shop.toggle(piece.part)}
     on.keydown.space.prevent={shop.toggle(piece.part)}

@@ -42,14 +42,14 @@ pub const pieces: List<Piece> = [
   Piece(:steam_pipe, (-95, -5), (-160, -88)),
   Piece(:group_pipes, (-104, 72), (-140, 54)),
   Piece(:right_panel, (320, 195), (415, 258)),
-  Piece(:front_panel, (-205, 112), (-308, 164)),
+  Piece(:front_panel, (-205, 112), (-300, 180)),
   Piece(:cup_tray, (0, -220), (128, -325)),
   Piece(:drip_tray, (-20, 280), (-175, 360)),
   Piece(:gauge, (-293, 225), (-325, 277)),
   Piece(:steam_tap, (-251, 20), (-444, -20)),
   Piece(:shower_screen, (-303, 250), (-419, 263)),
   Piece(:group_head, (-303, 175), (-442, 70)),
-  Piece(:water_tap, (-150, 255), (-155, 245)),
+  Piece(:water_tap, (-150, 255), (-150, 238)),
 ]
 
 // The dashed lines that join a part to what it's fitted on.
@@ -79,7 +79,7 @@ pub table place_of(seal: Seal) -> Place {
   :safety_washer        => (-58, -148)
   :vacuum_washer        => (-2, -148)
   :probe_sleeve         => (56, -141)
-  :gauge_olive          => (-278, 197)
+  :gauge_olive          => (-303, 216)
   :pressurestat_washer  => (245, -76)
   :steam_boiler_washer  => (-100, -129)
   :steam_tap_washer     => (-330, -91)

@@ -32,3 +32,12 @@ li::before { content: ""; box-sizing: border-box; width: 0.8rem; height: 0.8rem;
 .stays::before { background: var(--stays); border: 1px solid #a8998a; }
 .new-seal::before { border: 3px solid var(--seal); border-radius: 50%; }
 .cheap::before { width: 1.3rem; border-radius: 1rem; background: var(--cheap); }
+
+label { font-size: inherit; font-weight: 400; }
+
+.caption { position: absolute; top: 0.7rem; left: 1rem; display: grid; margin: 0; pointer-events: none; }
+.caption strong { font: 600 1.2rem var(--font-heading); }
+
+@media (max-width: 40rem) {
+  .caption { display: none; }
+}

@@ -1,10 +1,19 @@
 // The sheet that the drawing is on, with its key.
 import extra/zoomable { Zoomable }
+import ../figures { euros }
+import ../parts { Part }
+import ../preview
+import ../repairs { repair_of }
+import ../shop
+import ../suggestions { compare }
 import ./drawing { Drawing }
 
 pub view DrawingSheet() {
+  var is_assembled = false
+
   <section class="drawing-sheet light" aria-label="Drawing">
-    <Zoomable label="Pan and zoom the drawing"><Drawing/></Zoomable>
+    <Zoomable label="Pan and zoom the drawing"><Drawing is_assembled={@is_assembled}/></Zoomable>
+    if preview.part is some(part) { <Caption part={part}/> }
     <footer>
       <ul aria-label="Key">
         <li class="worn">"Worn"</li>
@@ -13,6 +22,18 @@ pub view DrawingSheet() {
         <li class="new-seal">"New seal"</li>
         <li class="cheap">"Cheap now"</li>
       </ul>
+      <label><input type="checkbox" role="switch" checked={edit @is_assembled}/>"Assembled"</label>
     </footer>
   </section>
+}
+
+view Caption(part: Part) {
+  <p class="caption">
+    <strong>{repair_of(part).title}</strong>
+    if shop.job.worn.has(part) {
+      <span>"Click to leave it out"</span>
+    } else {
+      <span>"Adds {euros(compare(shop.job, [part], shop.tariff).now)} to the total"</span>
+    }
+  </p>
 }

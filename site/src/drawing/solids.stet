@@ -159,7 +159,6 @@ fn tap(x: Int, wand_end: Int) -> List<Solid> {
 
 fn gauge() -> List<Solid> {
   [
-    copper(:tube([(44, 40, 66), (44, 56, 66), (44, 56, 52), (44, 80, 52)], 2)),
     brass(:rod(:y, (44, 80, 52), 9, 17)),
     china(:rod(:y, (44, 89, 52), 0, 14)),
     steel(:marking([(42, 89, 49), (51, 89, 61)])),

@@ -1,0 +1,30 @@
+import test_tabs { css }
+import ../reading { open_with, total }
+
+with test_tabs
+
+test "pointing at a part shows what more would come off, and changes nothing" {
+  tab = open_with(["Gauge"])
+  tab.hover(css("svg .name", text: "Steam tap"))
+  expect tab.texts(css(".would_come_off .name")) == ["Steam pipe", "Steam tap"]
+  expect tab.texts(css(".caption > *")) == ["Rebuild the steam tap", "Adds €49.35 to the total"]
+
+  tab.hover(css("h1"))
+  expect tab.count(css(".would_come_off, .caption")) == 0 and total(tab) == "€86.38"
+}
+
+test "a part's body can be clicked, even when zoomed in, but dragging across it picks nothing" {
+  tab = open_with([])
+  boiler = css("[aria-label=Boiler] .shifted")
+  tab.click("Zoom in")
+  tab.drag(boiler, css("[aria-label=Pump] .shifted"))
+  expect total(tab) == "€0.00"
+  tab.click(boiler)
+  expect tab.texts(css("#repairs .title")) == ["Descale the boiler"]
+}
+
+test "the machine can be seen whole without losing the job" {
+  tab = open_with(["Gauge"])
+  tab.click("Assembled")
+  expect tab.count(css("svg.assembled")) == 1 and total(tab) == "€86.38"
+}
