@@ -1,4 +1,5 @@
 // The seals that can't be reused, and which parts disturb them.
+import json { Json }
 import ./parts { Part }
 
 // A seal is spoiled when any one of the parts in `disturbed_by` comes off. The boiler comes out
@@ -22,6 +23,8 @@ pub table Seal         | label: Str                          | cents: u16 | dist
   flange_gasket        | "Group flange gasket"               | 380        | [:group_head, :front_panel]
   element_gasket       | "Heating element gasket"            | 520        | [:element]
 }
+
+pub Seal is Json
 
 // The new seals that it takes to put the machine back together.
 pub fn seals_for(removals: [Part]) -> List<Seal> {

@@ -5,16 +5,21 @@ import ./estimate { estimate_for }
 import ./job { Job }
 import ./parts { Part }
 import ./suggestions { suggestions_for }
-import ./tariff { Tariff }
+import ./tariff { HourlyRate, Item, Percent, Price, Tariff }
 
 pub data Ticket { job: Job = Job {} }
 pub Ticket is Json
 
+pub data Workshop { name: Text = "", address: Text = "", tariff: Tariff = Tariff {} }
+pub Workshop is Json
+
+live saved_workshop = storage.slot("workshop", Workshop {})
 live saved_ticket = storage.slot("ticket", Ticket {})
 
 pub live ticket = @saved_ticket.value
 pub live job = @ticket.job
-pub live tariff = Tariff {}
+pub live workshop = @saved_workshop.value
+pub live tariff = @workshop.tariff
 pub live estimate = estimate_for(@job, @tariff)
 pub live suggestions = suggestions_for(@job, @tariff)
 
@@ -26,4 +31,20 @@ pub fn drop(part: Part) { @saved_ticket.change(it => it.job = it.job.dropping(pa
 
 pub fn set_element_seized(is_seized: Bool) {
   @saved_ticket.change(it => it.job = it.job.with_element_seized(is_seized))
+}
+
+pub fn set_workshop_name(name: Str) { @saved_workshop.change(it => it.name = name) }
+
+pub fn set_address(address: Str) { @saved_workshop.change(it => it.address = address) }
+
+pub fn set_hourly_rate(rate: HourlyRate) {
+  @saved_workshop.change(it => it.tariff.hourly_rate = rate)
+}
+
+pub fn set_vat(percent: Percent) {
+  @saved_workshop.change(it => it.tariff.vat_percent = percent)
+}
+
+pub fn set_price(item: Item, price: Price?) {
+  @saved_workshop.change(it => it.tariff.set_price(item, price))
 }

@@ -1,4 +1,5 @@
 // What the workshop charges. Money is counted in euro cents throughout.
+import json { Json }
 import ./parts { Part }
 import ./repairs { repair_of }
 import ./seals { Seal }
@@ -9,6 +10,7 @@ pub type Price = Int where 0 <= it <= 1_000_000
 
 // Something that's taken from the shelf.
 pub type Item = spare(Part) | seal(Seal)
+pub Item is Json
 
 pub fn Item.label(self) -> Str {
   match self {
@@ -24,9 +26,20 @@ pub fn Item.list_price(self) -> Price {
   }
 }
 
-pub data Tariff { hourly_rate: HourlyRate = 4500, vat_percent: Percent = 22 }
+pub data Tariff {
+  hourly_rate: HourlyRate = 4500,
+  vat_percent: Percent = 22,
+  own_prices: Map<Item, Price> = Map(),
+}
 
-pub fn Tariff.price_of(self, item: Item) -> Price { item.list_price() }
+pub Tariff is Json
+
+pub fn Tariff.price_of(self, item: Item) -> Price { @own_prices.get(item) else item.list_price() }
+
+// With no price, the item goes back to its list price.
+pub fn Tariff.set_price(edit self, item: Item, price: Price?) {
+  if price is some(own) { @own_prices[item] = own } else { _ = @own_prices.swap_remove(item) }
+}
 
 pub fn Tariff.labor_for(self, minutes: Int) -> Int {
   // It's the nearest cent, and half a cent goes up.

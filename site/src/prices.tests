@@ -1,0 +1,43 @@
+import test_tabs { BrowserTab, becomes_true, css }
+import ./reading { open_with, show, total }
+
+with test_tabs
+
+const rate = "Euros an hour, before VAT"
+
+// Leaves the field by going straight back to the bench, without pressing Enter.
+fn total_after(tab: BrowserTab, field: Str, typed: Str) -> Text {
+  show(tab, "Prices")
+  tab.type(field, typed)
+  show(tab, "Bench")
+  total(tab)
+}
+
+test "the workshop's rate, VAT and prices are used, and outlast a reload" {
+  // This takes 32 minutes, a screen at 7.00 and a gasket at 4.50.
+  tab = open_with(["Shower screen"])
+  expect total_after(tab, rate, "60") == "€53.07"
+  expect total_after(tab, "VAT percent", "10") == "€47.85"
+  expect total_after(tab, "Your price: Shower screen", "13.50") == "€55.00"
+  tab.reload()
+  expect total(tab) == "€55.00"
+  expect total_after(tab, "Your price: Shower screen", "0") == "€40.15"
+  expect total_after(tab, "Your price: Shower screen", "") == "€47.85"
+}
+
+test "an entry that can't be right changes nothing" {
+  set_time_limit(120s)
+  tab = open_with(["Shower screen"])
+  for typed in ["", "0", "lots", "1000.01"] { expect total_after(tab, rate, typed) == "€43.31" }
+  expect total_after(tab, "VAT percent", "122") == "€43.31"
+  expect total_after(tab, "Your price: Shower screen", "8") == "€44.53"
+  expect total_after(tab, "Your price: Shower screen", "-3") == "€44.53"
+}
+
+test "a seal can be found and repriced" {
+  tab = open_with(["Shower screen"])
+  show(tab, "Prices")
+  tab.type("Search the price list", "portafilter")
+  expect becomes_true(2s, () => tab.texts(css(".title")) == ["Portafilter gasket"])
+  expect total_after(tab, "Your price: Portafilter gasket", "9") == "€48.80"
+}
