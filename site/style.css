@@ -46,6 +46,15 @@ main > [role=tabpanel] { margin: 0; padding: 0; }
 .lines { font-variant-numeric: tabular-nums; }
 .lines tr { --row-background: transparent; }
 .lines :is(td, th) { height: auto; padding: var(--line-padding, 0.4rem) 0; background: none; }
-.lines :is(td, th) + :is(td, th) { padding-inline-start: 0.75rem; }
 .lines .title { margin-inline-end: 0.5rem; }
+.lines :is(td, th):not(:last-child) { padding-inline-end: 0.75rem; }
 .lines .note { display: inline-block; color: var(--muted-foreground); }
+
+@page { margin: 14mm; }
+
+@media print {
+  .masthead { display: none; }
+  html, body { background: #fff; }
+  /* A table's empty margin would otherwise reach past the edge of the sheet. */
+  main { overflow-x: clip; }
+}

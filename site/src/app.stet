@@ -2,10 +2,12 @@ import icons { Icon }
 import widgets/tabs
 import widgets/tooltips
 import ./bench/bench { Bench }
+import ./customer/customer_copy { CustomerCopy }
 import ./prices { Prices }
 
 table Screen | label: Str {
   bench      | "Bench"
+  customer   | "Customer’s copy"
   prices     | "Prices"
 }
 
@@ -28,6 +30,7 @@ view Page() {
     <tabs.Panel id="screens">
       match @screen {
         :bench => <Bench/>
+        :customer => <CustomerCopy on.go_to_bench={@screen = :bench}/>
         :prices => <Prices/>
       }
     </tabs.Panel>

@@ -1,16 +1,20 @@
 // The page's state: the machine that's on the bench, and all that follows from it.
 import json { Json }
 import storage
+import ./customer/wording { Language }
 import ./estimate { estimate_for }
-import ./job { Job }
 import ./parts { Part }
 import ./suggestions { suggestions_for }
 import ./tariff { HourlyRate, Item, Percent, Price, Tariff }
+import ./ticket { Ticket }
 
-pub data Ticket { job: Job = Job {} }
-pub Ticket is Json
+pub data Workshop {
+  name: Text = "",
+  address: Text = "",
+  tariff: Tariff = Tariff {},
+  language: Language = :english,
+}
 
-pub data Workshop { name: Text = "", address: Text = "", tariff: Tariff = Tariff {} }
 pub Workshop is Json
 
 live saved_workshop = storage.slot("workshop", Workshop {})
@@ -22,6 +26,7 @@ pub live workshop = @saved_workshop.value
 pub live tariff = @workshop.tariff
 pub live estimate = estimate_for(@job, @tariff)
 pub live suggestions = suggestions_for(@job, @tariff)
+pub live offers = @ticket.offers(@suggestions)
 
 pub fn toggle(part: Part) { @saved_ticket.change(it => it.job = it.job.toggling(part)) }
 
@@ -31,6 +36,14 @@ pub fn drop(part: Part) { @saved_ticket.change(it => it.job = it.job.dropping(pa
 
 pub fn set_element_seized(is_seized: Bool) {
   @saved_ticket.change(it => it.job = it.job.with_element_seized(is_seized))
+}
+
+pub fn set_customer(name: Str) { @saved_ticket.change(it => it.customer = name) }
+
+pub fn set_machine(name: Str) { @saved_ticket.change(it => it.machine = name) }
+
+pub fn set_offered(part: Part, is_offered: Bool) {
+  @saved_ticket.change(it => it.offer_choices[part] = is_offered)
 }
 
 pub fn set_workshop_name(name: Str) { @saved_workshop.change(it => it.name = name) }
@@ -48,3 +61,5 @@ pub fn set_vat(percent: Percent) {
 pub fn set_price(item: Item, price: Price?) {
   @saved_workshop.change(it => it.tariff.set_price(item, price))
 }
+
+pub fn set_language(language: Language) { @saved_workshop.change(it => it.language = language) }

@@ -29,6 +29,7 @@ pub table Phrase | english: Str                      | italian: Str {
   total          | "Total"                           | "Totale"
   while_open     | "While the machine is open"       | "Già che la macchina è aperta"
   optional_job   | "Optional job"                    | "Lavoro facoltativo"
+  with_age       | "With age"                        | "Con l’usura"
   now            | "Now"                             | "Adesso"
   later          | "Later"                           | "Più avanti"
   saving         | "You save"                        | "Risparmio"

@@ -10,7 +10,7 @@
 .drawing-sheet :global(.zoomable-frame) { background: none; }
 
 @media screen and (min-width: 60rem) {
-  .drawing-sheet { position: sticky; top: 0.5rem; --drawing-height: max(32rem, 100dvh - 8.25rem); }
+  .drawing-sheet { position: sticky; top: 0.5rem; --drawing-height: max(32rem, 100dvh - 8.1rem); }
 }
 
 footer {

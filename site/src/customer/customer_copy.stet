@@ -1,0 +1,68 @@
+// The screen where the mechanic fills in the customer's copy and prints it.
+import icons { Icon }
+import ../figures { euros }
+import ../shop
+import ./paper { Paper }
+import ./wording { Language }
+
+pub view CustomerCopy(on.go_to_bench) {
+  if shop.job.worn.is_empty() {
+    <div class="panel empty">
+      <h2>"There’s nothing to quote yet"</h2>
+      <button class="primary" on.click={on.go_to_bench()}>"Pick the worn parts"</button>
+    </div>
+    return
+  }
+
+  <div class="customer-copy">
+    <Controls/>
+    <Paper language={shop.workshop.language}/>
+  </div>
+}
+
+view Controls() {
+  <section class="panel controls" aria-label="What the copy says">
+    <label>
+      "Customer" <input value={shop.ticket.customer} on.input={shop.set_customer(value)}/>
+    </label>
+    <label>
+      "Machine"
+      <input
+        placeholder="Make, model, serial number"
+        value={shop.ticket.machine}
+        on.input={shop.set_machine(value)}
+      />
+    </label>
+    <div class="segmented" role="group" aria-label="Language">
+      for language in Language.all {
+        <button
+          aria-pressed={shop.workshop.language == language}
+          on.click={shop.set_language(language)}
+        >
+          {language.label}
+        </button>
+      }
+    </div>
+    if not shop.suggestions.is_empty() { <OfferChoices/> }
+    <button class="primary" on.click={Window.print()}><Icon name={icons.printer}/>"Print"</button>
+  </section>
+}
+
+view OfferChoices() {
+  <fieldset>
+    <legend>"Jobs to offer"</legend>
+    for suggestion in shop.suggestions {
+      part = suggestion.part
+      <label>
+        <input
+          type="checkbox"
+          aria-label="Offer: {part.label}"
+          checked={shop.offers.any(offer => offer.part == part)}
+          on.change={shop.set_offered(part, checked)}
+        />
+        {part.label}
+        <small>"saves {euros(suggestion.price.saving())}"</small>
+      </label>
+    }
+  </fieldset>
+}

@@ -1,0 +1,86 @@
+import test_tabs { css }
+import time
+import ../reading { lines, open_with, pick, show, total }
+
+with test_tabs
+
+test "the copy itemizes the estimate" {
+  tab = open_with(["Steam tap"])
+  show(tab, "Customer’s copy")
+  expect lines(tab, "work") == [
+    "Rebuild the steam tap: 12",
+    "Remove and refit, once each: 38",
+    "Drain, refill and test: 20",
+  ]
+  expect tab.texts(css("#work .note")) == ["Cup tray · Left panel · Steam pipe · Steam tap"]
+  expect lines(tab, "parts") == [
+    "Steam tap repair kit: €12.00",
+    "Steam pipe washer, boiler end: €1.20",
+    "Steam pipe washer, tap end: €1.00",
+  ]
+  expect tab.texts(css("#totals dt"))
+    == ["Labor, 1 h 10 min × €45.00/h", "Parts and seals", "VAT 22%", "Total"]
+  expect tab.texts(css("#totals dd")) == ["€52.50", "€14.20", "€14.67", "€81.37"]
+}
+
+test "the offers are compared one by one, and together with a single return visit" {
+  tab = open_with(["Heating element"])
+  show(tab, "Customer’s copy")
+  expect tab.texts(css("#offers .saving")) == ["€67.41", "€67.41", "€52.16", "€67.41"]
+  expect tab.is_visible("With age: stops sealing, and floods the boiler.")
+
+  tab.click("Offer: Control box")
+  expect tab.texts(css("#offers .title"))
+    == ["Replace the fill valve", "Replace the pump", "All of these together"]
+  expect tab.texts(css("#offers .now")) == ["+€50.93", "+€67.10", "+€116.20"]
+  expect tab.texts(css("#offers .later")) == ["€118.34", "€134.51", "€183.61"]
+  expect tab.texts(css("#offers .saving")) == ["€67.41", "€67.41", "€67.41"]
+  expect tab.texts(css("#offers dd")) == ["€310.06", "€377.47"]
+
+  // The customer says yes to both, and pays what the copy said.
+  show(tab, "Bench")
+  pick(tab, "Fill valve")
+  pick(tab, "Pump")
+  expect total(tab) == "€310.06"
+}
+
+test "an offer goes from the copy once it's part of the job" {
+  tab = open_with(["Heating element"])
+  show(tab, "Customer’s copy")
+  for name in ["Fill valve", "Pump", "Control box", "Gauge"] { tab.click("Offer: {name}") }
+  expect tab.texts(css("#offers .title")) == ["Replace the gauge"]
+
+  show(tab, "Bench")
+  pick(tab, "Gauge")
+  show(tab, "Customer’s copy")
+  expect tab.count(css("#offers")) == 0
+}
+
+test "the copy is addressed, can be in Italian, and prints without the controls" {
+  tab = open_with(["Shower screen"])
+  show(tab, "Prices")
+  tab.type("Workshop name", "Officina Bassi")
+  tab.type("Address, phone and VAT number", "Via Roma 4")
+  tab.type("Your price: Shower screen", "8")
+  show(tab, "Customer’s copy")
+  tab.type("Customer", "Bar Centrale")
+  tab.type("Machine", "Aurora 61")
+  tab.click("Italiano")
+  expect tab.is_visible("Print")
+
+  tab.set_printing(true)
+  today = time.date(Clock.now())
+  expect tab.texts(css("#date")) == ["{today}".split('-').list().reversed().join("/")]
+  expect tab.texts(css("address > *")) == ["Officina Bassi", "Via Roma 4"]
+  expect tab.texts(css(".detail")) == ["Cliente: Bar Centrale", "Macchina: Aurora 61"]
+  expect lines(tab, "parts") == ["Doccetta: 8,00 €", "Guarnizione sottocoppa: 4,50 €"]
+  expect tab.texts(css(".sum")) == ["Totale", "44,53 €"]
+  expect not tab.is_visible("Print") and not tab.is_visible(css(".masthead"))
+}
+
+test "with nothing picked, the copy leads back to the bench" {
+  tab = open_with([])
+  show(tab, "Customer’s copy")
+  tab.click("Pick the worn parts")
+  expect tab.is_visible("What’s worn?")
+}

@@ -1,0 +1,78 @@
+// The part of the customer's copy that compares doing more now with coming back later.
+import fields
+import extra/data_table
+import ../lines { one_page }
+import ../shop
+import ../suggestions { Comparison, compare }
+import ./wording { Language, why_not_the_sum, why_now }
+
+data Row { title: Text, note: Text, now: Text, later: Text, saving: Text }
+Row is fields.Fields
+
+fn Row.new(title: Str, note: Str, price: Comparison, language: Language) -> Row {
+  Row {
+    title,
+    note,
+    now: "+{language.money(price.now)}",
+    later: language.money(price.later),
+    saving: language.money(price.saving()),
+  }
+}
+
+pub view Offers(language: Language) {
+  // Someone who came back would have them all done in one visit, so that's the fair comparison.
+  live together = compare(shop.job, shop.offers.map(offer => offer.part), shop.tariff)
+
+  <section id="offers" class="lines">
+    <h3>{language.say(:while_open)}</h3>
+    <p>{why_now(language)}</p>
+    <OfferTable rows={rows_for(@together, language)} language={language}/>
+    <dl>
+      <div class="better">
+        <dt>{language.say(:all_now)}</dt>
+        <dd>{language.money(shop.estimate.total + @together.now)}</dd>
+      </div>
+      <div>
+        <dt>{language.say(:two_visits)}</dt>
+        <dd>{language.money(shop.estimate.total + @together.later)}</dd>
+      </div>
+    </dl>
+  </section>
+}
+
+fn rows_for(together: Comparison, language: Language) -> List<Row> {
+  var rows = shop.offers.map(offer => {
+    names = language.names_of(offer.part)
+
+    // This says what could happen, and mustn't read as a fault that was found.
+    symptom = (names.symptom else "").lower_ascii()
+    Row(names.repair, "{language.say(:with_age)}: {symptom}", offer.price, language)
+  })
+
+  if rows.size > 1 {
+    rows.push(Row(language.say(:together), why_not_the_sum(language), together, language))
+  }
+
+  rows
+}
+
+view OfferTable(rows: List<Row>, language: Language) {
+  live columns = [
+    data_table.column("title", language.say(:optional_job), sortable: false, cell_class: "wrap"),
+    data_table.column("now", language.say(:now), sortable: false, numeric: true),
+    data_table.column("later", language.say(:later), sortable: false, numeric: true),
+    data_table.column("saving", language.say(:saving), sortable: false, numeric: true),
+  ]
+  live table = data_table.table(rows, row => row.title, @columns, query: one_page)
+
+  <data_table.Table table={@table} label={language.say(:while_open)}>
+    view cell(row, field) {
+      match field {
+        "title" => <div><span class="title">{row.title}</span><small>{row.note}</small></div>
+        "now" => <span class="now">{row.now}</span>
+        "later" => <span class="later">{row.later}</span>
+        else => <strong class="saving">{row.saving}</strong>
+      }
+    }
+  </data_table.Table>
+}

@@ -1,0 +1,96 @@
+// The sheet that the customer is handed.
+import locale
+import ../figures { hours_and_minutes }
+import ../lines { Line, Lines }
+import ../parts { Part }
+import ../repairs { repair_of }
+import ../shop
+import ../work { visit_minutes }
+import ./offers { Offers }
+import ./wording { Language }
+
+pub view Paper(language: Language) {
+  <article class="paper light" lang={language.code}>
+    <Letterhead language={language}/>
+    <div class="itemized">
+      <Lines
+        id="work"
+        label={language.say(:work)}
+        amount_label={language.say(:minutes)}
+        lines={work_lines(language)}
+      />
+      <Lines
+        id="parts"
+        label={language.say(:parts)}
+        amount_label={language.say(:price)}
+        lines={part_lines(language)}
+      />
+      <Totals language={language}/>
+    </div>
+    if not shop.offers.is_empty() { <Offers language={language}/> }
+  </article>
+}
+
+view Letterhead(language: Language) {
+  var today = locale.local_date(Clock.now())
+
+  <header>
+    <div>
+      <h2>{language.say(:title)}</h2>
+      if @today is some(date) {
+        <p id="date">"{date.day.zero_pad(2)}/{date.month.zero_pad(2)}/{date.year}"</p>
+      }
+      <Detail label={language.say(:customer)} text={shop.ticket.customer}/>
+      <Detail label={language.say(:machine)} text={shop.ticket.machine}/>
+    </div>
+    <address><strong>{shop.workshop.name}</strong><span>{shop.workshop.address}</span></address>
+  </header>
+}
+
+view Detail(label: Str, text: Str) {
+  if not text.is_blank() { <p class="detail">"{label}: "<b>{text}</b></p> }
+}
+
+fn work_lines(language: Language) -> List<Line> {
+  work = shop.estimate.work
+  dismantling = Line {
+    title: language.say(:dismantling),
+    note: work.removals.map(part => "{language.names_of(part).part}").join(" · "),
+    amount: "{work.removals.sum(part => part.minutes_off_and_on())}",
+  }
+
+  visit = Line { title: language.say(:visit), amount: "{visit_minutes}" }
+  work.repairs.map(part => repair_line(part, language)) + [dismantling, visit]
+}
+
+fn repair_line(part: Part, language: Language) -> Line {
+  minutes = repair_of(part).minutes
+  Line {
+    title: language.names_of(part).repair,
+    note: if part == :element and shop.job.is_element_seized { language.say(:seized) } else { "" },
+    amount: if minutes == 0 { "–" } else { "{minutes}" },
+  }
+}
+
+fn part_lines(language: Language) -> List<Line> {
+  shop.estimate.work.items.map(item => Line {
+    title: language.item_name(item),
+    amount: language.money(shop.tariff.price_of(item)),
+  })
+}
+
+view Totals(language: Language) {
+  estimate = shop.estimate
+  time = hours_and_minutes(estimate.work.minutes)
+
+  <dl id="totals">
+    <dt>"{language.say(:labor)}, {time} × {language.money(shop.tariff.hourly_rate)}/h"</dt>
+    <dd>{language.money(estimate.labor)}</dd>
+    <dt>{language.say(:parts)}</dt>
+    <dd>{language.money(estimate.parts)}</dd>
+    <dt>"{language.say(:vat)} {shop.tariff.vat_percent}%"</dt>
+    <dd>{language.money(estimate.vat)}</dd>
+    <dt class="sum">{language.say(:total)}</dt>
+    <dd class="sum">{language.money(estimate.total)}</dd>
+  </dl>
+}

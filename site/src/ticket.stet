@@ -1,0 +1,32 @@
+// All that's saved about the machine on the bench.
+import json { Json }
+import ./job { Job }
+import ./parts { Part }
+import ./suggestions { Suggestion }
+
+// A long list of extras reads as a sales pitch, so only the best few are offered unasked.
+const usual_offers = 3
+
+pub data Ticket {
+  job: Job = Job {},
+  customer: Text = "",
+  machine: Text = "",
+  // The suggestions that the mechanic has put on the customer's copy, or has taken off it.
+  offer_choices: Map<Part, Bool> = Map(),
+}
+
+pub Ticket is Json
+
+pub fn Ticket.offers(self, best_first: [Suggestion]) -> List<Suggestion> {
+  claim every offer in result {
+    best_first.has(offer) and @offer_choices.get(offer.part) != false
+  }
+
+  var offers = List<Suggestion>()
+  for rank, suggestion in best_first {
+    is_offered = @offer_choices.get(suggestion.part) else (rank < usual_offers)
+    if is_offered { offers.push(suggestion) }
+  }
+
+  offers
+}
