@@ -5,6 +5,7 @@ import ../parts { Part }
 import ../shop
 import ./breakdown { Labor, PartsList }
 import ./cheap_jobs { CheapJobs }
+import ./finder { Finder }
 import ./summary { Repairs, Total }
 
 pub view Bench() {
@@ -12,6 +13,7 @@ pub view Bench() {
     <DrawingSheet/>
     <div class="side" tabindex="-1">
       <Total/>
+      <Finder/>
       if shop.job.worn.is_empty() {
         <Welcome/>
       } else {
