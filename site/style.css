@@ -26,8 +26,14 @@
 .masthead { display: flex; flex-wrap: wrap; align-items: center; gap: 0.5rem 2rem; padding-block: 0.9rem; }
 .masthead h1 { display: flex; align-items: center; gap: 0.5rem; margin: 0; font-size: clamp(1.15rem, 4vw, 1.6rem); }
 .masthead h1 svg { color: var(--primary-text); }
+.masthead > button { margin-inline-start: auto; border: 1px solid var(--border); background: var(--card); }
 .masthead [role=tablist] { margin: 0; border: 0; box-shadow: none; }
 main > [role=tabpanel] { margin: 0; padding: 0; }
+
+@media (max-width: 48rem) {
+  .masthead { column-gap: 0.25rem; }
+  .masthead [role=tablist] { order: 1; width: 100%; }
+}
 
 .panel {
   display: flex;

@@ -1,9 +1,12 @@
 import icons { Icon }
+import widgets/dialog
 import widgets/tabs
 import widgets/tooltips
 import ./bench/bench { Bench }
 import ./customer/customer_copy { CustomerCopy }
 import ./prices { Prices }
+import ./shop
+import ./ticket { Ticket }
 
 table Screen | label: Str {
   bench      | "Bench"
@@ -13,6 +16,21 @@ table Screen | label: Str {
 
 view Page() {
   var screen = Screen.bench
+
+  action start_over() {
+    skip if running
+
+    detail = "This one’s repairs and customer will be cleared. Your prices are kept."
+    if await dialog.confirm(
+      "Start a new estimate?",
+      detail: detail,
+      accept: "Clear it",
+      decline: "Keep it",
+    ) {
+      shop.start_new_ticket()
+      @screen = :bench
+    }
+  }
 
   <header class="masthead">
     <h1><Icon name={icons.coffee}/>"While the Machine Is Open"</h1>
@@ -25,6 +43,9 @@ view Page() {
     >
       view label(choice) { <span>{choice.label}</span> }
     </tabs.Tabs>
+    <button disabled={shop.ticket == Ticket {}} on.click={start_over()}>
+      <Icon name={icons.file_plus}/>"New estimate"
+    </button>
   </header>
   <main>
     <tabs.Panel id="screens">
@@ -35,5 +56,6 @@ view Page() {
       }
     </tabs.Panel>
   </main>
+  <dialog.ConfirmDialog/>
   <tooltips.Tooltips/>
 }

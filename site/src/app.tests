@@ -1,6 +1,6 @@
 import test_tabs { css, open_tab }
 import ./parts { Part }
-import ./reading { open_with, pick, total }
+import ./reading { open_with, pick, show, total }
 
 with test_tabs
 
@@ -60,4 +60,39 @@ test "a saved job that makes no sense is set aside" {
   tab.store(:local, "ticket", `{"job":{"worn":["pump"],"is_element_seized":true}}`)
   tab.reload()
   expect total(tab) == "€0.00"
+}
+
+test "a new estimate asks first, and clears the job and the customer but not the prices" {
+  tab = open_with(["Shower screen"])
+  show(tab, "Prices")
+  tab.type("VAT percent", "0")
+  show(tab, "Customer’s copy")
+  tab.type("Customer", "Bar Centrale")
+  tab.click("New estimate")
+  tab.click("Keep it")
+  expect tab.value("Customer") == "Bar Centrale"
+
+  tab.click("New estimate")
+  tab.click("Clear it")
+  expect total(tab) == "€0.00" and tab.is_disabled("New estimate")
+  pick(tab, "Shower screen")
+  expect total(tab) == "€35.50"
+  show(tab, "Customer’s copy")
+  expect tab.value("Customer") == ""
+}
+
+test "every screen fits a phone, where a tap picks a part" {
+  tab = open_with([])
+  tab.resize(360, 740)
+  tab.tap(css("[aria-label=Boiler] .shifted"))
+  expect tab.texts(css("#repairs .title")) == ["Descale the boiler"]
+  for screen in ["Customer’s copy", "Prices", "Bench"] {
+    show(tab, screen)
+    expect not tab.overflows_horizontally(css("html"))
+  }
+}
+
+test "random use breaks nothing" {
+  set_time_limit(120s)
+  open_with(["Heating element"]).run_random_steps(60)
 }

@@ -28,6 +28,8 @@ pub live estimate = estimate_for(@job, @tariff)
 pub live suggestions = suggestions_for(@job, @tariff)
 pub live offers = @ticket.offers(@suggestions)
 
+pub fn start_new_ticket() { @saved_ticket.set(Ticket {}) }
+
 pub fn toggle(part: Part) { @saved_ticket.change(it => it.job = it.job.toggling(part)) }
 
 pub fn add(part: Part) { @saved_ticket.change(it => it.job = it.job.adding([part])) }
