@@ -1,6 +1,7 @@
 import icons { Icon }
 import widgets/dialog
 import widgets/tabs
+import widgets/toasts
 import widgets/tooltips
 import ./bench/bench { Bench }
 import ./customer/customer_copy { CustomerCopy }
@@ -57,5 +58,6 @@ view Page() {
     </tabs.Panel>
   </main>
   <dialog.ConfirmDialog/>
+  <toasts.ToastList/>
   <tooltips.Tooltips/>
 }

@@ -8,6 +8,21 @@ pub fn euros(cents: Int) -> Text {
 
 expect [euros(5), euros(123_450)] == ["€0.05", "€1,234.50"]
 
+type Euros = Decimal(2)
+
+// An amount as it's shown in a field.
+pub fn typed_amount(cents: Int) -> Text { Euros.units(cents).text() }
+
+// Takes a decimal comma or a point. "1.000" is refused, since it could mean one or a thousand.
+pub fn read_amount(typed: Str) -> Int? {
+  text = typed.trim().replace(",", ".")
+  if text.cut('.') is (_, some(decimals)) and decimals.size > 2 { return none }
+  Euros.read(text)?.units
+}
+
+expect read_amount(" 13,5") == 1350 and read_amount("13.50") == 1350
+expect read_amount("1.000") is none and read_amount("") is none
+
 pub fn hours_and_minutes(minutes: Int) -> Text {
   if minutes < 60 { "{minutes} min" } else { "{minutes / 60} h {(minutes % 60).zero_pad(2)} min" }
 }

@@ -1,15 +1,12 @@
 // The screen where the workshop sets its letterhead, its rate and its own prices.
 import fields
 import extra/data_table
-import ./figures { euros }
+import widgets/toasts
+import ./figures { euros, read_amount, typed_amount }
 import ./parts { Part }
 import ./seals { Seal }
 import ./shop
-import ./tariff { Item }
-
-type Euros = Decimal(2)
-type TypedRate = Euros where 1 <= it <= 1000, "Enter a rate from 1 to 1,000 euros."
-type TypedPrice = Euros where 0 <= it <= 10_000, "Enter a price from 0 to 10,000 euros."
+import ./tariff { HourlyRate, Item, Price }
 
 pub view Prices() {
   <div class="prices">
@@ -19,8 +16,6 @@ pub view Prices() {
 }
 
 view Settings() {
-  live rate: TypedRate = Euros.units(shop.tariff.hourly_rate)
-
   <section class="panel">
     <h2>"Your workshop"</h2>
     <label>
@@ -32,7 +27,11 @@ view Settings() {
     </label>
     <label>
       "Euros an hour, before VAT"
-      <input inputmode="decimal" value={@rate} on.change={shop.set_hourly_rate(value.units)}/>
+      <input
+        inputmode="decimal"
+        value={typed_amount(shop.tariff.hourly_rate)}
+        on.change={enter_rate(value)}
+      />
     </label>
     <label>
       "VAT percent"
@@ -42,6 +41,14 @@ view Settings() {
       "These are kept in this browser, and apply to the estimate that’s open too."
     </p>
   </section>
+}
+
+fn enter_rate(typed: Str) {
+  if read_amount(typed) is some(cents) and HourlyRate.of(cents) is some(rate) {
+    shop.set_hourly_rate(rate)
+  } else {
+    toasts.show("The rate wasn’t changed. Enter one from 1 to 1000 euros.", kind: :error)
+  }
 }
 
 data Stock { name: Text, position: Size }
@@ -79,17 +86,23 @@ view PriceList() {
 }
 
 view OwnPrice(item: Item) {
-  live price: TypedPrice? = if shop.tariff.own_prices.get(item) is some(cents) {
-    Euros.units(cents)
-  } else {
-    none
-  }
+  price = shop.tariff.own_prices.get(item).map(cents => typed_amount(cents)) else ""
 
   <input
     class="own-price"
     inputmode="decimal"
     aria-label="Your price: {item.label()}"
-    value={@price}
-    on.change={shop.set_price(item, value?.units)}
+    value={price}
+    on.change={enter_price(item, value)}
   />
+}
+
+fn enter_price(item: Item, typed: Str) {
+  if typed.is_blank() {
+    shop.set_price(item, none)
+  } else if read_amount(typed) is some(cents) and Price.of(cents) is some(price) {
+    shop.set_price(item, price)
+  } else {
+    toasts.show("The price wasn’t changed. Enter one from 0 to 10000 euros.", kind: :error)
+  }
 }

@@ -18,7 +18,7 @@ test "the workshop's rate, VAT and prices are used, and outlast a reload" {
   tab = open_with(["Shower screen"])
   expect total_after(tab, rate, "60") == "€53.07"
   expect total_after(tab, "VAT percent", "10") == "€47.85"
-  expect total_after(tab, "Your price: Shower screen", "13.50") == "€55.00"
+  expect total_after(tab, "Your price: Shower screen", "13,50") == "€55.00"
   tab.reload()
   expect total(tab) == "€55.00"
   expect total_after(tab, "Your price: Shower screen", "0") == "€40.15"
@@ -32,6 +32,15 @@ test "an entry that can't be right changes nothing" {
   expect total_after(tab, "VAT percent", "122") == "€43.31"
   expect total_after(tab, "Your price: Shower screen", "8") == "€44.53"
   expect total_after(tab, "Your price: Shower screen", "-3") == "€44.53"
+}
+
+test "a rate that's refused is put back, with the reason" {
+  tab = open_with([])
+  show(tab, "Prices")
+  tab.type(rate, "1.000")
+  tab.press("enter")
+  expect tab.value(rate) == "45.00"
+  expect tab.is_visible("The rate wasn’t changed. Enter one from 1 to 1000 euros.")
 }
 
 test "a seal can be found and repriced" {
