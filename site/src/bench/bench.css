@@ -1,5 +1,6 @@
 .bench { display: grid; grid-template-columns: minmax(0, 1fr); gap: 1.25rem; align-items: start; }
 .side { display: flex; flex-direction: column; gap: 1rem; outline: none; }
+.finder { display: grid; }
 
 @media screen and (min-width: 60rem) {
   .bench { grid-template-columns: minmax(0, 1fr) clamp(24rem, 33vw, 30rem); }

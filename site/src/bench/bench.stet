@@ -13,7 +13,7 @@ pub view Bench() {
     <DrawingSheet/>
     <div class="side" tabindex="-1">
       <Total/>
-      <Finder/>
+      <div class="finder"><Finder/></div>
       if shop.job.worn.is_empty() {
         <Welcome/>
       } else {

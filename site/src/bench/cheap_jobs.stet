@@ -7,7 +7,7 @@ import ../suggestions { Suggestion }
 
 pub view CheapJobs() {
   if shop.suggestions.is_empty() {
-    <p class="muted">"This work doesn’t open the way to anything else that wears."</p>
+    <p class="muted">"No other job has become cheap."</p>
     return
   }
 

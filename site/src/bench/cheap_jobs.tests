@@ -36,7 +36,7 @@ test "each suggestion that's added raises the total by just what it showed" {
   }
 
   expect added >= 10
-  expect tab.is_visible("This work doesn’t open the way to anything else that wears.")
+  expect tab.is_visible("No other job has become cheap.")
 }
 
 test "a double click doesn't act on the row that moves under the pointer" {

@@ -42,6 +42,16 @@ pub view Drawing(is_assembled: Bool) {
 
 view DrawnPart(piece: Piece) {
   live look = look_of(piece.part)
+  var was_seized = false
+
+  // A double click zooms, so its second click has to put back all that its first one took away.
+  fn toggle(is_second_click: Bool = false) {
+    restores_seizure = is_second_click and @was_seized
+    @was_seized = piece.part == :element and shop.job.is_element_seized
+    shop.toggle(piece.part)
+    if restores_seizure { shop.set_element_seized(true) }
+    preview.end(piece.part)
+  }
 
   <g
     class="part {@look.name}"
@@ -53,9 +63,9 @@ view DrawnPart(piece: Piece) {
     on.pointerleave={preview.end(piece.part)}
     on.focus={preview.start(piece.part)}
     on.blur={preview.end(piece.part)}
-    on.click={shop.toggle(piece.part)}
-    on.keydown.enter={shop.toggle(piece.part)}
-    on.keydown.space.prevent={shop.toggle(piece.part)}
+    on.click={toggle(is_second_click: event.click_count == 2)}
+    on.keydown.enter={toggle()}
+    on.keydown.space.prevent={toggle()}
   >
     <Shifted shapes={piece.shapes} shift={piece.shift}/>
     <text class="name" x={piece.label.0} y={piece.label.1}>{piece.part.label}</text>

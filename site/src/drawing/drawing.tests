@@ -1,4 +1,4 @@
-import test_tabs { css }
+import test_tabs { css, wait }
 import ../reading { open_with, total }
 
 with test_tabs
@@ -27,4 +27,18 @@ test "the machine can be seen whole without losing the job" {
   tab = open_with(["Gauge"])
   tab.click("Assembled")
   expect tab.count(css("svg.assembled")) == 1 and total(tab) == "€86.38"
+}
+
+test "a part that's clicked off leaves no preview behind" {
+  tab = open_with(["Pump"])
+  wait(1s)
+  tab.tap(css("svg .name", text: "Pump"))
+  expect total(tab) == "€0.00" and tab.count(css(".would_come_off")) == 0
+}
+
+test "zooming in on a seized element by a double click leaves it seized" {
+  tab = open_with(["Heating element"])
+  tab.click("It’s seized, so the boiler comes out too")
+  tab.double_click(css("svg .name", text: "Heating element"))
+  expect total(tab) == "€286.09"
 }
