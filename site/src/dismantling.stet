@@ -43,15 +43,32 @@ pub fn removals_for(wanted: [Part]) -> List<Part> {
     }
   }
 
+  removals = Part.all.filter(part => wanted.any(target => is_on_route(part, target)))
   prove every part: Part {
-    every target: Part {
-      is_on_route(part, target)
-        == (part == target
-          or Part.all.any(other => is_on_route(other, target) and other.blockers.has(part)))
-    }
+    removals.has(part) == wanted.any(target => is_on_route(part, target))
+  }
+
+  prove every part: Part {
+    removals.has(part) == (wanted.has(part) or removals.any(other => other.blockers.has(part)))
+  } by {
+    routes_join_up(part, wanted, removals)
+  }
+
+  removals
+}
+
+proof fn routes_join_up(part: Part, wanted: [Part], removals: [Part]) {
+  require every other: Part {
+    removals.has(other) == wanted.any(target => is_on_route(other, target))
+  }
+
+  claim removals.has(part) == (wanted.has(part) or removals.any(other => other.blockers.has(part)))
+
+  prove every target in wanted {
+    is_on_route(part, target)
+      == (part == target
+        or Part.all.any(other => is_on_route(other, target) and other.blockers.has(part)))
   } by {
     routes_are_complete(part, target)
   }
-
-  Part.all.filter(part => wanted.any(target => is_on_route(part, target)))
 }

@@ -34,11 +34,14 @@ pub fn Job.toggling(self, part: Part) -> Job {
 
 // An element can only be found seized by someone who is replacing it.
 pub fn Job.with_element_seized(self, is_seized: Bool) -> Job {
-  Job { worn: @worn, is_element_seized: is_seized and @worn.has(:element) }
+  Job { worn: copy @worn, is_element_seized: is_seized and @worn.has(:element) }
 }
 
 // Whether a part has to come out for its own sake, and not just because it's in the way.
 pub fn Job.wants_out(self, part: Part) -> Bool {
+  // No repair is ever quoted without the time to get its part out.
+  claim if @worn.has(part) { result }
+
   @worn.any(worn => worn == part or stripped_from(worn).has(part))
     or (part == :boiler and @is_element_seized)
 }

@@ -29,6 +29,16 @@ pub fn suggestions_for(job: Job, tariff: Tariff) -> List<Suggestion> {
       == estimate_for(job, tariff).total + suggestion.price.now
   }
 
+  // Its Add button makes the same job as that click.
+  claim every suggestion in result {
+    job.adding([suggestion.part]) == job.toggling(suggestion.part)
+  }
+
+  // The price later is what this page would quote for that repair alone.
+  claim every suggestion in result {
+    suggestion.price.later == estimate_for(Job { worn: [suggestion.part] }, tariff).total
+  }
+
   claim every suggestion in result { not job.worn.has(suggestion.part) }
 
   Part.all

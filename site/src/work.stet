@@ -26,6 +26,7 @@ pub fn work_for(job: Job) -> Work {
       == (job.wants_out(part) or result.removals.any(other => other.blockers.has(part)))
   }
 
+  claim every part: Part { result.repairs.has(part) == job.worn.has(part) }
   claim result.minutes
     == each_removal_once(result.removals)
       + each_repair_once(job.worn)
