@@ -44,9 +44,6 @@ pub fn removals_for(wanted: [Part]) -> List<Part> {
   }
 
   removals = Part.all.filter(part => wanted.any(target => is_on_route(part, target)))
-  prove every part: Part {
-    removals.has(part) == wanted.any(target => is_on_route(part, target))
-  }
 
   prove every part: Part {
     removals.has(part) == (wanted.has(part) or removals.any(other => other.blockers.has(part)))

@@ -71,6 +71,7 @@ proof fn removal_is_shared(part: Part, both: Job, first: Job, second: Job) {
     both.wants_out(target) == (first.wants_out(target) or second.wants_out(target))
   }
 
+  // In each job, a part comes off just when it's on the route to one that's wanted out.
   removal_is_on_a_route(part, both)
   removal_is_on_a_route(part, first)
   removal_is_on_a_route(part, second)
@@ -80,7 +81,6 @@ proof fn removal_is_on_a_route(part: Part, job: Job) {
   claim job.removals().has(part)
     == any target: Part { job.wants_out(target) and is_on_route(part, target) }
 
-  prove every target: Part { job.wanted_out().has(target) == job.wants_out(target) }
   prove job.removals().has(part) == job.wanted_out().any(target => is_on_route(part, target))
 }
 
@@ -133,9 +133,6 @@ proof fn fewer_items_cost_less(few: [Item], many: [Item], tariff: Tariff) {
   claim few.sum(item => tariff.price_of(item)) <= many.sum(item => tariff.price_of(item))
 
   if few.size > 0 and many.find(few[0]) is some(at) {
-    distinct_without(few, 0, item => item)
-    sum_without(few, 0, item => tariff.price_of(item))
-    sum_without(many, at, item => tariff.price_of(item))
     fewer_items_cost_less(few.without(0), many.without(at), tariff)
   }
 }

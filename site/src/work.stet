@@ -51,7 +51,6 @@ fn in_working_order(parts: [Part]) -> List<Part> {
   claim every part: Part { result.has(part) == parts.has(part) }
   claim result.all_distinct(part => part)
 
-  prove Part.all.all_distinct(part => part)
   Part.all.filter(part => parts.has(part))
 }
 
