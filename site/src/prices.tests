@@ -1,5 +1,5 @@
 import test_tabs { BrowserTab, becomes_true, css }
-import ./reading { open_with, show, total }
+import ./reading { lines, open_with, show, total }
 
 with test_tabs
 
@@ -49,4 +49,15 @@ test "a seal can be found and repriced" {
   tab.type("Search the price list", "portafilter")
   expect becomes_true(2s, () => tab.texts(css(".title")) == ["Portafilter gasket"])
   expect total_after(tab, "Your price: Portafilter gasket", "9") == "€48.80"
+}
+
+test "the parts list and the suggestions follow the workshop's own prices" {
+  tab = open_with(["Vacuum valve"])
+  _ = total_after(tab, "Your price: Vacuum valve", "15")
+  _ = total_after(tab, "Your price: Level probe", "20.10")
+
+  // The probe adds 10 minutes and a sleeve at 2.40, which makes 30.00 before VAT.
+  expect tab.texts(css(".part[aria-label='Level probe'] .tag")) == ["+€36.60"]
+  show(tab, "Parts")
+  expect lines(tab, "parts") == ["Vacuum valve: €15.00", "Vacuum valve washer: €0.90"]
 }

@@ -35,3 +35,12 @@ test "no line is lost when everything is worn" {
   show(tab, "Parts")
   expect lines(tab, "parts").size == 26 + 17 and tab.count(css("svg .seal")) == 17
 }
+
+test "a seized element shares the steam pipe, which a free one leaves on" {
+  tab = open_with(["Heating element", "Steam tap"])
+  show(tab, "Comes off")
+  shared_pipe = "5 off, 7 on, once for 2 repairs"
+  expect not tab.is_visible(shared_pipe)
+  tab.click("It’s seized, so the boiler comes out too")
+  expect tab.is_visible(shared_pipe)
+}

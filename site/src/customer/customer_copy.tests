@@ -84,3 +84,11 @@ test "with nothing picked, the copy leads back to the bench" {
   tab.click("Pick the worn parts")
   expect tab.is_visible("What’s worn?")
 }
+
+test "the copy says that the element is seized only if it is" {
+  is_seized = each(false, true)
+  tab = open_with(["Heating element"])
+  if is_seized { tab.click("It’s seized, so the boiler comes out too") }
+  show(tab, "Customer’s copy")
+  expect tab.is_visible("Seized, so the boiler comes out") == is_seized
+}
