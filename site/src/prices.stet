@@ -6,7 +6,7 @@ import ./figures { euros, read_amount, typed_amount }
 import ./parts { Part }
 import ./seals { Seal }
 import ./shop
-import ./tariff { HourlyRate, Item, Price }
+import ./tariff { HourlyRate, Item, Percent, Price }
 
 pub view Prices() {
   <div class="prices">
@@ -35,7 +35,7 @@ view Settings() {
     </label>
     <label>
       "VAT percent"
-      <input inputmode="numeric" value={shop.tariff.vat_percent} on.change={shop.set_vat(value)}/>
+      <input inputmode="numeric" value="{shop.tariff.vat_percent}" on.change={enter_vat(value)}/>
     </label>
     <p class="muted">
       "These are kept in this browser, and apply to the estimate that’s open too."
@@ -48,6 +48,15 @@ fn enter_rate(typed: Str) {
     shop.set_hourly_rate(rate)
   } else {
     toasts.show("The rate wasn’t changed. Enter one from 1 to 1000 euros.", kind: :error)
+  }
+}
+
+// A field that held a number would never pass on a bad entry, and would go on showing it.
+fn enter_vat(typed: Str) {
+  if typed.trim().to_int() is some(number) and Percent.of(number) is some(percent) {
+    shop.set_vat(percent)
+  } else {
+    toasts.show("The VAT wasn’t changed. Enter a whole number from 0 to 100.", kind: :error)
   }
 }
 

@@ -43,6 +43,43 @@ test "a rate that's refused is put back, with the reason" {
   expect tab.is_visible("The rate wasn’t changed. Enter one from 1 to 1000 euros.")
 }
 
+test "a VAT rate that's refused is put back, with the reason" {
+  typed = each("22,5", "", "101", "-1")
+  key = each("enter", "tab")
+  tab = open_with(["Shower screen"])
+  expect total_after(tab, "VAT percent", "10") == "€39.05"
+
+  show(tab, "Prices")
+  tab.type("VAT percent", typed)
+  tab.press(key)
+  expect tab.value("VAT percent") == "10"
+  expect tab.is_visible("The VAT wasn’t changed. Enter a whole number from 0 to 100.")
+  show(tab, "Bench")
+  expect total(tab) == "€39.05" and tab.is_visible("VAT 10%")
+}
+
+test "a price that's refused is put back, with the reason" {
+  tab = open_with([])
+  _ = total_after(tab, "Your price: Cup tray", "8")
+  show(tab, "Prices")
+  tab.type("Your price: Cup tray", "10000,01")
+  tab.press("enter")
+  expect tab.value("Your price: Cup tray") == "8.00"
+  expect tab.is_visible("The price wasn’t changed. Enter one from 0 to 10000 euros.")
+}
+
+test "the limits that the refusals name are accepted" {
+  set_time_limit(120s)
+
+  // This takes 32 minutes, a screen at 7.00 and a gasket at 4.50.
+  tab = open_with(["Shower screen"])
+  expect total_after(tab, "VAT percent", " 100 ") == "€71.00"
+  expect total_after(tab, "VAT percent", "0") == "€35.50"
+  expect total_after(tab, rate, "1") == "€12.03"
+  expect total_after(tab, rate, "1000") == "€544.83"
+  expect total_after(tab, "Your price: Shower screen", "10000") == "€10,537.83"
+}
+
 test "a seal can be found and repriced" {
   tab = open_with(["Shower screen"])
   show(tab, "Prices")

@@ -5,7 +5,7 @@ import ./repairs { repair_of }
 import ./seals { Seal }
 
 pub type HourlyRate = Int where 100 <= it <= 100_000
-pub type Percent = Int where 0 <= it <= 100, "Enter a whole number from 0 to 100."
+pub type Percent = Int where 0 <= it <= 100
 pub type Price = Int where 0 <= it <= 1_000_000
 
 // Something that's taken from the shelf.
