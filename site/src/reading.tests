@@ -21,3 +21,13 @@ pub fn lines(tab: BrowserTab, id: Str) -> List<Text> {
   (titles, amounts) = (tab.texts(css("#{id} .title")), tab.texts(css("#{id} .amount")))
   List.filled_by(titles.size, at => "{titles[at]}: {amounts[at]}")
 }
+
+// Enters 60.00 an hour, 10% VAT and a pump at 50.00, so that a figure from the list prices stands
+// out.
+pub fn enter_own_prices(tab: BrowserTab) {
+  show(tab, "Prices")
+  tab.type("Euros an hour, before VAT", "60")
+  tab.type("VAT percent", "10")
+  tab.type("Your price: Vibration pump, 48 W", "50")
+  show(tab, "Bench")
+}

@@ -1,6 +1,6 @@
 import test_tabs { css }
 import time
-import ../reading { lines, open_with, pick, show, total }
+import ../reading { enter_own_prices, lines, open_with, pick, show, total }
 
 with test_tabs
 
@@ -42,6 +42,37 @@ test "the offers are compared one by one, and together with a single return visi
   pick(tab, "Fill valve")
   pick(tab, "Pump")
   expect total(tab) == "€310.06"
+}
+
+test "the copy's promises are made at the workshop's own prices" {
+  tab = open_with(["Heating element"])
+  enter_own_prices(tab)
+  show(tab, "Customer’s copy")
+  tab.click("Offer: Control box")
+  expect tab.texts(css("#totals dt"))
+    == ["Labor, 2 h 02 min × €60.00/h", "Parts and seals", "VAT 10%", "Total"]
+  expect tab.texts(css("#totals dd")) == ["€122.00", "€67.40", "€18.94", "€208.34"]
+
+  // Now the valve takes 15 minutes and 30.50, the pump 26 and 51.50, and both 41 and 80.50.
+  expect tab.texts(css("#offers .now")) == ["+€50.05", "+€85.25", "+€133.65"]
+
+  // Later they take 86 minutes and 32.50, 97 and 53.50, and 112 and 82.50.
+  expect tab.texts(css("#offers .later")) == ["€130.35", "€165.55", "€213.95"]
+  expect tab.texts(css("#offers .saving")) == ["€80.30", "€80.30", "€80.30"]
+  expect tab.texts(css("fieldset small"))[..2] == ["saves €80.30", "saves €80.30"]
+  expect tab.texts(css("#offers th")) == ["Optional job", "Now", "Later", "You save"]
+  expect tab.texts(css("#offers dt, #offers dd"))
+    == ["Everything now", "€341.99", "This repair now, the rest later", "€422.29"]
+
+  // The customer says yes to both, and pays what the copy said.
+  show(tab, "Bench")
+  pick(tab, "Fill valve")
+  pick(tab, "Pump")
+  expect total(tab) == "€341.99"
+
+  // So does one who comes back for them.
+  pick(tab, "Heating element")
+  expect total(tab) == "€213.95"
 }
 
 test "an offer goes from the copy once it's part of the job" {

@@ -1,5 +1,5 @@
 import test_tabs { css, wait }
-import ../reading { open_with, total }
+import ../reading { enter_own_prices, open_with, pick, total }
 
 with test_tabs
 
@@ -11,6 +11,30 @@ test "pointing at a part shows what more would come off, and changes nothing" {
 
   tab.hover(css("h1"))
   expect tab.count(css(".would_come_off, .caption")) == 0 and total(tab) == "€86.38"
+}
+
+test "the caption says what a click will add at the workshop's own prices" {
+  tab = open_with(["Heating element"])
+  enter_own_prices(tab)
+  tab.hover(css("svg .name", text: "Pump"))
+
+  // The pump adds 26 minutes and 51.50, which makes 77.50 before VAT.
+  expect tab.texts(css(".caption span")) == ["Adds €85.25 to the total"]
+  expect total(tab) == "€208.34"
+  pick(tab, "Pump")
+  expect total(tab) == "€293.59"
+
+  tab.hover(css("svg .name", text: "Heating element"))
+  expect tab.texts(css(".caption span")) == ["Click to leave it out"]
+}
+
+test "the caption counts on the boiler being out for a seized element" {
+  tab = open_with(["Heating element"])
+  tab.click("It’s seized, so the boiler comes out too")
+  tab.hover(css("svg .name", text: "Pressurestat"))
+
+  // It's off already, so it adds only 10 minutes at the bench and 42.00.
+  expect tab.texts(css(".caption span")) == ["Adds €60.39 to the total"]
 }
 
 test "a part's body can be clicked, even when zoomed in, but dragging across it picks nothing" {
