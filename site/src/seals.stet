@@ -26,6 +26,18 @@ pub table Seal         | label: Str                          | cents: u16 | dist
 
 pub Seal is Json
 
+// No seal is left off every estimate, since each is on one part or between two.
+claim every seal: Seal { 1 <= seal.disturbed_by.size <= 2 }
+
+// This table and the parts' have to describe the same machine. Where a seal joins two parts, one is
+// in the other's way, so nothing is quoted as coming out with its pipes still on. Only the gauge's
+// thin tube and the pump's outlet can be undone from either side.
+claim every seal: Seal {
+  if seal != :gauge_olive and seal != :pump_ring and seal.disturbed_by is [first, second] {
+    first.blockers.has(second) or second.blockers.has(first)
+  }
+}
+
 // The new seals that it takes to put the machine back together.
 pub fn seals_for(removals: [Part]) -> List<Seal> {
   claim every seal: Seal {
