@@ -13,10 +13,23 @@ pub data Job {
 pub Job is Json
 
 pub fn Job.adding(self, parts: [Part]) -> Job {
+  claim every part: Part {
+    result.worn.has(part) == (@worn.has(part) or parts.has(part))
+  }
+
+  claim result.worn.all_distinct(part => part)
+  claim result.is_element_seized == @is_element_seized
+
   Job { ..self, worn: Part.all.filter(part => @worn.has(part) or parts.has(part)) }
 }
 
 pub fn Job.dropping(self, part: Part) -> Job {
+  claim every other: Part {
+    result.worn.has(other) == (@worn.has(other) and other != part)
+  }
+
+  claim result.is_element_seized == (@is_element_seized and result.worn.has(:element))
+
   Job {
     worn: @worn.filter(other => other != part),
     is_element_seized: @is_element_seized and part != :element,
@@ -29,11 +42,16 @@ pub fn Job.toggling(self, part: Part) -> Job {
     result.worn.has(other) == (@worn.has(other) != (other == part))
   }
 
+  claim result.is_element_seized == (@is_element_seized and part != :element)
+
   if @worn.has(part) { @dropping(part) } else { @adding([part]) }
 }
 
 // An element can only be found seized by someone who is replacing it.
 pub fn Job.with_element_seized(self, is_seized: Bool) -> Job {
+  claim result.worn == @worn
+  claim if @worn.has(:element) { result.is_element_seized == is_seized }
+
   Job { worn: copy @worn, is_element_seized: is_seized and @worn.has(:element) }
 }
 
@@ -41,6 +59,17 @@ pub fn Job.with_element_seized(self, is_seized: Bool) -> Job {
 pub fn Job.wants_out(self, part: Part) -> Bool {
   // No repair is ever quoted without the time to get its part out.
   claim if @worn.has(part) { result }
+
+  // A sound part is wanted out for two reasons only: it's the boiler of a seized element, or it's
+  // screwed into a boiler that's to be descaled. They're named here so that `stripped_from` is
+  // checked too.
+  claim if not @worn.has(part) {
+    result == match part {
+      :boiler => @is_element_seized
+      :safety_valve | :vacuum_valve | :level_probe | :element => @worn.has(:boiler)
+      else => false
+    }
+  }
 
   @worn.any(worn => worn == part or stripped_from(worn).has(part))
     or (part == :boiler and @is_element_seized)
@@ -56,6 +85,12 @@ pub fn Job.removals(self) -> List<Part> {
   claim every part: Part {
     result.has(part) == (@wants_out(part) or result.any(other => other.blockers.has(part)))
   }
+
+  // Nobody pays to have a machine opened when nothing's wrong with it.
+  claim result.is_empty() == @worn.is_empty()
+
+  // The boiler is the longest job of all, and is never taken out just to reach something else.
+  claim result.has(:boiler) == (@worn.has(:boiler) or @is_element_seized)
 
   removals_for(@wanted_out())
 }
