@@ -5,14 +5,14 @@ import ./work { Work, work_for }
 
 pub data Estimate { work: Work, labor: Int, parts: Int, vat: Int, total: Int }
 
-pub fn estimate_for(job: Job, tariff: Tariff) -> Estimate { priced(work_for(job), tariff) }
-
-fn priced(take work: Work, tariff: Tariff) -> Estimate {
-  claim result.work == old work
+pub fn estimate_for(job: Job, tariff: Tariff) -> Estimate {
+  claim result.work == work_for(job)
   claim result.labor == tariff.labor_for(result.work.minutes)
   claim result.parts == result.work.items.sum(item => tariff.price_of(item))
   claim result.vat == tariff.vat_on(result.labor + result.parts)
   claim result.total == result.labor + result.parts + result.vat
+
+  work = work_for(job)
 
   // Labor and VAT are each rounded once, on their totals.
   labor = tariff.labor_for(work.minutes)

@@ -34,10 +34,21 @@ pub data Tariff {
 
 pub Tariff is Json
 
-pub fn Tariff.price_of(self, item: Item) -> Price { @own_prices.get(item) else item.list_price() }
+pub fn Tariff.price_of(self, item: Item) -> Price {
+  claim if @own_prices.get(item) is some(own) { result == own } else { result == item.list_price() }
+
+  @own_prices.get(item) else item.list_price()
+}
 
 // With no price, the item goes back to its list price.
 pub fn Tariff.set_price(edit self, item: Item, price: Price?) {
+  claim @price_of(item) == (price else item.list_price())
+  claim every other: Item {
+    other == item or @price_of(other) == (old self).price_of(other)
+  }
+
+  claim @hourly_rate == old @hourly_rate and @vat_percent == old @vat_percent
+
   if price is some(own) { @own_prices[item] = own } else { _ = @own_prices.swap_remove(item) }
 }
 

@@ -26,6 +26,15 @@ pub fn work_for(job: Job) -> Work {
       == (job.wants_out(part) or result.removals.any(other => other.blockers.has(part)))
   }
 
+  // The screens list these as they are, so none may be there twice or before one that's in its way.
+  claim every later in 0..result.removals.size {
+    every earlier in 0..later {
+      result.removals[earlier] != result.removals[later]
+        and not result.removals[earlier].blockers.has(result.removals[later])
+    }
+  }
+
+  claim result.repairs.all_distinct(part => part)
   claim every part: Part { result.repairs.has(part) == job.worn.has(part) }
   claim result.minutes
     == each_removal_once(result.removals)
