@@ -9,10 +9,17 @@ import ./work { work_for }
 // What some more repairs would cost with this job, and on a visit of their own. Both include VAT.
 pub data Comparison { now: Int, later: Int }
 
-pub fn Comparison.saving(self) -> Int { @later - @now }
+pub fn Comparison.saving(self) -> Int {
+  claim @now + result == @later
+
+  @later - @now
+}
 
 // Both prices come from whole estimates, so they take in every shared seal and every rounded cent.
 pub fn compare(job: Job, more: [Part], tariff: Tariff) -> Comparison {
+  claim estimate_for(job, tariff).total + result.now == estimate_for(job.adding(more), tariff).total
+  claim result.later == estimate_for(Job { worn: more }, tariff).total
+
   Comparison {
     now: estimate_for(job.adding(more), tariff).total - estimate_for(job, tariff).total,
     later: estimate_for(Job { worn: more }, tariff).total,
@@ -41,15 +48,45 @@ pub fn suggestions_for(job: Job, tariff: Tariff) -> List<Suggestion> {
 
   claim every suggestion in result { not job.worn.has(suggestion.part) }
 
-  Part.all
-    .filter(part => not job.worn.has(part) and has_become_cheap(part, job))
-    .map(part => Suggestion { part, price: compare(job, [part], tariff) })
-    .sorted_by(suggestion => -suggestion.price.saving())
+  // An empty list would meet all of those, so these say what's in it.
+  claim every suggestion in result { cheap_parts(job).has(suggestion.part) }
+  claim every part in cheap_parts(job) { result.any(suggestion => suggestion.part == part) }
+  claim result.all_distinct(suggestion => suggestion.part)
+  claim every at in 1..result.size { result[at - 1].price.saving() >= result[at].price.saving() }
+
+  best_first(cheap_parts(job).map(part => Suggestion { part, price: compare(job, [part], tariff) }))
+}
+
+fn cheap_parts(job: Job) -> List<Part> {
+  claim every part: Part {
+    result.has(part) == (not job.worn.has(part) and has_become_cheap(part, job))
+  }
+
+  claim result.all_distinct(part => part)
+
+  prove Part.all.all_distinct(part => part)
+  Part.all.filter(part => not job.worn.has(part) and has_become_cheap(part, job))
+}
+
+fn best_first(suggestions: [Suggestion]) -> List<Suggestion> {
+  proved require suggestions.all_distinct(suggestion => suggestion.part)
+  claim result.all_distinct(suggestion => suggestion.part)
+  claim every suggestion: Suggestion { result.has(suggestion) == suggestions.has(suggestion) }
+  claim every at in 1..result.size { result[at - 1].price.saving() >= result[at].price.saving() }
+
+  suggestions.sorted_by(suggestion => -suggestion.price.saving())
 }
 
 // A repair is worth suggesting if its part wears out, it shares some dismantling with the job, and
 // the job already pays for at least half of its labor.
 fn has_become_cheap(part: Part, job: Job) -> Bool {
+  spec on_its_own = work_for(Job { worn: [part] })
+  spec covered = work_for(job).minutes + on_its_own.minutes - work_for(job.adding([part])).minutes
+  claim result
+    == (repair_of(part).symptom is not none
+      and work_for(job).removals.any(removal => on_its_own.removals.has(removal))
+      and 2 * covered >= on_its_own.minutes)
+
   if repair_of(part).symptom is none { return false }
 
   current = work_for(job)

@@ -22,6 +22,13 @@ pub fn Ticket.offers(self, best_first: [Suggestion]) -> List<Suggestion> {
     best_first.has(offer) and @offer_choices.get(offer.part) != false
   }
 
+  // The best three and those that the mechanic chose are offered, and no others.
+  claim every suggestion: Suggestion {
+    result.has(suggestion) == any rank in 0..best_first.size {
+      best_first[rank] == suggestion and (@offer_choices.get(suggestion.part) else (rank < 3))
+    }
+  }
+
   var offers = List<Suggestion>()
   for rank, suggestion in best_first {
     is_offered = @offer_choices.get(suggestion.part) else (rank < usual_offers)
