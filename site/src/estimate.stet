@@ -6,11 +6,15 @@ import ./work { Work, work_for }
 pub data Estimate { work: Work, labor: Int, parts: Int, vat: Int, total: Int }
 
 pub fn estimate_for(job: Job, tariff: Tariff) -> Estimate {
+  claim never panics
   claim result.work == work_for(job)
   claim result.labor == tariff.labor_for(result.work.minutes)
   claim result.parts == result.work.items.sum(item => tariff.price_of(item))
   claim result.vat == tariff.vat_on(result.labor + result.parts)
   claim result.total == result.labor + result.parts + result.vat
+
+  // No total is negative, and none is so large that comparing two could overflow.
+  claim 0 <= result.total <= 10_000_000_000
 
   work = work_for(job)
 

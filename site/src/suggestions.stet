@@ -17,6 +17,7 @@ pub fn Comparison.saving(self) -> Int {
 
 // Both prices come from whole estimates, so they take in every shared seal and every rounded cent.
 pub fn compare(job: Job, more: [Part], tariff: Tariff) -> Comparison {
+  claim never panics
   claim estimate_for(job, tariff).total + result.now == estimate_for(job.adding(more), tariff).total
   claim result.later == estimate_for(Job { worn: more }, tariff).total
 
@@ -30,6 +31,8 @@ pub data Suggestion { key part: Part, price: Comparison }
 
 // The biggest saving comes first.
 pub fn suggestions_for(job: Job, tariff: Tariff) -> List<Suggestion> {
+  claim never panics
+
   // The price shown is exactly what the total rises by when that part is clicked.
   claim every suggestion in result {
     estimate_for(job.toggling(suggestion.part), tariff).total
