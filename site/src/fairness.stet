@@ -10,7 +10,6 @@ import ./tariff { Item, Tariff }
 import ./work { Work, each_removal_once, each_repair_once, visit_minutes, work_for }
 
 pub proof fn now_is_never_dearer(job: Job, more: [Part], tariff: Tariff) {
-  require not job.worn.is_empty() and not more.is_empty()
   claim if compare(job, more, tariff) returns price { 0 <= price.now <= price.later }
 
   if compare(job, more, tariff) returns _ {
@@ -22,6 +21,24 @@ pub proof fn now_is_never_dearer(job: Job, more: [Part], tariff: Tariff) {
   }
 }
 
+// The copy prices its offers together, but the mechanic adds them one at a time, in any order.
+pub proof fn adding_in_turn_is_adding_together(
+  job: Job,
+  first: [Part],
+  second: [Part],
+  both: [Part],
+) {
+  require every part: Part { both.has(part) == (first.has(part) or second.has(part)) }
+  claim job.adding(first).adding(second) == job.adding(both)
+
+  halfway = job.adding(first)
+  filter_same(
+    Part.all,
+    part => halfway.worn.has(part) or second.has(part),
+    part => job.worn.has(part) or both.has(part),
+  )
+}
+
 spec fn is_union(both: Job, first: Job, second: Job) -> Bool {
   both.is_element_seized == (first.is_element_seized or second.is_element_seized)
     and every part: Part {
@@ -29,9 +46,13 @@ spec fn is_union(both: Job, first: Job, second: Job) -> Bool {
     }
 }
 
+spec fn is_nothing(work: Work) -> Bool { work.minutes == 0 and work.items.is_empty() }
+
 // Doing both takes all that the first does, and no more than the two visits, less one final test.
+// If either has nothing to do, there's only one visit anyway.
 spec fn is_shared(both: Work, first: Work, second: Work) -> Bool {
-  0 <= first.minutes <= both.minutes <= first.minutes + second.minutes - visit_minutes
+  saved = if is_nothing(first) or is_nothing(second) { 0 } else { visit_minutes }
+  0 <= first.minutes <= both.minutes <= first.minutes + second.minutes - saved
     and first.items.all_distinct(item => item)
     and both.items.all_distinct(item => item)
     and every item: Item {
@@ -40,10 +61,14 @@ spec fn is_shared(both: Work, first: Work, second: Work) -> Bool {
 }
 
 proof fn work_is_shared(both: Job, first: Job, second: Job) {
-  require is_union(both, first, second) and not first.worn.is_empty() and not second.worn.is_empty()
+  require is_union(both, first, second)
   claim is_shared(work_for(both), work_for(first), work_for(second))
 
-  prove both.worn.has(first.worn[0])
+  if not first.worn.is_empty() { prove both.worn.has(first.worn[0]) }
+  if not second.worn.is_empty() { prove both.worn.has(second.worn[0]) }
+  if not both.worn.is_empty() {
+    prove first.worn.has(both.worn[0]) or second.worn.has(both.worn[0])
+  }
 
   (joint_work, first_work, second_work) = (work_for(both), work_for(first), work_for(second))
   prove every part: Part {

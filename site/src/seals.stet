@@ -46,6 +46,7 @@ pub fn seals_for(removals: [Part]) -> List<Seal> {
 
   // A seal between two parts that both come off is still only one seal.
   claim result.all_distinct(seal => seal)
+  claim if removals.is_empty() { result.is_empty() }
 
   prove Seal.all.all_distinct(seal => seal)
   Seal.all.filter(seal => seal.disturbed_by.any(part => removals.has(part)))

@@ -49,6 +49,9 @@ pub fn work_for(job: Job) -> Work {
   claim every part: Part { result.items.has(:spare(part)) == job.worn.has(part) }
   claim result.items.all_distinct(item => item)
 
+  // A machine with nothing wrong is charged for nothing.
+  claim if job.worn.is_empty() { result.minutes == 0 and result.items.is_empty() }
+
   // These loose limits are only here to show that pricing the work can't overflow.
   claim 0 <= result.minutes <= 100_000 and result.items.size <= 1000
 
