@@ -1,0 +1,159 @@
+// A slow, plain estimate, written from the brief, and tests that the page agrees with it. It shares
+// the machine's tables with the page, but none of its calculations.
+import json
+import test_tabs { BrowserTab, css }
+import ./estimate { estimate_for }
+import ./figures { euros }
+import ./job { Job }
+import ./parts { Part }
+import ./reading { lines, open_with, pick, show, total }
+import ./repairs { repair_of }
+import ./seals { Seal }
+import ./shop { Workshop }
+import ./suggestions { suggestions_for }
+import ./tariff { Item, Tariff }
+import ./ticket { Ticket }
+
+data Bill { removed: List<Part>, minutes: Int, parts: List<(Text, Int)>, total: Int }
+
+fn take_off(part: Part, edit removed: List<Part>) {
+  for blocker in part.blockers { take_off(blocker, edit removed) }
+  if not removed.has(part) { removed.push(part) }
+}
+
+fn rounded(amount: Int, per: Int) -> Int {
+  if 2 * (amount % per) >= per { amount / per + 1 } else { amount / per }
+}
+
+fn bill(job: Job, tariff: Tariff, more: List<Part> = []) -> Bill {
+  worn = Part.all.filter(part => job.worn.has(part) or more.has(part))
+  var removed = List<Part>(), parts = List<(Text, Int)>()
+  var minutes = if worn.is_empty() { 0 } else { 20 }
+  for part in worn {
+    repair = repair_of(part)
+    take_off(part, edit removed)
+    minutes += repair.minutes
+    parts.push((repair.spare, tariff.own_prices.get(:spare(part)) else repair.cents))
+  }
+
+  if job.is_element_seized { take_off(:boiler, edit removed) }
+  if worn.has(:boiler) {
+    for part in [Part.safety_valve, :vacuum_valve, :level_probe, :element] {
+      take_off(part, edit removed)
+    }
+  }
+
+  for part in removed { minutes += part.off + part.on }
+  for seal in Seal.all {
+    if not seal.disturbed_by.any(part => removed.has(part)) { continue }
+    parts.push((seal.label, tariff.own_prices.get(:seal(seal)) else seal.cents))
+  }
+
+  net = rounded(minutes * tariff.hourly_rate, 60) + parts.sum(line => line.1)
+  removed.sort_by(part => Int(part))
+  Bill { removed, minutes, parts, total: rounded(net * (100 + tariff.vat_percent), 100) }
+}
+
+data Extra { part: Part, now: Int, later: Int }
+
+fn extras(job: Job, tariff: Tariff) -> List<Extra> {
+  current = bill(job, tariff)
+  var found = List<Extra>()
+  for part in Part.all {
+    if job.worn.has(part) or repair_of(part).symptom is none { continue }
+    (alone, both) = (bill(Job {}, tariff, more: [part]), bill(job, tariff, more: [part]))
+    if not alone.removed.any(removal => current.removed.has(removal)) { continue }
+    if both.minutes - current.minutes > alone.minutes / 2 { continue }
+    found.push(Extra { part, now: both.total - current.total, later: alone.total })
+  }
+
+  found.sorted_by(extra => extra.now - extra.later)
+}
+
+test "the estimate and the suggestions agree with the model" (job: Job, tariff: Tariff) {
+  expect estimate_for(job, tariff).total == bill(job, tariff).total
+  expect extras(job, tariff) == suggestions_for(job, tariff)
+    .map(it => Extra { part: it.part, now: it.price.now, later: it.price.later })
+}
+
+// No price here is the list's, no two are alike, and the rate leaves fractions of a cent.
+fn awkward_tariff() -> Tariff {
+  var own_prices = Map<Item, tariff.Price>()
+  for part in Part.all { own_prices[:spare(part)] = 1001 + 137 * Int(part) }
+  for seal in Seal.all { own_prices[:seal(seal)] = 33 + 20 * Int(seal) }
+  Tariff { hourly_rate: 5273, vat_percent: 7, own_prices }
+}
+
+fn expect_bench(tab: BrowserTab, job: Job, tariff: Tariff) {
+  (expected, cheap) = (bill(job, tariff), extras(job, tariff))
+  expect total(tab) == euros(expected.total)
+  expect tab.texts(css(".badge"))
+    == ["{cheap.size}", "{expected.removed.size}", "{expected.parts.size}"]
+  expect tab.texts(css("#suggestions .title")) == cheap.map(it => "{repair_of(it.part).title}")
+  expect tab.texts(css("#suggestions .now")) == cheap.map(it => "+{euros(it.now)}")
+  expect tab.texts(css("#suggestions .later")) == cheap.map(it => "{euros(it.later)} later")
+
+  expect tab.texts(css("svg .worn .name, svg .comes_off .name")).sorted()
+    == expected.removed.map(part => "{part.label}").sorted()
+  expect tab.count(css("svg .seal")) == expected.parts.size - job.worn.size
+  expect tab.count(css("svg .tag")) == cheap.size
+  for extra in cheap {
+    expect tab.texts(css(".part[aria-label='{extra.part.label}'] .tag")) == ["+{euros(extra.now)}"]
+  }
+
+  show(tab, "Comes off")
+  expect minutes_in(tab, "labor") == expected.minutes
+  show(tab, "Parts")
+  expect lines(tab, "parts") == expected.parts.map(((name, cents)) => "{name}: {euros(cents)}")
+}
+
+fn expect_copy(tab: BrowserTab, job: Job, tariff: Tariff) {
+  expected = bill(job, tariff)
+  expect minutes_in(tab, "work") == expected.minutes
+  expect tab.texts(css("#work .note")).last()
+    == expected.removed.map(it => "{it.label}").join(" · ")
+  expect lines(tab, "parts") == expected.parts.map(((name, cents)) => "{name}: {euros(cents)}")
+  expect tab.texts(css(".sum")) == ["Total", euros(expected.total)]
+
+  var offers = extras(job, tariff)
+  offers.truncate(3)
+  all_now = bill(job, tariff, more: offers.map(offer => offer.part)).total
+  return_visit = bill(Job {}, tariff, more: offers.map(offer => offer.part)).total
+  rows = offers.map(offer => (offer.now, offer.later)) + [(all_now - expected.total, return_visit)]
+  expect tab.texts(css("#offers .now")) == rows.map(((now, _)) => "+{euros(now)}")
+  expect tab.texts(css("#offers .later")) == rows.map(((_, later)) => euros(later))
+  expect tab.texts(css("#offers .saving")) == rows.map(((now, later)) => euros(later - now))
+  expect tab.texts(css("#offers dd")) == [euros(all_now), euros(expected.total + return_visit)]
+}
+
+// A repair that takes no time at the bench has a dash.
+fn minutes_in(tab: BrowserTab, id: Str) -> Int {
+  tab.texts(css("#{id} .amount"))
+    .sum(text => if text == "–" { 0 } else { text.to_int() else panic("That isn't a time.") })
+}
+
+test "the bench and the copy agree with the model, at prices that are all the workshop's own"
+    with test_tabs {
+  set_time_limit(120s)
+  job = each(
+    Job { worn: [:element], is_element_seized: true },
+    Job { worn: [:group_head] },
+    Job { worn: [:boiler, :back_panel, :steam_tap] },
+  )
+  prices = awkward_tariff()
+  tab = open_with([])
+  tab.store(:local, "workshop", json.encode(Workshop { tariff: prices }))
+  tab.store(:local, "ticket", json.encode(Ticket { job }))
+  expect_bench(tab, job, prices)
+
+  // The caption prices any part, even one that's never suggested.
+  with_panel = bill(job, prices, more: [:front_panel]).total
+  tab.hover(css("svg .name", text: "Front panel"))
+  expect tab.is_visible("Adds {euros(with_panel - bill(job, prices).total)} to the total")
+
+  show(tab, "Customer’s copy")
+  expect_copy(tab, job, prices)
+  show(tab, "Bench")
+  pick(tab, "Front panel")
+  expect total(tab) == euros(with_panel)
+}
