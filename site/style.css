@@ -28,6 +28,7 @@
 .masthead h1 svg { color: var(--primary-text); }
 .masthead > button { margin-inline-start: auto; border: 1px solid var(--border); background: var(--card); }
 .masthead [role=tablist] { margin: 0; border: 0; box-shadow: none; }
+main > .alert { margin: 0 0 0.75rem; }
 main > [role=tabpanel] { margin: 0; padding: 0; }
 
 @media (max-width: 48rem) {
@@ -59,7 +60,7 @@ main > [role=tabpanel] { margin: 0; padding: 0; }
 @page { margin: 14mm; }
 
 @media print {
-  .masthead { display: none; }
+  .masthead, main > .alert { display: none; }
   html, body { background: #fff; }
   /* A table's empty margin would otherwise reach past the edge of the sheet. */
   main { overflow-x: clip; }

@@ -49,6 +49,11 @@ view Page() {
     </button>
   </header>
   <main>
+    if shop.are_prices_unreadable {
+      <p class="alert warning" role="alert">
+        "Your saved prices couldn’t be read, so these are the list prices. Enter yours under Prices."
+      </p>
+    }
     <tabs.Panel id="screens">
       match @screen {
         :bench => <Bench/>

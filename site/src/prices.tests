@@ -98,3 +98,22 @@ test "the parts list and the suggestions follow the workshop's own prices" {
   show(tab, "Parts")
   expect lines(tab, "parts") == ["Vacuum valve: €15.00", "Vacuum valve washer: €0.90"]
 }
+
+test "saved prices that can't be read aren't swapped for the list's in silence" {
+  warning =
+    "Your saved prices couldn’t be read, so these are the list prices. Enter yours under Prices."
+  tab = open_with(["Shower screen"])
+  expect not tab.is_visible(warning)
+  tab.store(:local, "workshop", `{"tariff":{"hourly_rate":6000,"vat_percent":122}}`)
+  tab.reload()
+  expect total(tab) == "€43.31" and tab.is_visible(warning)
+
+  // It's for the mechanic, and not the customer.
+  show(tab, "Customer’s copy")
+  expect tab.is_visible(warning)
+  tab.set_printing(true)
+  expect not tab.is_visible(warning)
+  tab.set_printing(false)
+
+  expect total_after(tab, rate, "60") == "€53.07" and not tab.is_visible(warning)
+}

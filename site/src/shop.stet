@@ -23,6 +23,7 @@ live saved_ticket = storage.slot("ticket", Ticket {})
 pub live ticket = @saved_ticket.value
 pub live job = @ticket.job
 pub live workshop = @saved_workshop.value
+pub live are_prices_unreadable = @saved_workshop.is_unreadable
 pub live tariff = @workshop.tariff
 pub live estimate = estimate_for(@job, @tariff)
 pub live suggestions = suggestions_for(@job, @tariff)
