@@ -9,6 +9,9 @@ import ./prices { Prices }
 import ./shop
 import ./ticket { Ticket }
 
+// A cleared estimate can't be brought back.
+claim before shop.start_new_ticket() { dialog.confirm returned true }
+
 table Screen | label: Str {
   bench      | "Bench"
   customer   | "Customer’s copy"

@@ -55,6 +55,26 @@ test "the job outlasts a reload, and two tabs work on the same one" {
   expect total(first) == "€260.96" and total(second) == "€260.96"
 }
 
+test "two open tabs that take turns lose none of each other's changes" {
+  (first, second) = (open_with([]), open_with([]))
+  pick(first, "Heating element")
+  pick(second, "Pump")
+  first.click(seized)
+  second.click("Leave out: Pump")
+  expect total(first) == "€286.09" and total(second) == "€286.09"
+
+  // Both have an entry under way before either is saved.
+  show(first, "Prices")
+  show(second, "Prices")
+  first.type("Euros an hour, before VAT", "60")
+  second.type("VAT percent", "10")
+  show(first, "Bench")
+  show(second, "Bench")
+
+  // That's 210 minutes, and 77.00 in parts.
+  expect total(first) == "€315.70" and total(second) == "€315.70"
+}
+
 test "a saved job that makes no sense is set aside" {
   tab = open_with(["Pump"])
   tab.store(:local, "ticket", `{"job":{"worn":["pump"],"is_element_seized":true}}`)
