@@ -1,4 +1,4 @@
-import test_tabs { BrowserTab, becomes_true, css }
+import test_tabs { BrowserTab, becomes_true, css, in_row }
 import ./reading { lines, open_with, show, total }
 
 with test_tabs
@@ -86,6 +86,13 @@ test "a seal can be found and repriced" {
   tab.type("Search the price list", "portafilter")
   expect becomes_true(2s, () => tab.texts(css(".title")) == ["Portafilter gasket"])
   expect total_after(tab, "Your price: Portafilter gasket", "9") == "€48.80"
+}
+
+test "an own price is shown beside the list price, and not in its place" {
+  tab = open_with([])
+  _ = total_after(tab, "Your price: Cup tray", "8")
+  show(tab, "Prices")
+  expect tab.is_visible(in_row("Cup tray", css("td", text: "€38.00")))
 }
 
 test "the parts list and the suggestions follow the workshop's own prices" {

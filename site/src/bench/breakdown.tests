@@ -26,6 +26,7 @@ test "the parts list has the spares, and the seals of pipes that were only in th
     "Pump outlet O-ring: €1.50", "Heating element gasket: €5.20",
   ]
   expect tab.texts(css(".total dd"))[1] == "€97.90"
+  expect tab.count(css("#parts .note", text: "single use")) == 6
 }
 
 test "no line is lost when everything is worn" {

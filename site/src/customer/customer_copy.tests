@@ -1,4 +1,4 @@
-import test_tabs { css }
+import test_tabs { css, open_blank_tab }
 import time
 import ../reading { enter_own_prices, lines, open_with, pick, show, total }
 
@@ -122,4 +122,41 @@ test "the copy says that the element is seized only if it is" {
   if is_seized { tab.click("It’s seized, so the boiler comes out too") }
   show(tab, "Customer’s copy")
   expect tab.is_visible("Seized, so the boiler comes out") == is_seized
+}
+
+test "the Italian copy makes the same promises, in Italian" {
+  tab = open_with(["Heating element"])
+  show(tab, "Customer’s copy")
+  tab.click("Offer: Control box")
+  tab.click("Italiano")
+  expect tab.is_checked("Offer: Pump") and not tab.is_checked("Offer: Control box")
+  expect tab.texts(css("#totals dd")) == ["91,50 €", "67,40 €", "34,96 €", "193,86 €"]
+  expect tab.texts(css("#offers th")) == ["Lavoro facoltativo", "Adesso", "Più avanti", "Risparmio"]
+  expect tab.texts(css("#offers .title"))
+    == ["Sostituzione elettrovalvola", "Sostituzione pompa", "Tutti insieme"]
+  expect tab.texts(css("#offers .now")) == ["+50,93 €", "+67,10 €", "+116,20 €"]
+  expect tab.texts(css("#offers .later")) == ["118,34 €", "134,51 €", "183,61 €"]
+  expect tab.texts(css("#offers dt, #offers dd"))
+    == ["Tutto adesso", "310,06 €", "Questa riparazione ora, il resto più avanti", "377,47 €"]
+}
+
+test "the copy is dated by the workshop's clock, and not in UTC" {
+  // The test's clock starts on 1 March at 09:00 UTC, when it's still February in this zone.
+  tab = open_blank_tab()
+  tab.set_time_zone("Pacific/Honolulu")
+  tab.visit("/")
+  tab.click(css("q", text: "It trips the power"))
+  show(tab, "Customer’s copy")
+  expect tab.texts(css("#date")) == ["28/02/2027"]
+}
+
+test "one customer's offers aren't carried over to the next" {
+  tab = open_with(["Heating element"])
+  show(tab, "Customer’s copy")
+  for name in ["Pump", "Gauge"] { tab.click("Offer: {name}") }
+  tab.click("New estimate")
+  tab.click("Clear it")
+  pick(tab, "Heating element")
+  show(tab, "Customer’s copy")
+  expect tab.is_checked("Offer: Pump") and not tab.is_checked("Offer: Gauge")
 }

@@ -66,3 +66,12 @@ test "zooming in on a seized element by a double click leaves it seized" {
   tab.double_click(css("svg .name", text: "Heating element"))
   expect total(tab) == "€286.09"
 }
+
+test "a seized element that's clicked off, and later on again, is no longer seized" {
+  tab = open_with(["Heating element"])
+  tab.click("It’s seized, so the boiler comes out too")
+  pick(tab, "Heating element")
+  wait(1s)
+  pick(tab, "Heating element")
+  expect total(tab) == "€193.86"
+}
