@@ -15,7 +15,6 @@ pub proof fn now_is_never_dearer(job: Job, more: [Part], tariff: Tariff) {
   if compare(job, more, tariff) returns _ {
     both = job.adding(more)
     later = Job { worn: more }
-    prove is_union(both, job, later)
     work_is_shared(both, job, later)
     prices_follow_work(work_for(both), work_for(job), work_for(later), tariff)
   }
@@ -64,8 +63,13 @@ proof fn work_is_shared(both: Job, first: Job, second: Job) {
   require is_union(both, first, second)
   claim is_shared(work_for(both), work_for(first), work_for(second))
 
+  // The joint job pays for a visit if the first does,
   if not first.worn.is_empty() { prove both.worn.has(first.worn[0]) }
+
+  // or if the second does,
   if not second.worn.is_empty() { prove both.worn.has(second.worn[0]) }
+
+  // and not otherwise.
   if not both.worn.is_empty() {
     prove first.worn.has(both.worn[0]) or second.worn.has(both.worn[0])
   }
@@ -92,6 +96,7 @@ proof fn removal_is_shared(part: Part, both: Job, first: Job, second: Job) {
   require is_union(both, first, second)
   claim both.removals().has(part) == (first.removals().has(part) or second.removals().has(part))
 
+  // The joint job wants out just what either one does.
   prove every target: Part {
     both.wants_out(target) == (first.wants_out(target) or second.wants_out(target))
   }

@@ -67,8 +67,17 @@ fn cheap_parts(job: Job) -> List<Part> {
 
   claim result.all_distinct(part => part)
 
-  prove Part.all.all_distinct(part => part)
+  proof filtering_repeats_none(
+    Part.all,
+    part => not job.worn.has(part) and has_become_cheap(part, job),
+  )
   Part.all.filter(part => not job.worn.has(part) and has_become_cheap(part, job))
+}
+
+// This is much quicker to prove of any list than of the machine's own.
+proof fn filtering_repeats_none(parts: [Part], is_kept: fn(Part) -> Bool) {
+  require parts.all_distinct(part => part)
+  claim parts.filter(is_kept).all_distinct(part => part)
 }
 
 fn best_first(suggestions: [Suggestion]) -> List<Suggestion> {
