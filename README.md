@@ -26,16 +26,34 @@ These are **proved** of the calculations, for every choice of parts and all pric
 | Rule | Where, in site/src |
 |-|-|
 | Each removal and refitting is charged once, however many repairs need it. | work.stet |
-| Every worn part comes off, with all that's in its way. Nothing comes off before a part that blocks it. | job.stet, dismantling.stet |
+| Every worn part comes off, and so do the boiler of a seized element and the four fittings of a boiler that's descaled. So does all that's in their way, and nothing else. | job.stet, work.stet |
+| Nothing comes off before a part that blocks it. | dismantling.stet, work.stet |
+| Adding or leaving out a repair changes no other. A seized element stays seized until it's left out or switched off. | job.stet |
 | Every disturbed single-use seal is on the parts list, once, and no other seal is. | work.stet |
+| Where a seal joins two parts, one is in the other's way, except at the gauge's tube and the pump's outlet. | seals.stet |
 | The total is those minutes and that list, plus VAT. Labor and VAT are each rounded once, to the nearest cent. | estimate.stet, tariff.stet |
-| A suggested job's extra price is exactly what the total rises by when it's added. Its price later is what it would be quoted alone. | suggestions.stet |
+| An item's own price is used in place of the list's, and setting it changes no other price. | tariff.stet |
+| The extra price of a job, or of several together, is exactly what the total rises by when they're added, in any order. The price later is what they would be quoted alone. | suggestions.stet, fairness.stet |
 | Adding repairs to a job never lowers its total, and never costs more than returning for them. | fairness.stet |
+| The jobs suggested are just those that meet the rule below, once each, with the biggest saving first. The first three are offered, unless the mechanic chooses otherwise. | suggestions.stet, ticket.stet |
+| Working out an estimate, a comparison or the suggestions never overflows or panics. | estimate.stet, suggestions.stet |
 
-These are only **tested**, mostly against figures worked out by hand: which jobs are suggested and in
-what order, what else comes out for descaling or a seized element, all that the screens and the
-printed copy show, the reading of typed prices, and saving. The proofs don't cover a calculation
-that panics.
+One thing is proved of the page itself, in app.stet: no handler starts a new estimate until a dialog
+has been answered yes. That relies on Stet's experimental model of how a page runs.
+
+The proofs stop in three places, and what's beyond them is only **tested**.
+
+- **The machine's tables.** The proofs take the times, list prices, blockers, seals, which parts wear
+  and the visit's 20 minutes as given. repairs.tests has what comes off, the minutes and the prices
+  of all 26 repairs, and seals.tests has each part's seals. If you change a table, work those out again.
+- **The screens and the printed copy.** No claim says that a screen hands the calculations the open
+  job and the workshop's own prices, or shows their answers in the right place. That includes adding
+  up the copy's two closing totals. Tests read them back, at list prices and at a workshop's own,
+  against figures worked out by hand and against the plain model in model.tests.
+- **Typing and saving.** Tests cover reading a typed price, refusing a bad one, reloads and two tabs.
+
+These are **checked as the page runs**: that a rate, a price or a VAT rate is within its limits, when
+it's typed or loaded, and that a saved job has no seized element unless the element is worn.
 
 **Neither** can say that the data is true of a real machine. This one is an imagined one-group heat
 exchanger, and its times, list prices, joints and order of dismantling are examples. They're the
@@ -51,6 +69,11 @@ speaker has checked the Italian.
 - Several offers are compared with a single return visit that does them all, at today's prices. So
   their saving together is usually less than the sum of their savings.
 - An extra price includes VAT and its rounding, so it can move by a cent as the estimate changes.
+- A rate is from 1 to 1000 euros, a price from 0 to 10000, and VAT a whole number from 0 to 100. Any
+  other entry is refused with the reason, and its field goes back to the value that's in use. An
+  emptied price goes back to the list's.
+- If the saved prices can't be read, the list's are used, and the page says so until the workshop's
+  settings are next changed. A saved estimate that can't be read is set aside.
 
 ## Stet's parts
 
