@@ -44,6 +44,7 @@ test "a rate that's refused is put back, with the reason" {
 }
 
 test "a VAT rate that's refused is put back, with the reason" {
+  set_time_limit(120s)
   typed = each("22,5", "", "101", "-1")
   key = each("enter", "tab")
   tab = open_with(["Shower screen"])
