@@ -75,3 +75,20 @@ test "a seized element that's clicked off, and later on again, is no longer seiz
   pick(tab, "Heating element")
   expect total(tab) == "€193.86"
 }
+
+test "zooming in on a price tag doesn't add its repair" {
+  tab = open_with(["Heating element"])
+  wait(1s)
+  tab.double_click(css(".part[aria-label=Pump] .tag"))
+  expect tab.is_enabled("Zoom out")
+  expect total(tab) == "€193.86"
+}
+
+test "zooming in on a seized element by a double tap leaves it seized" {
+  tab = open_with(["Heating element"])
+  tab.click("It’s seized, so the boiler comes out too")
+  wait(1s)
+  for _ in 0..2 { tab.tap(css("svg .name", text: "Heating element")) }
+  expect tab.is_enabled("Zoom out")
+  expect total(tab) == "€286.09"
+}
