@@ -1,7 +1,12 @@
+import json
 import test_tabs { css, wait }
+import ../job { Job }
 import ../reading { enter_own_prices, open_with, pick, total }
+import ../ticket { Ticket }
 
 with test_tabs
+
+const drawing = css("svg[role=group]")
 
 test "pointing at a part shows what more would come off, and changes nothing" {
   tab = open_with(["Gauge"])
@@ -91,4 +96,42 @@ test "zooming in on a seized element by a double tap leaves it seized" {
   for _ in 0..2 { tab.tap(css("svg .name", text: "Heating element")) }
   expect tab.is_enabled("Zoom out")
   expect total(tab) == "€286.09"
+}
+
+// Tags and rings come and go with the job, so the two halves of a press may hit different things.
+type Spot = name(Part) | tag(Part) | ring(Seal)
+
+fn Spot.place(self) -> (F64, F64) {
+  (x, y) = match self {
+    :ring(seal) => place_of(seal)
+    :name(part) | :tag(part) => pieces.filter(piece => piece.part == part)[0].label
+  }
+
+  (F64(x), F64(if self is :tag(_) { y + 14 } else { y - 4 }))
+}
+
+test "zooming in anywhere, by mouse or finger, changes no estimate" (job: Job, spot: Spot) {
+  set_time_limit(120s)
+  tab = open_with([])
+  tab.store(:local, "ticket", json.encode(Ticket { job }))
+  estimate = css("#total, #repairs .title")
+  before = tab.texts(estimate)
+  (x, y) = spot.place()
+  for is_finger in [false, true] {
+    if is_finger {
+      // A finger never lands in quite the same place twice.
+      for slip in [0.0, 8.0] {
+        tab.finger_down(drawing, x, y + slip)
+        tab.finger_up()
+      }
+    } else {
+      tab.point_at(drawing, x, y)
+      tab.double_click(drawing)
+    }
+
+    expect tab.is_enabled("Zoom out")
+    expect tab.texts(estimate) == before
+    tab.press_in("Pan and zoom the drawing", "0")
+    wait(1s)
+  }
 }
