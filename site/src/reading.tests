@@ -1,7 +1,11 @@
 // Ways for the page tests to work the page and read it back.
-import test_tabs { BrowserTab, css, open_tab }
+import test_tabs { BrowserTab, css, open_tab, wait }
 
-pub fn pick(tab: BrowserTab, name: Str) { tab.click(css("svg .name", text: name)) }
+// No time passes in a test unless it waits, so without the pause two picks would be a double click.
+pub fn pick(tab: BrowserTab, name: Str) {
+  tab.click(css("svg .name", text: name))
+  wait(500ms)
+}
 
 pub fn open_with(names: [Str]) -> BrowserTab {
   tab = open_tab("/")

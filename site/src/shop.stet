@@ -3,6 +3,7 @@ import json { Json }
 import storage
 import ./customer/wording { Language }
 import ./estimate { estimate_for }
+import ./job { Job }
 import ./parts { Part }
 import ./suggestions { suggestions_for }
 import ./tariff { HourlyRate, Item, Percent, Price, Tariff }
@@ -32,6 +33,11 @@ pub live offers = @ticket.offers(@suggestions)
 pub fn start_new_ticket() { @saved_ticket.set(Ticket {}) }
 
 pub fn toggle(part: Part) { @saved_ticket.change(it => it.job = it.job.toggling(part)) }
+
+// A job that has been changed again since, as by another tab, is left alone.
+pub fn undo_toggle(part: Part, before: Job) {
+  @saved_ticket.change(it => if it.job == before.toggling(part) { it.job = before })
+}
 
 pub fn add(part: Part) { @saved_ticket.change(it => it.job = it.job.adding([part])) }
 

@@ -6,6 +6,7 @@ import ../seals { Seal }
 import ../shop
 import ./isometric { Shape }
 import ./layout { Piece, Place, base_shapes, base_shift, leaders, pieces, place_of }
+import ./picking
 
 // Until something is picked, every part shows its own metal.
 type Look = natural | worn | comes_off | would_come_off | stays
@@ -42,14 +43,14 @@ pub view Drawing(is_assembled: Bool) {
 
 view DrawnPart(piece: Piece) {
   live look = look_of(piece.part)
-  var was_seized = false
 
-  // A double click zooms, so its second click has to put back all that its first one took away.
-  fn toggle(is_second_click: Bool = false) {
-    restores_seizure = is_second_click and @was_seized
-    @was_seized = piece.part == :element and shop.job.is_element_seized
+  fn click(event: PointerEvent) {
+    picking.click(piece.part, event)
+    preview.end(piece.part)
+  }
+
+  fn toggle() {
     shop.toggle(piece.part)
-    if restores_seizure { shop.set_element_seized(true) }
     preview.end(piece.part)
   }
 
@@ -63,7 +64,7 @@ view DrawnPart(piece: Piece) {
     on.pointerleave={preview.end(piece.part)}
     on.focus={preview.start(piece.part)}
     on.blur={preview.end(piece.part)}
-    on.click={toggle(is_second_click: event.click_count == 2)}
+    on.click={click(event)}
     on.keydown.enter={toggle()}
     on.keydown.space.prevent={toggle()}
   >

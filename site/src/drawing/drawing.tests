@@ -1,5 +1,5 @@
 import json
-import test_tabs { css, wait }
+import test_tabs { BrowserTab, css, wait }
 import ../job { Job }
 import ../reading { enter_own_prices, open_with, pick, total }
 import ../ticket { Ticket }
@@ -98,40 +98,40 @@ test "zooming in on a seized element by a double tap leaves it seized" {
   expect total(tab) == "€286.09"
 }
 
-// Tags and rings come and go with the job, so the two halves of a press may hit different things.
-type Spot = name(Part) | tag(Part) | ring(Seal)
-
-fn Spot.place(self) -> (F64, F64) {
-  (x, y) = match self {
-    :ring(seal) => place_of(seal)
-    :name(part) | :tag(part) => pieces.filter(piece => piece.part == part)[0].label
+fn zoom_in_at(tab: BrowserTab, place: Place, is_finger: Bool) {
+  (x, y) = (F64(place.0), F64(place.1))
+  if is_finger {
+    // A finger never lands in quite the same place twice.
+    for slip in [0.0, 8.0] {
+      tab.finger_down(drawing, x, y + slip)
+      tab.finger_up()
+    }
+  } else {
+    tab.point_at(drawing, x, y)
+    tab.double_click(drawing)
   }
-
-  (F64(x), F64(if self is :tag(_) { y + 14 } else { y - 4 }))
 }
 
-test "zooming in anywhere, by mouse or finger, changes no estimate" (job: Job, spot: Spot) {
+// Tags and rings come and go with the job, so the two halves of a press may hit different things.
+test "zooming in on any name, tag or ring, by mouse or finger, changes no estimate" {
   set_time_limit(120s)
+  job = Job { worn: [:element], is_element_seized: true }
+  is_finger = each(false, true)
+  places = each(
+    pieces.map(piece => (piece.label.0, piece.label.1 - 4)),
+    pieces.map(piece => (piece.label.0, piece.label.1 + 14)),
+    Seal.all.map(place_of),
+  )
+
   tab = open_with([])
   tab.store(:local, "ticket", json.encode(Ticket { job }))
   estimate = css("#total, #repairs .title")
   before = tab.texts(estimate)
-  (x, y) = spot.place()
-  for is_finger in [false, true] {
-    if is_finger {
-      // A finger never lands in quite the same place twice.
-      for slip in [0.0, 8.0] {
-        tab.finger_down(drawing, x, y + slip)
-        tab.finger_up()
-      }
-    } else {
-      tab.point_at(drawing, x, y)
-      tab.double_click(drawing)
-    }
-
+  for place in places {
+    zoom_in_at(tab, place, is_finger)
     expect tab.is_enabled("Zoom out")
     expect tab.texts(estimate) == before
     tab.press_in("Pan and zoom the drawing", "0")
-    wait(1s)
+    wait(500ms)
   }
 }

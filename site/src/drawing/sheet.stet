@@ -7,12 +7,20 @@ import ../repairs { repair_of }
 import ../shop
 import ../suggestions { compare }
 import ./drawing { Drawing }
+import ./picking
 
 pub view DrawingSheet() {
   var is_assembled = false
 
   <section class="drawing-sheet light" aria-label="Drawing">
-    <Zoomable label="Pan and zoom the drawing"><Drawing is_assembled={@is_assembled}/></Zoomable>
+    <Zoomable
+      label="Pan and zoom the drawing"
+      on.pointerdown={picking.press(event)}
+      on.pointerup={picking.lift(event)}
+      on.pointercancel={picking.cancel(event)}
+    >
+      <Drawing is_assembled={@is_assembled}/>
+    </Zoomable>
     if preview.part is some(part) { <Caption part={part}/> }
     <footer>
       <ul aria-label="Key">
