@@ -135,3 +135,13 @@ test "zooming in on any name, tag or ring, by mouse or finger, changes no estima
     wait(500ms)
   }
 }
+
+test "holding Enter on a seized element takes it off the job, and doesn't put it back unseized" {
+  tab = open_with(["Heating element"])
+  tab.click("It’s seized, so the boiler comes out too")
+  tab.focus("Heating element")
+  tab.key_down("enter")
+  tab.key_repeat("enter")
+  tab.key_up("enter")
+  expect total(tab) == "€0.00"
+}
