@@ -116,3 +116,30 @@ test "random use breaks nothing" {
   set_time_limit(120s)
   open_with(["Heating element"]).run_random_steps(60)
 }
+
+test "a held key presses each control that changes the job once" {
+  set_time_limit(120s)
+  (control, key) = each(
+    ("Pump", "enter"),
+    ("Pump", "space"),
+    ("Gauge", "enter"),
+    ("Gauge", "space"),
+    ("Add: Pump", "enter"),
+    ("Leave out: Gauge", "enter"),
+    (seized, "space"),
+  )
+  tab = open_with(["Heating element", "Gauge"])
+  (ticket, before) = (tab.stored(:local, "ticket"), total(tab))
+  tab.press_in(control, key)
+  after_one_press = total(tab)
+  expect after_one_press != before
+
+  for repeats in 1..=2 {
+    tab.store(:local, "ticket", ticket)
+    tab.focus(control)
+    tab.key_down(key)
+    for _ in 0..repeats { tab.key_repeat(key) }
+    tab.key_up(key)
+    expect total(tab) == after_one_press
+  }
+}
