@@ -49,7 +49,8 @@ view DrawnPart(piece: Piece) {
     preview.end(piece.part)
   }
 
-  fn toggle() {
+  fn press_key(event: KeyEvent) {
+    if event.repeat { return }
     shop.toggle(piece.part)
     preview.end(piece.part)
   }
@@ -65,8 +66,8 @@ view DrawnPart(piece: Piece) {
     on.focus={preview.start(piece.part)}
     on.blur={preview.end(piece.part)}
     on.click={click(event)}
-    on.keydown.enter={toggle()}
-    on.keydown.space.prevent={toggle()}
+    on.keydown.enter={press_key(event)}
+    on.keydown.space.prevent={press_key(event)}
   >
     <Shifted shapes={piece.shapes} shift={piece.shift}/>
     <text class="name" x={piece.label.0} y={piece.label.1}>{piece.part.label}</text>
