@@ -1,4 +1,4 @@
-import test_tabs { css, open_blank_tab }
+import test_tabs { css, open_blank_tab, wait }
 import time
 import ../reading { enter_own_prices, lines, open_with, pick, show, total }
 
@@ -159,4 +159,15 @@ test "one customer's offers aren't carried over to the next" {
   pick(tab, "Heating element")
   show(tab, "Customer’s copy")
   expect tab.is_checked("Offer: Pump") and not tab.is_checked("Offer: Gauge")
+}
+
+test "a copy that's left open past midnight has the new day's date" {
+  // It's 23:00 here when the test's clock starts.
+  tab = open_blank_tab()
+  tab.set_time_zone("Pacific/Honolulu")
+  tab.visit("/")
+  tab.click(css("q", text: "It trips the power"))
+  show(tab, "Customer’s copy")
+  wait(61m)
+  expect tab.texts(css("#date")) == ["01/03/2027"]
 }
