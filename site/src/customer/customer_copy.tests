@@ -1,4 +1,4 @@
-import test_tabs { css, open_blank_tab, wait }
+import test_tabs { BrowserTab, css, open_blank_tab, wait }
 import time
 import ../reading { enter_own_prices, lines, open_with, pick, show, total }
 
@@ -140,13 +140,18 @@ test "the Italian copy makes the same promises, in Italian" {
     == ["Tutto adesso", "310,06 €", "Questa riparazione ora, il resto più avanti", "377,47 €"]
 }
 
-test "the copy is dated by the workshop's clock, and not in UTC" {
-  // The test's clock starts on 1 March at 09:00 UTC, when it's still February in this zone.
+fn open_copy_in(zone: Str) -> BrowserTab {
   tab = open_blank_tab()
-  tab.set_time_zone("Pacific/Honolulu")
+  tab.set_time_zone(zone)
   tab.visit("/")
   tab.click(css("q", text: "It trips the power"))
   show(tab, "Customer’s copy")
+  tab
+}
+
+test "the copy is dated by the workshop's clock, and not in UTC" {
+  // The test's clock starts on 1 March at 09:00 UTC, when it's still February in this zone.
+  tab = open_copy_in("Pacific/Honolulu")
   expect tab.texts(css("#date")) == ["28/02/2027"]
 }
 
@@ -163,11 +168,29 @@ test "one customer's offers aren't carried over to the next" {
 
 test "a copy that's left open past midnight has the new day's date" {
   // It's 23:00 here when the test's clock starts.
-  tab = open_blank_tab()
-  tab.set_time_zone("Pacific/Honolulu")
-  tab.visit("/")
-  tab.click(css("q", text: "It trips the power"))
-  show(tab, "Customer’s copy")
+  tab = open_copy_in("Pacific/Honolulu")
   wait(61m)
   expect tab.texts(css("#date")) == ["01/03/2027"]
+}
+
+test "a copy that has been left open prints just what a new one would" {
+  set_time_limit(120s)
+  is_hidden = each(false, true)
+  time_away = each(59m, 1h + 2s)
+  tab = open_copy_in("Pacific/Honolulu")
+  if is_hidden { tab.hide() }
+
+  // Meanwhile another tab changes the estimate and the prices.
+  tab.store(:local, "ticket", `{"job":{"worn":["pump"]},"customer":"Bar Sport"}`)
+  tab.store(:local, "workshop", `{"name":"Bassi","tariff":{"hourly_rate":6000}}`)
+  wait(time_away)
+  if is_hidden { tab.show() }
+  tab.set_printing(true)
+  printed = tab.texts(css(".paper"))
+  tab.set_printing(false)
+
+  tab.reload()
+  show(tab, "Customer’s copy")
+  tab.set_printing(true)
+  expect printed == tab.texts(css(".paper"))
 }
