@@ -34,6 +34,14 @@ pub view Paper(language: Language) {
 view Letterhead(language: Language) {
   var today = locale.local_date(Clock.now())
 
+  // One long sleep until midnight would end late if the computer slept too.
+  task keep_date {
+    loop {
+      await sleep(1s)
+      @today = locale.local_date(Clock.now())
+    }
+  }
+
   <header>
     <div>
       <h2>{language.say(:title)}</h2>
