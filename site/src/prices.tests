@@ -125,3 +125,11 @@ test "saved prices that can't be read aren't swapped for the list's in silence" 
 
   expect total_after(tab, rate, "60") == "€53.07" and not tab.is_visible(warning)
 }
+
+test "a rate that's typed just before a reload is kept" {
+  tab = open_with(["Shower screen"])
+  show(tab, "Prices")
+  tab.type(rate, "60")
+  tab.reload()
+  expect total(tab) == "€53.07"
+}
