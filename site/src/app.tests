@@ -143,3 +143,33 @@ test "a held key presses each control that changes the job once" {
     expect total(tab) == after_one_press
   }
 }
+
+type Leaving = reload | close | switch_app
+
+test "what's typed in any field is there next time, however the page is left" {
+  set_time_limit(120s)
+  (screen, field, typed) = each(
+    ("Customer’s copy", "Customer", "Bar Centrale"),
+    ("Customer’s copy", "Machine", "Aurora 61"),
+    ("Prices", "Workshop name", "Officina Bassi"),
+    ("Prices", "Address, phone and VAT number", "Via Roma 4"),
+    ("Prices", "Euros an hour, before VAT", "52.50"),
+    ("Prices", "VAT percent", "10"),
+    ("Prices", "Your price: Cup tray", "41.20"),
+  )
+  leaving = each(Leaving.all)
+  tab = open_with(["Pump"])
+  show(tab, screen)
+  tab.type(field, typed)
+  match leaving {
+    :reload => tab.reload()
+    :close => tab.close()
+
+    // A phone may then discard the page without telling it.
+    :switch_app => tab.hide()
+  }
+
+  next = open_tab("/")
+  show(next, screen)
+  expect next.value(field) == typed
+}
