@@ -27,20 +27,49 @@ view Settings() {
     </label>
     <label>
       "Euros an hour, before VAT"
-      <input
+      <NumberField
         inputmode="decimal"
-        value={typed_amount(shop.tariff.hourly_rate)}
-        on.change={enter_rate(value)}
+        text={typed_amount(shop.tariff.hourly_rate)}
+        on.enter={enter_rate(value)}
       />
     </label>
     <label>
       "VAT percent"
-      <input inputmode="numeric" value="{shop.tariff.vat_percent}" on.change={enter_vat(value)}/>
+      <NumberField
+        inputmode="numeric"
+        text="{shop.tariff.vat_percent}"
+        on.enter={enter_vat(value)}
+      />
     </label>
     <p class="muted">
       "These are kept in this browser, and apply to the estimate that’s open too."
     </p>
   </section>
+}
+
+// A half-typed number mustn't be charged, so an entry only counts once its field or the page is
+// left.
+view NumberField(text: Str, on.enter: Text, ...input) {
+  var typed: Text? = none
+
+  fn finish() {
+    if @typed.take() is some(entry) { on.enter(entry) }
+  }
+
+  task finish_as_page_is_left {
+    run while @typed is not none
+
+    await Window.wait_for(["pagehide", "visibilitychange"])
+    finish()
+  }
+
+  <input
+    value={@typed else text}
+    on.input={@typed = value}
+    on.change={finish()}
+    on.blur={finish()}
+    ...
+  />
 }
 
 fn enter_rate(typed: Str) {
@@ -97,12 +126,12 @@ view PriceList() {
 view OwnPrice(item: Item) {
   price = shop.tariff.own_prices.get(item).map(cents => typed_amount(cents)) else ""
 
-  <input
+  <NumberField
     class="own-price"
     inputmode="decimal"
     aria-label="Your price: {item.label()}"
-    value={price}
-    on.change={enter_price(item, value)}
+    text={price}
+    on.enter={enter_price(item, value)}
   />
 }
 

@@ -133,3 +133,11 @@ test "a rate that's typed just before a reload is kept" {
   tab.reload()
   expect total(tab) == "€53.07"
 }
+
+test "a bad price that's typed just before a reload isn't kept, and nor is its first part" {
+  tab = open_with(["Shower screen"])
+  show(tab, "Prices")
+  tab.type("Your price: Shower screen", "20000")
+  tab.reload()
+  expect total(tab) == "€43.31"
+}
