@@ -75,11 +75,15 @@ test "two open tabs that take turns lose none of each other's changes" {
   expect total(first) == "€315.70" and total(second) == "€315.70"
 }
 
-test "a saved job that makes no sense is set aside" {
+test "a saved job that makes no sense is set aside, and the page says so" {
   tab = open_with(["Pump"])
   tab.store(:local, "ticket", `{"job":{"worn":["pump"],"is_element_seized":true}}`)
   tab.reload()
   expect total(tab) == "€0.00"
+  expect tab.count(css(".alert"), showing: "estimate") == 1
+
+  pick(tab, "Pump")
+  expect total(tab) == "€134.51" and tab.count(css(".alert")) == 0
 }
 
 test "a new estimate asks first, and clears the job and the customer but not the prices" {

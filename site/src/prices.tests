@@ -141,3 +141,11 @@ test "a bad price that's typed just before a reload isn't kept, and nor is its f
   tab.reload()
   expect total(tab) == "€43.31"
 }
+
+test "choosing the copy's language doesn't end the warning that the prices were lost" {
+  tab = open_with(["Shower screen"])
+  tab.store(:local, "workshop", `{"tariff":{"hourly_rate":6000,"vat_percent":122}}`)
+  show(tab, "Customer’s copy")
+  tab.click("Italiano")
+  expect tab.count(css(".alert"), showing: "prices") == 1
+}
