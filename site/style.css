@@ -28,7 +28,7 @@
 .masthead h1 svg { color: var(--primary-text); }
 .masthead > button { margin-inline-start: auto; border: 1px solid var(--border); background: var(--card); }
 .masthead [role=tablist] { margin: 0; border: 0; box-shadow: none; }
-main > .alert { margin: 0 0 0.75rem; }
+main > .alert { display: flex; flex-wrap: wrap; align-items: center; justify-content: space-between; gap: 0.5rem 1rem; margin: 0 0 0.75rem; }
 main > [role=tabpanel] { margin: 0; padding: 0; }
 
 @media (max-width: 48rem) {

@@ -52,11 +52,7 @@ view Page() {
     </button>
   </header>
   <main>
-    if shop.are_prices_unreadable {
-      <p class="alert warning" role="alert">
-        "Your saved prices couldn’t be read, so these are the list prices. Enter yours under Prices."
-      </p>
-    }
+    <Losses/>
     <tabs.Panel id="screens">
       match @screen {
         :bench => <Bench/>
@@ -68,4 +64,18 @@ view Page() {
   <dialog.ConfirmDialog/>
   <toasts.ToastList/>
   <tooltips.Tooltips/>
+}
+
+view Losses() {
+  if shop.were_prices_lost {
+    <p class="alert warning" role="alert">
+      "Your saved prices couldn’t be read, and went back to the list’s. Enter yours under Prices."
+      <button class="small" on.click={shop.confirm_prices()}>"I’ve checked my prices"</button>
+    </p>
+  }
+  if shop.was_ticket_lost {
+    <p class="alert warning" role="alert">
+      "Your saved estimate couldn’t be read. Pick its repairs and enter its customer again."
+    </p>
+  }
 }

@@ -109,7 +109,7 @@ test "the parts list and the suggestions follow the workshop's own prices" {
 
 test "saved prices that can't be read aren't swapped for the list's in silence" {
   warning =
-    "Your saved prices couldn’t be read, so these are the list prices. Enter yours under Prices."
+    "Your saved prices couldn’t be read, and went back to the list’s. Enter yours under Prices."
   tab = open_with(["Shower screen"])
   expect not tab.is_visible(warning)
   tab.store(:local, "workshop", `{"tariff":{"hourly_rate":6000,"vat_percent":122}}`)
@@ -123,7 +123,11 @@ test "saved prices that can't be read aren't swapped for the list's in silence" 
   expect not tab.is_visible(warning)
   tab.set_printing(false)
 
-  expect total_after(tab, rate, "60") == "€53.07" and not tab.is_visible(warning)
+  expect total_after(tab, rate, "60") == "€53.07" and tab.is_visible(warning)
+  tab.click("I’ve checked my prices")
+  tab.reload()
+  expect total(tab) == "€53.07" and not tab.is_visible(warning)
+  expect tab.stored(:local, "workshop.unread") is not none
 }
 
 test "a rate that's typed just before a reload is kept" {

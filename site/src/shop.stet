@@ -14,6 +14,8 @@ pub data Workshop {
   address: Text = "",
   tariff: Tariff = Tariff {},
   language: Language = :english,
+  // These settings took the place of some that couldn't be read, and haven't been checked since.
+  needs_checking: Bool = false,
 }
 
 pub Workshop is Json
@@ -24,7 +26,8 @@ live saved_ticket = storage.slot("ticket", Ticket {})
 pub live ticket = @saved_ticket.value
 pub live job = @ticket.job
 pub live workshop = @saved_workshop.value
-pub live are_prices_unreadable = @saved_workshop.is_unreadable
+pub live was_ticket_lost = @saved_ticket.is_unreadable
+pub live were_prices_lost = @saved_workshop.is_unreadable or @workshop.needs_checking
 pub live tariff = @workshop.tariff
 pub live estimate = estimate_for(@job, @tariff)
 pub live suggestions = suggestions_for(@job, @tariff)
@@ -55,20 +58,27 @@ pub fn set_offered(part: Part, is_offered: Bool) {
   @saved_ticket.change(it => it.offer_choices[part] = is_offered)
 }
 
-pub fn set_workshop_name(name: Str) { @saved_workshop.change(it => it.name = name) }
-
-pub fn set_address(address: Str) { @saved_workshop.change(it => it.address = address) }
-
-pub fn set_hourly_rate(rate: HourlyRate) {
-  @saved_workshop.change(it => it.tariff.hourly_rate = rate)
+// Any save makes the slot readable again, so it has to record that the prices were lost.
+fn change_workshop(make_change: pure fn(edit Workshop)) {
+  is_unreadable = @saved_workshop.is_unreadable
+  @saved_workshop.change(it => {
+    if is_unreadable { it.needs_checking = true }
+    make_change(edit it)
+  })
 }
 
-pub fn set_vat(percent: Percent) {
-  @saved_workshop.change(it => it.tariff.vat_percent = percent)
-}
+pub fn confirm_prices() { change_workshop(it => it.needs_checking = false) }
+
+pub fn set_workshop_name(name: Str) { change_workshop(it => it.name = name) }
+
+pub fn set_address(address: Str) { change_workshop(it => it.address = address) }
+
+pub fn set_hourly_rate(rate: HourlyRate) { change_workshop(it => it.tariff.hourly_rate = rate) }
+
+pub fn set_vat(percent: Percent) { change_workshop(it => it.tariff.vat_percent = percent) }
 
 pub fn set_price(item: Item, price: Price?) {
-  @saved_workshop.change(it => it.tariff.set_price(item, price))
+  change_workshop(it => it.tariff.set_price(item, price))
 }
 
-pub fn set_language(language: Language) { @saved_workshop.change(it => it.language = language) }
+pub fn set_language(language: Language) { change_workshop(it => it.language = language) }
