@@ -1,5 +1,5 @@
 import json
-import test_tabs { BrowserTab, css, wait }
+import test_tabs { BrowserTab, css, role, wait }
 import ../job { Job }
 import ../reading { enter_own_prices, open_with, pick, total }
 import ../ticket { Ticket }
@@ -144,4 +144,12 @@ test "holding Enter on a seized element takes it off the job, and doesn't put it
   tab.key_repeat("enter")
   tab.key_up("enter")
   expect total(tab) == "€0.00"
+}
+
+test "a part that was under the pointer when the bench was left isn't previewed on coming back" {
+  tab = open_with([])
+  tab.hover(css("svg .name", text: "Pump"))
+  tab.press_in(role(:tab, "Bench"), "right")
+  tab.click("Pick the worn parts")
+  expect tab.texts(css(".caption strong")).is_empty()
 }
