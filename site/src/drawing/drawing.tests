@@ -153,3 +153,18 @@ test "a part that was under the pointer when the bench was left isn't previewed 
   tab.click("Pick the worn parts")
   expect tab.texts(css(".caption strong")).is_empty()
 }
+
+test "the bench comes back showing just the job, whatever was being previewed" {
+  set_time_limit(120s)
+  is_pointed_at = each(true, false)
+  key = each("right", "end")
+  tab = open_with(["Gauge"])
+  marks = css(".caption, .would_come_off, .comes_off, svg .worn")
+  at_rest = tab.texts(marks)
+  if is_pointed_at { tab.hover(css("svg .name", text: "Boiler")) } else { tab.focus("Boiler") }
+  expect tab.texts(marks) != at_rest
+
+  tab.press_in(role(:tab, "Bench"), key)
+  tab.click(role(:tab, "Bench"))
+  expect tab.texts(marks) == at_rest
+}
