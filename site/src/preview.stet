@@ -17,3 +17,5 @@ pub fn start(pointed: Part) { @part = pointed }
 pub fn end(left: Part) {
   if @part == left { @part = none }
 }
+
+pub fn clear() { @part = none }

@@ -12,6 +12,9 @@ import ./picking
 pub view DrawingSheet() {
   var is_assembled = false
 
+  // If the last sheet went while the pointer was on a part, that part never heard it leave.
+  task forget_old_preview { preview.clear() }
+
   <section class="drawing-sheet light" aria-label="Drawing">
     <Zoomable
       label="Pan and zoom the drawing"
