@@ -24,6 +24,7 @@ pub fn Job.adding(self, parts: [Part]) -> Job {
 }
 
 pub fn Job.dropping(self, part: Part) -> Job {
+  claim never panics
   claim every other: Part {
     result.worn.has(other) == (@worn.has(other) and other != part)
   }
@@ -38,6 +39,7 @@ pub fn Job.dropping(self, part: Part) -> Job {
 
 // What a click on a part does.
 pub fn Job.toggling(self, part: Part) -> Job {
+  claim never panics
   claim every other: Part {
     result.worn.has(other) == (@worn.has(other) != (other == part))
   }
@@ -49,6 +51,7 @@ pub fn Job.toggling(self, part: Part) -> Job {
 
 // An element can only be found seized by someone who is replacing it.
 pub fn Job.with_element_seized(self, is_seized: Bool) -> Job {
+  claim never panics
   claim result.worn == @worn
   claim if @worn.has(:element) { result.is_element_seized == is_seized }
 

@@ -17,6 +17,13 @@ pub data Ticket {
 
 pub Ticket is Json
 
+spec fn is_best_first(suggestions: [Suggestion]) -> Bool {
+  every at in 1..suggestions.size {
+    suggestions[at - 1].price.later - suggestions[at - 1].price.now
+      >= suggestions[at].price.later - suggestions[at].price.now
+  }
+}
+
 pub fn Ticket.offers(self, best_first: [Suggestion]) -> List<Suggestion> {
   claim every offer in result {
     best_first.has(offer) and @offer_choices.get(offer.part) != false
@@ -28,6 +35,10 @@ pub fn Ticket.offers(self, best_first: [Suggestion]) -> List<Suggestion> {
       best_first[rank] == suggestion and (@offer_choices.get(suggestion.part) else (rank < 3))
     }
   }
+
+  // No job is on the copy twice, and they stay in order, with the biggest saving first.
+  claim if best_first.all_distinct(it => it.part) { result.all_distinct(it => it.part) }
+  claim if is_best_first(best_first) { is_best_first(result) }
 
   var offers = List<Suggestion>()
   for rank, suggestion in best_first {
