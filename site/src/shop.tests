@@ -1,5 +1,6 @@
+import json
 import test_tabs { BrowserTab, css }
-import ./reading { open_with, show, total }
+import ./reading { open_with, pick, show, total }
 
 with test_tabs
 
@@ -45,4 +46,73 @@ test "no one setting ends the warning that the prices were lost, since the rest 
   expect warnings(tab) == 1
   tab.reload()
   expect warnings(tab) == 1
+}
+
+fn expect_saved(tab: BrowserTab, open: Ticket, settings: Workshop) {
+  expect tab.stored(:local, "ticket") == json.encode(open)
+  expect tab.stored(:local, "workshop") == json.encode(settings)
+}
+
+// Every field begins away from its default, so a change that reset one would show.
+test "each control changes its own part of what's saved, and keeps the rest" {
+  set_time_limit(120s)
+  var open = Ticket {
+    job: Job { worn: [:element], is_element_seized: true },
+    customer: "Bar Sport",
+    machine: "Aurora",
+  }
+
+  open.offer_choices[:pump] = false
+  var settings = Workshop {
+    name: "Bassi",
+    address: "Roma",
+    tariff: Tariff { hourly_rate: 6000, vat_percent: 10 },
+    language: :italian,
+    needs_checking: true,
+  }
+
+  settings.tariff.own_prices[:spare(:pump)] = 5000
+  tab = open_with([])
+  tab.store(:local, "ticket", json.encode(open))
+  tab.store(:local, "workshop", json.encode(settings))
+
+  pick(tab, "Gauge")
+  tab.click("Add: Fill valve")
+  tab.click("Leave out: Gauge")
+  tab.double_click(css("svg .name", text: "Pump"))
+  open.job.worn = [:fill_valve, :element]
+  expect_saved(tab, open, settings)
+
+  show(tab, "Prices")
+  tab.type("Your price: Cup tray", "40")
+  tab.type("VAT percent", "4")
+  tab.type("Euros an hour, before VAT", "50")
+  tab.type("Workshop name", "Neri")
+  settings.tariff.own_prices[:spare(:cup_tray)] = 4000
+  settings.tariff.vat_percent = 4
+  settings.tariff.hourly_rate = 5000
+  settings.name = "Neri"
+  expect_saved(tab, open, settings)
+
+  tab.type("Address, phone and VAT number", "Bari")
+  show(tab, "Customer’s copy")
+  tab.click("Offer: Gauge")
+  tab.type("Customer", "Lido")
+  settings.address = "Bari"
+  open.offer_choices[:gauge] = true
+  open.customer = "Lido"
+  expect_saved(tab, open, settings)
+
+  tab.type("Machine", "Stella")
+  tab.click("I’ve checked my prices")
+  open.machine = "Stella"
+  settings.needs_checking = false
+  expect_saved(tab, open, settings)
+
+  tab.click("English")
+  show(tab, "Bench")
+  tab.click("It’s seized, so the boiler comes out too")
+  settings.language = :english
+  open.job.is_element_seized = false
+  expect_saved(tab, open, settings)
 }
