@@ -19,6 +19,19 @@ There's no server. Your prices and the one open estimate are kept in the browser
 It needs Node 22.15 or later, and its tests need Chromium. It's written in Stet, whose pages are
 experimental, and has only been tried in Chromium.
 
+## Questions for the owner
+
+- **Should the copy show a saving for each offer?** Each assumes a return visit of its own, so they
+  don't add up. For a heating element, three that come to €186.98 save €67.41 together, as the last
+  row says. The copy could show only that one.
+- **Should every visit pay for draining and testing?** Even a new drip tray pays those 20 minutes.
+  They're also in every price for later, and count as labor that's already covered. They could be
+  charged only when a sealed joint is opened.
+- **Can the boiler come out with the gauge still on, and the pump with the fill valve?** The page
+  charges the seal between them, but no time for the other part. If they can't, it quotes too little.
+- **Is one estimate in one browser enough?** There's no history or backup, and a browser that's killed
+  can lose the last minute's changes.
+
 ## The rules that it keeps
 
 These are **proved** of the calculations, for every choice of parts and all prices that can be entered.
@@ -35,13 +48,14 @@ These are **proved** of the calculations, for every choice of parts and all pric
 | An item's own price is used in place of the list's, and setting it changes no other price. | tariff.stet |
 | The extra price of a job, or of several together, is exactly what the total rises by when they're added, in any order. The price later is what they would be quoted alone. | suggestions.stet, fairness.stet |
 | Adding repairs to a job never lowers its total, and never costs more than returning for them. | fairness.stet |
-| The jobs suggested are just those that meet the rule below, once each, with the biggest saving first. The first three are offered, unless the mechanic chooses otherwise. | suggestions.stet, ticket.stet |
-| Working out an estimate, a comparison or the suggestions never overflows or panics. | estimate.stet, suggestions.stet |
+| The jobs suggested are just those that meet the rule below, once each, with the biggest saving first. The first three are offered, unless the mechanic chooses otherwise, once each and in that order. | suggestions.stet, ticket.stet |
+| Changing a job, or working out an estimate, a comparison or the suggestions, never overflows or panics. | job.stet, estimate.stet, suggestions.stet |
 
-One thing is proved of the page itself, in app.stet: no handler starts a new estimate until a dialog
-has been answered yes. That relies on Stet's experimental model of how a page runs.
+One thing is proved of the page itself, in app.stet: no handler calls `start_new_ticket` until a
+dialog has been answered yes. That relies on Stet's experimental model of how a page runs. That no
+other control clears any of the estimate is only tested.
 
-The proofs stop in three places, and what's beyond them is only **tested**.
+The proofs stop in four places, and what's beyond them is only **tested**.
 
 - **The machine's tables.** The proofs take the times, list prices, blockers, seals, which parts wear
   and the visit's 20 minutes as given. repairs.tests has what comes off, the minutes and the prices
@@ -50,7 +64,9 @@ The proofs stop in three places, and what's beyond them is only **tested**.
   job and the workshop's own prices, or shows their answers in the right place. That includes adding
   up the copy's two closing totals. Tests read them back, at list prices and at a workshop's own,
   against figures worked out by hand and against the plain model in model.tests.
-- **Typing and saving.** Tests cover reading a typed price, refusing a bad one, reloads and two tabs.
+- **Picking in the drawing.** Tests cover clicks, taps, held keys, and zooming without changing the job.
+- **Typing and saving.** Tests cover reading a typed price, refusing a bad one, leaving the page in
+  the middle of an entry, damaged data and two tabs.
 
 These are **checked as the page runs**: that a rate, a price or a VAT rate is within its limits, when
 it's typed or loaded, and that a saved job has no seized element unless the element is worn.
@@ -71,14 +87,17 @@ speaker has checked the Italian.
 - An extra price includes VAT and its rounding, so it can move by a cent as the estimate changes.
 - A rate is from 1 to 1000 euros, a price from 0 to 10000, and VAT a whole number from 0 to 100. Any
   other entry is refused with the reason, and its field goes back to the value that's in use. An
-  emptied price goes back to the list's.
-- If the saved prices can't be read, the list's are used, and the page says so until the workshop's
-  settings are next changed. A saved estimate that can't be read is set aside.
+  emptied price goes back to the list's. An entry counts at Enter, or when its field or the page is left.
+- A double click or tap that zooms the drawing leaves the job as it was.
+- The copy has today's date by the workshop's clock, and not the date that the estimate was begun.
+- If the saved prices can't be read, the list's are used, and the page says so until the mechanic
+  presses "I’ve checked my prices". A saved estimate that can't be read is set aside, and the page
+  says so until a repair is picked.
 
 ## Stet's parts
 
-The page uses the starter's look, data_table, zoomable, tabs, combobox, dialog, toasts, tooltips and
-icons. It leaves out these:
+The page uses the starter's look, data_table, zoomable, gestures, tabs, combobox, dialog, toasts,
+tooltips and icons. It leaves out these:
 
 - **MultiSelect,** since the repairs are a list with a switch in it, and not chips.
 - **extra/tree_view,** since a part can be in the way of several others, and a tree would repeat it.
