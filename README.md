@@ -10,7 +10,8 @@ dismantling once, and shows which other jobs have become cheap.
   compares doing them now with returning later.
 - **Prices.** Enter your letterhead, hourly rate, VAT and the prices of spares and seals.
 
-There's no server. Your prices and the one open estimate are kept in the browser.
+There's no server. Your prices and the one open estimate are kept in one browser. There's no history
+or backup, and a browser that's killed can lose the last minute's changes.
 
     stet run --watch    # serves the page, and prints its address
     stet release        # writes the site to site/dist
@@ -18,19 +19,6 @@ There's no server. Your prices and the one open estimate are kept in the browser
 
 It needs Node 22.15 or later, and its tests need Chromium. It's written in Stet, whose pages are
 experimental, and has only been tried in Chromium.
-
-## Questions for the owner
-
-- **Should the copy show a saving for each offer?** Each assumes a return visit of its own, so they
-  don't add up. For a heating element, three that come to €186.98 save €67.41 together, as the last
-  row says. The copy could show only that one.
-- **Should every visit pay for draining and testing?** Even a new drip tray pays those 20 minutes.
-  They're also in every price for later, and count as labor that's already covered. They could be
-  charged only when a sealed joint is opened.
-- **Can the boiler come out with the gauge still on, and the pump with the fill valve?** The page
-  charges the seal between them, but no time for the other part. If they can't, it quotes too little.
-- **Is one estimate in one browser enough?** There's no history or backup, and a browser that's killed
-  can lose the last minute's changes.
 
 ## The rules that it keeps
 
@@ -78,12 +66,23 @@ speaker has checked the Italian.
 
 ## Where the brief was silent
 
+- A job opens the water circuit if it spoils any seal other than the portafilter gasket. It then pays
+  20 minutes, once, for "Drain, refill and test". Any other job pays 5 for "Switch on and test". With
+  nothing picked, nothing is charged. A return visit is priced by the same rule, from its own repairs.
+- The boiler comes out with the gauge on, and the pump with the fill valve on. Undoing that joint is
+  part of the boiler's or the pump's own time, and its seal is charged.
 - A job is suggested if its part wears with age, it shares some dismantling with the estimate, and
   at least half of its labor is already covered. Panels and pipes can be picked, but aren't suggested.
-- Every visit has 20 minutes for draining and testing, so a return pays for that again.
-- The copy offers the three biggest savings, unless the mechanic chooses otherwise.
-- Several offers are compared with a single return visit that does them all, at today's prices. So
-  their saving together is usually less than the sum of their savings.
+- Suggestions go by their price now as a whole percent of their price later, rounded down, lowest
+  first. Ties go to the lower price now, and then to the part that's earlier in the working order.
+  The bench, "Jobs to offer" and the copy all use that order.
+- The copy offers the first three, unless the mechanic chooses otherwise. "Jobs to offer" shows each
+  one's extra price. A tick that was set or cleared by hand is kept, in a saved estimate too, and
+  counts whenever that job is suggested.
+- Each offer's Later price is for a visit of its own, and the copy says so. Several offers are also
+  compared together with a single return visit that does them all, at today's prices.
+- The copy shows one saving, which is the difference between its two closing totals. With no offers
+  it has no closing totals and no saving.
 - An extra price includes VAT and its rounding, so it can move by a cent as the estimate changes.
 - A rate is from 1 to 1000 euros, a price from 0 to 10000, and VAT a whole number from 0 to 100. Any
   other entry is refused with the reason, and its field goes back to the value that's in use. An
