@@ -100,7 +100,7 @@ test "a new estimate asks first, and clears the job and the customer but not the
   tab.click("Clear it")
   expect total(tab) == "€0.00" and tab.is_disabled("New estimate")
   pick(tab, "Shower screen")
-  expect total(tab) == "€35.50"
+  expect total(tab) == "€24.25"
   show(tab, "Customer’s copy")
   expect tab.value("Customer") == ""
 }

@@ -7,7 +7,7 @@ import ./parts { Part }
 import ./repairs { repair_of }
 import ./suggestions { compare }
 import ./tariff { Item, Tariff }
-import ./work { Work, each_removal_once, each_repair_once, visit_minutes, work_for }
+import ./work { FinalTest, Work, each_removal_once, each_repair_once, work_for }
 
 pub proof fn now_is_never_dearer(job: Job, more: [Part], tariff: Tariff) {
   claim if compare(job, more, tariff) returns price { 0 <= price.now <= price.later }
@@ -47,10 +47,15 @@ spec fn is_union(both: Job, first: Job, second: Job) -> Bool {
 
 spec fn is_nothing(work: Work) -> Bool { work.minutes == 0 and work.items.is_empty() }
 
-// Doing both takes all that the first does, and no more than the two visits, less one final test.
-// If either has nothing to do, there's only one visit anyway.
+// Doing both takes all that the first does, and no more than the two visits, less the shorter kind
+// of final test. If either has nothing to do, there's only one visit anyway.
 spec fn is_shared(both: Work, first: Work, second: Work) -> Bool {
-  saved = if is_nothing(first) or is_nothing(second) { 0 } else { visit_minutes }
+  saved = if is_nothing(first) or is_nothing(second) {
+    0
+  } else {
+    Int(FinalTest.switched_on.minutes)
+  }
+
   0 <= first.minutes <= both.minutes <= first.minutes + second.minutes - saved
     and first.items.all_distinct(item => item)
     and both.items.all_distinct(item => item)

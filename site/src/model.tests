@@ -28,7 +28,7 @@ fn rounded(amount: Int, per: Int) -> Int {
 fn bill(job: Job, tariff: Tariff, more: List<Part> = []) -> Bill {
   worn = Part.all.filter(part => job.worn.has(part) or more.has(part))
   var removed = List<Part>(), parts = List<(Text, Int)>()
-  var minutes = if worn.is_empty() { 0 } else { 20 }
+  var minutes = 0, is_drained = false
   for part in worn {
     repair = repair_of(part)
     take_off(part, edit removed)
@@ -47,8 +47,10 @@ fn bill(job: Job, tariff: Tariff, more: List<Part> = []) -> Bill {
   for seal in Seal.all {
     if not seal.disturbed_by.any(part => removed.has(part)) { continue }
     parts.push((seal.label, tariff.own_prices.get(:seal(seal)) else seal.cents))
+    if seal.label != "Portafilter gasket" { is_drained = true }
   }
 
+  if is_drained { minutes += 20 } else if not worn.is_empty() { minutes += 5 }
   net = rounded(minutes * tariff.hourly_rate, 60) + parts.sum(line => line.1)
   removed.sort_by(part => Int(part))
   Bill { removed, minutes, parts, total: rounded(net * (100 + tariff.vat_percent), 100) }

@@ -81,12 +81,19 @@ test "each repair takes off just the parts that it should" {
   expect removed.sorted() == expected.sorted()
 }
 
+// The repairs that leave the water circuit closed.
+const dry: [Part] = [
+  :cup_tray, :drip_tray, :tank, :left_panel, :right_panel, :back_panel, :shower_screen, :thermostat,
+  :control_box,
+]
+
 test "each repair has its own time and price" {
   part = each(Part.all)
   (dismantling, bench, spare, seals) = figures(part)
   estimate = estimate_for(Job { worn: [part] }, Tariff {})
   expect repair_of(part).minutes == bench and repair_of(part).cents == spare
-  expect estimate.work.minutes == 20 + dismantling + bench
+  final_test = if dry.has(part) { 5 } else { 20 }
+  expect estimate.work.minutes == dismantling + bench + final_test
   expect estimate.parts == spare + seals
 }
 

@@ -18,13 +18,26 @@ test "two more repairs share their O-ring now, and their dismantling later" {
 
 test "the biggest saving comes first, and a panel or a pipe is never suggested" {
   expect suggested(element) == [
-    :fill_valve, :pump, :control_box, :water_tap, :thermostat, :gauge, :pressurestat, :steam_tap,
+    :fill_valve, :pump, :water_tap, :control_box, :gauge, :pressurestat, :steam_tap, :thermostat,
     :safety_valve, :vacuum_valve, :level_probe,
   ]
 }
 
 test "a repair that shares only the final test isn't nearby" {
   expect suggested(Job { worn: [:shower_screen] }).is_empty()
+}
+
+test "a tray doesn't make the boiler's fittings cheap, since they'd add the draining" {
+  expect suggested(Job { worn: [each(Part.cup_tray, :drip_tray)] }).is_empty()
+}
+
+test "a return visit is drained only if its own repairs call for it" {
+  // The element's visit is drained, but the thermostat's takes 22 + 2 + 5 minutes.
+  expect compare(element, [:thermostat], Tariff {}) == Comparison { now: 1281, later: 3752 }
+
+  // The pressurestat turns a test of 5 minutes into one of 20, and would need the 20 later too.
+  expect compare(Job { worn: [:thermostat] }, [:pressurestat], Tariff {})
+    == Comparison { now: 12554 - 3752, later: 10632 }
 }
 
 test "descaling becomes cheap once the boiler has to come out" {

@@ -5,10 +5,19 @@ import ./repairs { repair_of }
 import ./seals { Seal, seals_for }
 import ./tariff { Item }
 
-// Each visit begins with draining the machine and ends with a test under pressure.
-pub const visit_minutes = 20
+// Each visit ends with one of these. The machine is only drained if its water circuit is opened.
+pub table FinalTest | label: Str               | minutes: u8 {
+  drained           | "Drain, refill and test" | 20
+  switched_on       | "Switch on and test"     | 5
+}
 
-pub data Work { repairs: List<Part>, removals: List<Part>, items: List<Item>, minutes: Int }
+pub data Work {
+  repairs: List<Part>,
+  removals: List<Part>,
+  items: List<Item>,
+  final_test: FinalTest?,
+  minutes: Int,
+}
 
 // These two go through the machine part by part, so they can't count anything twice.
 pub spec fn each_removal_once(removals: [Part]) -> Int {
@@ -17,6 +26,11 @@ pub spec fn each_removal_once(removals: [Part]) -> Int {
 
 pub spec fn each_repair_once(worn: [Part]) -> Int {
   Part.all.sum(part => if worn.has(part) { Int(repair_of(part).minutes) } else { 0 })
+}
+
+// The portafilter gasket is the only seal that's outside the water circuit.
+pub spec fn opens_water_circuit(items: [Item]) -> Bool {
+  any seal: Seal { seal != :group_gasket and items.has(:seal(seal)) }
 }
 
 pub fn work_for(job: Job) -> Work {
@@ -39,7 +53,11 @@ pub fn work_for(job: Job) -> Work {
   claim result.minutes
     == each_removal_once(result.removals)
       + each_repair_once(job.worn)
-      + (if job.worn.is_empty() { 0 } else { visit_minutes })
+      + (if result.final_test is some(final_test) { Int(final_test.minutes) } else { 0 })
+
+  // A visit has one final test, and pays for draining just when it opens the water circuit.
+  claim (result.final_test is none) == job.worn.is_empty()
+  claim (result.final_test == FinalTest.drained) == opens_water_circuit(result.items)
 
   // The parts list has each disturbed seal and each worn part's spare, once, and nothing else.
   claim every seal: Seal {
@@ -57,9 +75,14 @@ pub fn work_for(job: Job) -> Work {
 
   repairs = in_working_order(job.worn)
   removals = job.removals()
-  visit = if job.worn.is_empty() { 0 } else { visit_minutes }
-  minutes = visit + dismantling_minutes(removals) + bench_minutes(job.worn)
-  Work { repairs, removals, items: parts_list(repairs, seals_for(removals)), minutes }
+  seals = seals_for(removals)
+  final_test = if job.worn.is_empty() { none } else { some(final_test_after(seals)) }
+  minutes = dismantling_minutes(removals) + bench_minutes(job.worn) + (final_test?.minutes else 0)
+  Work { repairs, removals, items: parts_list(repairs, seals), final_test, minutes }
+}
+
+fn final_test_after(spoiled: [Seal]) -> FinalTest {
+  if spoiled.any(seal => seal != :group_gasket) { :drained } else { :switched_on }
 }
 
 fn in_working_order(parts: [Part]) -> List<Part> {

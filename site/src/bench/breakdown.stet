@@ -5,13 +5,13 @@ import ../parts { Part }
 import ../repairs { repair_of }
 import ../shop
 import ../tariff { Item }
-import ../work { visit_minutes }
 
 pub view Labor() {
   work = shop.estimate.work
   repairs = work.repairs.filter(part => repair_of(part).minutes > 0)
-  visit = Line { title: "Drain, refill and test", amount: "{visit_minutes}" }
-  lines = work.removals.map(part => removal_line(part)) + repairs.map(repair_line) + [visit]
+  final_test = work.final_test else return
+  testing = Line { title: final_test.label, amount: "{final_test.minutes}" }
+  lines = work.removals.map(part => removal_line(part)) + repairs.map(repair_line) + [testing]
 
   <p class="muted">"Take these off from the top down, and refit them in reverse."</p>
   <Lines id="labor" label="Work" amount_label="Minutes" lines={lines}/>

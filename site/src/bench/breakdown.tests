@@ -1,6 +1,6 @@
 import test_tabs { css }
 import ../parts { Part }
-import ../reading { lines, open_with, show }
+import ../reading { lines, open_with, pick, show, total }
 
 with test_tabs
 
@@ -14,6 +14,39 @@ test "what two repairs share is listed once, and the minutes add up" {
   expect tab.texts(css("#labor .note"))[..3]
     == ["3 off, 3 on, once for 2 repairs", "4 off, 5 on, once for 2 repairs", "5 off, 6 on"]
   expect tab.is_visible("Labor, 1 h 25 min")
+}
+
+test "draining comes and goes with the repair that opens the water circuit" {
+  tab = open_with(["Thermostat"])
+  show(tab, "Comes off")
+  closed: List<Text> = [
+    "Cup tray: 6",
+    "Right panel: 9",
+    "Thermostat: 7",
+    "Replace the thermostat: 2",
+    "Switch on and test: 5",
+  ]
+  expect lines(tab, "labor") == closed
+  expect tab.is_visible("Labor, 29 min") and total(tab) == "€37.52"
+
+  pick(tab, "Pressurestat")
+  expect lines(tab, "labor") == [
+    "Cup tray: 6", "Right panel: 9", "Thermostat: 7", "Pressurestat: 14",
+    "Replace the thermostat: 2", "Replace the pressurestat: 10", "Drain, refill and test: 20",
+  ]
+  expect tab.is_visible("Labor, 1 h 08 min") and total(tab) == "€125.54"
+
+  tab.click("Leave out: Pressurestat")
+  expect lines(tab, "labor") == closed and total(tab) == "€37.52"
+}
+
+test "a new portafilter gasket doesn't call for draining" {
+  tab = open_with(["Shower screen"])
+  show(tab, "Parts")
+  expect lines(tab, "parts") == ["Shower screen: €7.00", "Portafilter gasket: €4.50"]
+  show(tab, "Comes off")
+  expect lines(tab, "labor")
+    == ["Drip tray: 2", "Shower screen: 6", "Replace the shower screen: 4", "Switch on and test: 5"]
 }
 
 test "the parts list has the spares, and the seals of pipes that were only in the way" {

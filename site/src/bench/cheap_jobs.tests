@@ -26,7 +26,9 @@ test "a suggestion shows its price now and later, in the list and on the drawing
 }
 
 test "each suggestion that's added raises the total by just what it showed" {
-  tab = open_with(["Vacuum valve"])
+  set_time_limit(120s)
+  (first, jobs) = each(("Vacuum valve", 4), ("Heating element", 12))
+  tab = open_with([first])
   var added = 0
   while tab.texts(css("#suggestions .now")).first() is some(shown) {
     expected = cents(total(tab)) + cents(shown)
@@ -35,7 +37,7 @@ test "each suggestion that's added raises the total by just what it showed" {
     added += 1
   }
 
-  expect added >= 10
+  expect added == jobs
   expect tab.is_visible("No other job has become cheap.")
 }
 

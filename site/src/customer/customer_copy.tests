@@ -23,13 +23,28 @@ test "the copy itemizes the estimate" {
   expect tab.texts(css("#totals dd")) == ["€52.50", "€14.20", "€14.67", "€81.37"]
 }
 
+test "the copy has the one final test that the job needs, in either language" {
+  tab = open_with(["Drip tray"])
+  show(tab, "Customer’s copy")
+  expect lines(tab, "work")
+    == ["Replace the drip tray: –", "Remove and refit, once each: 2", "Switch on and test: 5"]
+  expect tab.texts(css(".sum")) == ["Total", "€57.65"]
+  tab.click("Italiano")
+  expect lines(tab, "work")[2..] == ["Accensione e collaudo: 5"]
+
+  show(tab, "Bench")
+  pick(tab, "Gauge")
+  show(tab, "Customer’s copy")
+  expect lines(tab, "work")[3..] == ["Svuotamento, carico e collaudo: 20"]
+}
+
 test "the offers are compared one by one, and together with a single return visit" {
   tab = open_with(["Heating element"])
   show(tab, "Customer’s copy")
-  expect tab.texts(css("#offers .saving")) == ["€67.41", "€67.41", "€52.16", "€67.41"]
+  expect tab.texts(css("#offers .saving")) == ["€67.41", "€67.41", "€45.69", "€81.07"]
   expect tab.is_visible("With age: stops sealing, and floods the boiler.")
 
-  tab.click("Offer: Control box")
+  tab.click("Offer: Water tap")
   expect tab.texts(css("#offers .title"))
     == ["Replace the fill valve", "Replace the pump", "All of these together"]
   expect tab.texts(css("#offers .now")) == ["+€50.93", "+€67.10", "+€116.20"]
@@ -48,7 +63,7 @@ test "the copy's promises are made at the workshop's own prices" {
   tab = open_with(["Heating element"])
   enter_own_prices(tab)
   show(tab, "Customer’s copy")
-  tab.click("Offer: Control box")
+  tab.click("Offer: Water tap")
   expect tab.texts(css("#totals dt"))
     == ["Labor, 2 h 02 min × €60.00/h", "Parts and seals", "VAT 10%", "Total"]
   expect tab.texts(css("#totals dd")) == ["€122.00", "€67.40", "€18.94", "€208.34"]
@@ -78,7 +93,7 @@ test "the copy's promises are made at the workshop's own prices" {
 test "an offer goes from the copy once it's part of the job" {
   tab = open_with(["Heating element"])
   show(tab, "Customer’s copy")
-  for name in ["Fill valve", "Pump", "Control box", "Gauge"] { tab.click("Offer: {name}") }
+  for name in ["Fill valve", "Pump", "Water tap", "Gauge"] { tab.click("Offer: {name}") }
   expect tab.texts(css("#offers .title")) == ["Replace the gauge"]
 
   show(tab, "Bench")
@@ -105,7 +120,7 @@ test "the copy is addressed, can be in Italian, and prints without the controls"
   expect tab.texts(css("address > *")) == ["Officina Bassi", "Via Roma 4"]
   expect tab.texts(css(".detail")) == ["Cliente: Bar Centrale", "Macchina: Aurora 61"]
   expect lines(tab, "parts") == ["Doccetta: 8,00 €", "Guarnizione sottocoppa: 4,50 €"]
-  expect tab.texts(css(".sum")) == ["Totale", "44,53 €"]
+  expect tab.texts(css(".sum")) == ["Totale", "30,81 €"]
   expect not tab.is_visible("Print") and not tab.is_visible(css(".masthead"))
 }
 
@@ -127,9 +142,9 @@ test "the copy says that the element is seized only if it is" {
 test "the Italian copy makes the same promises, in Italian" {
   tab = open_with(["Heating element"])
   show(tab, "Customer’s copy")
-  tab.click("Offer: Control box")
+  tab.click("Offer: Water tap")
   tab.click("Italiano")
-  expect tab.is_checked("Offer: Pump") and not tab.is_checked("Offer: Control box")
+  expect tab.is_checked("Offer: Pump") and not tab.is_checked("Offer: Water tap")
   expect tab.texts(css("#totals dd")) == ["91,50 €", "67,40 €", "34,96 €", "193,86 €"]
   expect tab.texts(css("#offers th")) == ["Lavoro facoltativo", "Adesso", "Più avanti", "Risparmio"]
   expect tab.texts(css("#offers .title"))

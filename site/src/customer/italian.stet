@@ -1,6 +1,7 @@
-// The Italian for the machine's parts, repairs and seals.
+// The Italian for the machine's parts, repairs, seals and final tests.
 import ../parts { Part }
 import ../seals { Seal }
+import ../work { FinalTest }
 
 pub data Names { part: Str, repair: Str, spare: Str, symptom: Str? }
 
@@ -55,4 +56,9 @@ pub table seal_name(seal: Seal) -> Str {
   :pump_ring            => "O-ring mandata pompa"
   :flange_gasket        => "Guarnizione flangia gruppo"
   :element_gasket       => "Guarnizione resistenza"
+}
+
+pub table final_test_name(final_test: FinalTest) -> Str {
+  :drained     => "Svuotamento, carico e collaudo"
+  :switched_on => "Accensione e collaudo"
 }

@@ -5,7 +5,6 @@ import ../lines { Line, Lines }
 import ../parts { Part }
 import ../repairs { repair_of }
 import ../shop
-import ../work { visit_minutes }
 import ./offers { Offers }
 import ./wording { Language }
 
@@ -61,14 +60,15 @@ view Detail(label: Str, text: Str) {
 
 fn work_lines(language: Language) -> List<Line> {
   work = shop.estimate.work
+  final_test = work.final_test else return []
   dismantling = Line {
     title: language.say(:dismantling),
     note: work.removals.map(part => "{language.names_of(part).part}").join(" · "),
     amount: "{work.removals.sum(part => part.minutes_off_and_on())}",
   }
 
-  visit = Line { title: language.say(:visit), amount: "{visit_minutes}" }
-  work.repairs.map(part => repair_line(part, language)) + [dismantling, visit]
+  testing = Line { title: language.final_test_name(final_test), amount: "{final_test.minutes}" }
+  work.repairs.map(part => repair_line(part, language)) + [dismantling, testing]
 }
 
 fn repair_line(part: Part, language: Language) -> Line {

@@ -4,6 +4,7 @@ import ../figures { euros }
 import ../parts { Part }
 import ../repairs { repair_of }
 import ../tariff { Item }
+import ../work { FinalTest }
 import ./italian { Names }
 
 pub table Language | label: Str | code: Literal {
@@ -21,7 +22,6 @@ pub table Phrase | english: Str                      | italian: Str {
   minutes        | "Minutes"                         | "Minuti"
   dismantling    | "Remove and refit, once each"     | "Smontaggio e rimontaggio, una sola volta"
   seized         | "Seized, so the boiler comes out" | "Grippata: va smontata la caldaia"
-  visit          | "Drain, refill and test"          | "Svuotamento, carico e collaudo"
   parts          | "Parts and seals"                 | "Ricambi e guarnizioni"
   price          | "Price"                           | "Prezzo"
   labor          | "Labor"                           | "Manodopera"
@@ -63,6 +63,10 @@ pub fn Language.item_name(self, item: Item) -> Str {
     :spare(part) => @names_of(part).spare
     :seal(seal) => if self == :italian { italian.seal_name(seal) } else { seal.label }
   }
+}
+
+pub fn Language.final_test_name(self, final_test: FinalTest) -> Str {
+  if self == :italian { italian.final_test_name(final_test) } else { final_test.label }
 }
 
 pub fn Language.money(self, cents: Int) -> Text {
