@@ -124,8 +124,8 @@ fn expect_copy(tab: BrowserTab, job: Job, tariff: Tariff) {
   rows = offers.map(offer => (offer.now, offer.later)) + [(all_now - expected.total, return_visit)]
   expect tab.texts(css("#offers .now")) == rows.map(((now, _)) => "+{euros(now)}")
   expect tab.texts(css("#offers .later")) == rows.map(((_, later)) => euros(later))
-  expect tab.texts(css("#offers .saving")) == rows.map(((now, later)) => euros(later - now))
-  expect tab.texts(css("#offers dd")) == [euros(all_now), euros(expected.total + return_visit)]
+  two_visits = expected.total + return_visit
+  expect tab.texts(css("#offers dd")) == [all_now, two_visits, two_visits - all_now].map(euros)
 }
 
 // A repair that takes no time at the bench has a dash.

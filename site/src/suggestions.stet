@@ -27,6 +27,25 @@ pub fn compare(job: Job, more: [Part], tariff: Tariff) -> Comparison {
   }
 }
 
+// How the customer's copy ends: the price of everything now, that of two visits, and the saving.
+pub data Closing { all_now: Int, two_visits: Int, saving: Int }
+
+pub fn closing_for(job: Job, offered: [Part], tariff: Tariff) -> Closing {
+  claim never panics
+  claim result.all_now == estimate_for(job.adding(offered), tariff).total
+  claim result.two_visits
+    == estimate_for(job, tariff).total + estimate_for(Job { worn: offered }, tariff).total
+  claim result.saving == result.two_visits - result.all_now
+
+  total = estimate_for(job, tariff).total
+  together = compare(job, offered, tariff)
+  Closing {
+    all_now: total + together.now,
+    two_visits: total + together.later,
+    saving: together.saving(),
+  }
+}
+
 pub data Suggestion { key part: Part, price: Comparison }
 
 // The biggest saving comes first.

@@ -41,7 +41,8 @@ test "the copy has the one final test that the job needs, in either language" {
 test "the offers are compared one by one, and together with a single return visit" {
   tab = open_with(["Heating element"])
   show(tab, "Customer’s copy")
-  expect tab.texts(css("#offers .saving")) == ["€67.41", "€67.41", "€45.69", "€81.07"]
+  expect tab.texts(css("#offers .saving dd")) == ["€81.07"]
+  expect tab.is_visible("Each job’s Later price is for a visit of its own.")
   expect tab.is_visible("With age: stops sealing, and floods the boiler.")
 
   tab.click("Offer: Water tap")
@@ -49,8 +50,7 @@ test "the offers are compared one by one, and together with a single return visi
     == ["Replace the fill valve", "Replace the pump", "All of these together"]
   expect tab.texts(css("#offers .now")) == ["+€50.93", "+€67.10", "+€116.20"]
   expect tab.texts(css("#offers .later")) == ["€118.34", "€134.51", "€183.61"]
-  expect tab.texts(css("#offers .saving")) == ["€67.41", "€67.41", "€67.41"]
-  expect tab.texts(css("#offers dd")) == ["€310.06", "€377.47"]
+  expect tab.texts(css("#offers dd")) == ["€310.06", "€377.47", "€67.41"]
 
   // The customer says yes to both, and pays what the copy said.
   show(tab, "Bench")
@@ -73,11 +73,16 @@ test "the copy's promises are made at the workshop's own prices" {
 
   // Later they take 86 minutes and 32.50, 97 and 53.50, and 112 and 82.50.
   expect tab.texts(css("#offers .later")) == ["€130.35", "€165.55", "€213.95"]
-  expect tab.texts(css("#offers .saving")) == ["€80.30", "€80.30", "€80.30"]
   expect tab.texts(css("fieldset small"))[..2] == ["saves €80.30", "saves €80.30"]
-  expect tab.texts(css("#offers th")) == ["Optional job", "Now", "Later", "You save"]
-  expect tab.texts(css("#offers dt, #offers dd"))
-    == ["Everything now", "€341.99", "This repair now, the rest later", "€422.29"]
+  expect tab.texts(css("#offers th")) == ["Optional job", "Now", "Later"]
+  expect tab.texts(css("#offers dt, #offers dd")) == [
+    "Everything now",
+    "€341.99",
+    "This repair now, the rest later",
+    "€422.29",
+    "You save",
+    "€80.30",
+  ]
 
   // The customer says yes to both, and pays what the copy said.
   show(tab, "Bench")
@@ -88,6 +93,37 @@ test "the copy's promises are made at the workshop's own prices" {
   // So does one who comes back for them.
   pick(tab, "Heating element")
   expect total(tab) == "€213.95"
+}
+
+// How often the printed sheet has these words, wherever they are on it.
+fn times_printed(tab: BrowserTab, words: Str) -> Int {
+  tab.texts(css(".paper")).join("").split_text(words).list().size - 1
+}
+
+test "a single offer has one saving too, and it goes when the offer does" {
+  tab = open_with(["Control box"])
+  show(tab, "Customer’s copy")
+  expect tab.texts(css(".sum")) == ["Total", "€164.40"]
+  expect tab.texts(css("#offers .title")) == ["Replace the thermostat"]
+  expect tab.texts(css("#offers .now, #offers .later")) == ["+€19.21", "€37.52"]
+  expect tab.texts(css("#offers dd")) == ["€183.61", "€201.92", "€18.31"]
+  expect times_printed(tab, "You save") == 1 and times_printed(tab, "€18.31") == 1
+  expect tab.is_visible("Each job’s Later price is for a visit of its own.")
+
+  tab.click("Italiano")
+  expect lines(tab, "work").last() == "Accensione e collaudo: 5"
+  expect tab.texts(css("#offers .saving > *")) == ["Risparmio", "18,31 €"]
+  expect times_printed(tab, "Risparmio") == 1
+
+  tab.click("Offer: Thermostat")
+  expect tab.count(css("#offers")) == 0 and times_printed(tab, "Risparmio") == 0
+}
+
+test "with nothing to suggest, the copy has no closing totals and no saving" {
+  tab = open_with(["Drip tray"])
+  show(tab, "Customer’s copy")
+  expect tab.count(css("#offers, fieldset")) == 0
+  expect times_printed(tab, "€57.65") == 1 and times_printed(tab, "You save") == 0
 }
 
 test "an offer goes from the copy once it's part of the job" {
@@ -146,13 +182,20 @@ test "the Italian copy makes the same promises, in Italian" {
   tab.click("Italiano")
   expect tab.is_checked("Offer: Pump") and not tab.is_checked("Offer: Water tap")
   expect tab.texts(css("#totals dd")) == ["91,50 €", "67,40 €", "34,96 €", "193,86 €"]
-  expect tab.texts(css("#offers th")) == ["Lavoro facoltativo", "Adesso", "Più avanti", "Risparmio"]
+  expect tab.texts(css("#offers th")) == ["Lavoro facoltativo", "Adesso", "Più avanti"]
   expect tab.texts(css("#offers .title"))
     == ["Sostituzione elettrovalvola", "Sostituzione pompa", "Tutti insieme"]
   expect tab.texts(css("#offers .now")) == ["+50,93 €", "+67,10 €", "+116,20 €"]
   expect tab.texts(css("#offers .later")) == ["118,34 €", "134,51 €", "183,61 €"]
-  expect tab.texts(css("#offers dt, #offers dd"))
-    == ["Tutto adesso", "310,06 €", "Questa riparazione ora, il resto più avanti", "377,47 €"]
+  expect tab.texts(css("#offers dt, #offers dd")) == [
+    "Tutto adesso",
+    "310,06 €",
+    "Questa riparazione ora, il resto più avanti",
+    "377,47 €",
+    "Risparmio",
+    "67,41 €",
+  ]
+  expect tab.is_visible("Il prezzo «Più avanti» di ogni lavoro si riferisce a un intervento a sé.")
 }
 
 fn open_copy_in(zone: Str) -> BrowserTab {

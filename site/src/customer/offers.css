@@ -5,7 +5,7 @@ small { display: block; color: var(--muted-foreground); font-weight: 400; }
 .title { font-weight: 600; }
 .saving { color: var(--cheap); }
 
-dl { display: grid; grid-template-columns: 1fr 1fr; gap: 0.8rem; margin: 0.5rem 0 0; }
+dl { display: grid; grid-template-columns: repeat(auto-fit, minmax(9rem, 1fr)); gap: 0.8rem; margin: 0.5rem 0 0; }
 dl > div { display: grid; align-content: space-between; padding: 0.7rem 0.9rem; border: 1px solid var(--border); border-radius: var(--radius); }
 dl > .better { border-color: var(--cheap); background: #eef7f0; color: var(--cheap); }
 dt { color: inherit; }

@@ -3,38 +3,39 @@ import fields
 import extra/data_table
 import ../lines { one_page }
 import ../shop
-import ../suggestions { Comparison, compare }
-import ./wording { Language, why_not_the_sum, why_now }
+import ../suggestions { Comparison, closing_for, compare }
+import ./wording { Language, what_later_means, why_not_the_sum, why_now }
 
-data Row { title: Text, note: Text, now: Text, later: Text, saving: Text }
+data Row { title: Text, note: Text, now: Text, later: Text }
 Row is fields.Fields
 
 fn Row.new(title: Str, note: Str, price: Comparison, language: Language) -> Row {
-  Row {
-    title,
-    note,
-    now: "+{language.money(price.now)}",
-    later: language.money(price.later),
-    saving: language.money(price.saving()),
-  }
+  Row { title, note, now: "+{language.money(price.now)}", later: language.money(price.later) }
 }
 
 pub view Offers(language: Language) {
   // Someone who came back would have them all done in one visit, so that's the fair comparison.
-  live together = compare(shop.job, shop.offers.map(offer => offer.part), shop.tariff)
+  live offered = shop.offers.map(offer => offer.part)
+  live together = compare(shop.job, @offered, shop.tariff)
+  live closing = closing_for(shop.job, @offered, shop.tariff)
 
   <section id="offers" class="lines">
     <h3>{language.say(:while_open)}</h3>
     <p>{why_now(language)}</p>
     <OfferTable rows={rows_for(@together, language)} language={language}/>
+    <small>{what_later_means(language)}</small>
     <dl>
       <div class="better">
         <dt>{language.say(:all_now)}</dt>
-        <dd>{language.money(shop.estimate.total + @together.now)}</dd>
+        <dd>{language.money(@closing.all_now)}</dd>
       </div>
       <div>
         <dt>{language.say(:two_visits)}</dt>
-        <dd>{language.money(shop.estimate.total + @together.later)}</dd>
+        <dd>{language.money(@closing.two_visits)}</dd>
+      </div>
+      <div class="saving">
+        <dt>{language.say(:saving)}</dt>
+        <dd>{language.money(@closing.saving)}</dd>
       </div>
     </dl>
   </section>
@@ -61,7 +62,6 @@ view OfferTable(rows: List<Row>, language: Language) {
     data_table.column("title", language.say(:optional_job), sortable: false, cell_class: "wrap"),
     data_table.column("now", language.say(:now), sortable: false, numeric: true),
     data_table.column("later", language.say(:later), sortable: false, numeric: true),
-    data_table.column("saving", language.say(:saving), sortable: false, numeric: true),
   ]
   live table = data_table.table(rows, row => row.title, @columns, query: one_page)
 
@@ -70,8 +70,7 @@ view OfferTable(rows: List<Row>, language: Language) {
       match field {
         "title" => <div><span class="title">{row.title}</span><small>{row.note}</small></div>
         "now" => <span class="now">{row.now}</span>
-        "later" => <span class="later">{row.later}</span>
-        else => <strong class="saving">{row.saving}</strong>
+        else => <span class="later">{row.later}</span>
       }
     }
   </data_table.Table>

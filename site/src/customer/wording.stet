@@ -43,6 +43,11 @@ pub table why_now(language: Language) -> Text {
   :italian => "Anche questi pezzi si usurano, e questa riparazione li rende già accessibili. " + "Nessuno è compreso nel totale. Prezzi IVA inclusa, alle tariffe di oggi."
 }
 
+pub table what_later_means(language: Language) -> Str {
+  :english => "Each job’s Later price is for a visit of its own."
+  :italian => "Il prezzo «Più avanti» di ogni lavoro si riferisce a un intervento a sé."
+}
+
 pub table why_not_the_sum(language: Language) -> Str {
   :english => "Priced as one job, now or later, with shared work charged once."
   :italian => "Un solo intervento, ora o più avanti: il lavoro comune si paga una volta."
