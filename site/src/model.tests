@@ -69,7 +69,8 @@ fn extras(job: Job, tariff: Tariff) -> List<Extra> {
     found.push(Extra { part, now: both.total - current.total, later: alone.total })
   }
 
-  found.sorted_by(extra => extra.now - extra.later)
+  // They were found in working order, and each sort keeps the order of its ties.
+  found.sorted_by(extra => extra.now).sorted_by(extra => 100 * extra.now / extra.later)
 }
 
 test "the estimate and the suggestions agree with the model" (job: Job, tariff: Tariff) {
@@ -118,6 +119,7 @@ fn expect_copy(tab: BrowserTab, job: Job, tariff: Tariff) {
   expect tab.texts(css(".sum")) == ["Total", euros(expected.total)]
 
   var offers = extras(job, tariff)
+  expect tab.texts(css("fieldset small")) == offers.map(offer => "+{euros(offer.now)}")
   offers.truncate(3)
   all_now = bill(job, tariff, more: offers.map(offer => offer.part)).total
   return_visit = bill(Job {}, tariff, more: offers.map(offer => offer.part)).total

@@ -15,6 +15,14 @@ pub fn Comparison.saving(self) -> Int {
   @later - @now
 }
 
+// The price now as a whole percent of the price later, rounded down.
+pub fn Comparison.percent(self) -> Int {
+  require @later > 0
+  claim result * @later <= 100 * @now < (result + 1) * @later
+
+  (100 * @now).floor_div(@later)
+}
+
 // Both prices come from whole estimates, so they take in every shared seal and every rounded cent.
 pub fn compare(job: Job, more: [Part], tariff: Tariff) -> Comparison {
   claim never panics
@@ -48,7 +56,21 @@ pub fn closing_for(job: Job, offered: [Part], tariff: Tariff) -> Closing {
 
 pub data Suggestion { key part: Part, price: Comparison }
 
-// The biggest saving comes first.
+// The lowest percent comes first, then the lower price now, and then the earlier part.
+spec fn comes_before(first: Suggestion, second: Suggestion) -> Bool {
+  first_percent = (100 * first.price.now).floor_div(first.price.later)
+  second_percent = (100 * second.price.now).floor_div(second.price.later)
+  if first_percent != second_percent { return first_percent < second_percent }
+  if first.price.now != second.price.now { return first.price.now < second.price.now }
+  Int(first.part) < Int(second.part)
+}
+
+pub spec fn is_best_first(suggestions: [Suggestion]) -> Bool {
+  every later in 0..suggestions.size {
+    every earlier in 0..later { comes_before(suggestions[earlier], suggestions[later]) }
+  }
+}
+
 pub fn suggestions_for(job: Job, tariff: Tariff) -> List<Suggestion> {
   claim never panics
 
@@ -74,7 +96,7 @@ pub fn suggestions_for(job: Job, tariff: Tariff) -> List<Suggestion> {
   claim every suggestion in result { cheap_parts(job).has(suggestion.part) }
   claim every part in cheap_parts(job) { result.any(suggestion => suggestion.part == part) }
   claim result.all_distinct(suggestion => suggestion.part)
-  claim every at in 1..result.size { result[at - 1].price.saving() >= result[at].price.saving() }
+  claim is_best_first(result)
 
   best_first(cheap_parts(job).map(part => Suggestion { part, price: compare(job, [part], tariff) }))
 }
@@ -103,9 +125,9 @@ fn best_first(suggestions: [Suggestion]) -> List<Suggestion> {
   proved require suggestions.all_distinct(suggestion => suggestion.part)
   claim result.all_distinct(suggestion => suggestion.part)
   claim every suggestion: Suggestion { result.has(suggestion) == suggestions.has(suggestion) }
-  claim every at in 1..result.size { result[at - 1].price.saving() >= result[at].price.saving() }
+  claim is_best_first(result)
 
-  suggestions.sorted_by(suggestion => -suggestion.price.saving())
+  suggestions.sorted_by(it => (it.price.percent(), it.price.now, Int(it.part)))
 }
 
 // A repair is worth suggesting if its part wears out, it shares some dismantling with the job, and

@@ -1,3 +1,5 @@
+import ./seals { Seal }
+
 const element = Job { worn: [:element] }
 
 fn suggested(job: Job) -> List<Part> { suggestions_for(job, Tariff {}).map(it => it.part) }
@@ -16,11 +18,39 @@ test "two more repairs share their O-ring now, and their dismantling later" {
     == Comparison { now: 11620, later: 18361 }
 }
 
-test "the biggest saving comes first, and a panel or a pipe is never suggested" {
+test "the lowest percent comes first, and a panel or a pipe is never suggested" {
   expect suggested(element) == [
-    :fill_valve, :pump, :water_tap, :control_box, :gauge, :pressurestat, :steam_tap, :thermostat,
-    :safety_valve, :vacuum_valve, :level_probe,
+    :thermostat, :water_tap, :fill_valve, :vacuum_valve, :pump, :level_probe, :safety_valve,
+    :steam_tap, :gauge, :pressurestat, :control_box,
   ]
+}
+
+test "at the same whole percent, the lower price now comes first" {
+  // The tap is at 43.8 percent, and the valve, which is the earlier part, at 43.0.
+  tied = suggestions_for(element, Tariff {})[1..3]
+  expect tied.map(it => (it.part, it.price.percent(), it.price.now))
+    == [(Part.water_tap, 43, 3568), (Part.fill_valve, 43, 5093)]
+}
+
+test "at the same percent and price, the earlier part comes first" {
+  (job, tap) = (Job { worn: [:front_panel] }, Comparison { now: 2562, later: 8137 })
+  expect suggestions_for(job, Tariff {})[..3] == [
+    Suggestion { part: :steam_tap, price: tap },
+    Suggestion { part: :water_tap, price: tap },
+    Suggestion { part: :shower_screen, price: Comparison { now: 1220, later: 2959 } },
+  ]
+  expect estimate_for(job, Tariff {}).total == 30494
+  expect closing_for(job, suggested(job)[..3], Tariff {}).saving == 10053
+}
+
+test "at the lowest rate, with every part free, a later visit still has a price to divide by" {
+  var cheapest = Tariff { hourly_rate: 100, vat_percent: 0 }
+  for part in Part.all { cheapest.set_price(:spare(part), 0) }
+  for seal in Seal.all { cheapest.set_price(:seal(seal), 0) }
+
+  // The thermostat adds 2 minutes, and takes 29 alone.
+  expect suggestions_for(element, cheapest).first()
+    == Suggestion { part: :thermostat, price: Comparison { now: 4, later: 48 } }
 }
 
 test "a repair that shares only the final test isn't nearby" {

@@ -2,7 +2,7 @@
 import json { Json }
 import ./job { Job }
 import ./parts { Part }
-import ./suggestions { Suggestion }
+import ./suggestions { Suggestion, is_best_first }
 
 // A long list of extras reads as a sales pitch, so only the best few are offered unasked.
 const usual_offers = 3
@@ -17,13 +17,6 @@ pub data Ticket {
 
 pub Ticket is Json
 
-spec fn is_best_first(suggestions: [Suggestion]) -> Bool {
-  every at in 1..suggestions.size {
-    suggestions[at - 1].price.later - suggestions[at - 1].price.now
-      >= suggestions[at].price.later - suggestions[at].price.now
-  }
-}
-
 pub fn Ticket.offers(self, best_first: [Suggestion]) -> List<Suggestion> {
   claim every offer in result {
     best_first.has(offer) and @offer_choices.get(offer.part) != false
@@ -36,7 +29,7 @@ pub fn Ticket.offers(self, best_first: [Suggestion]) -> List<Suggestion> {
     }
   }
 
-  // No job is on the copy twice, and they stay in order, with the biggest saving first.
+  // No job is on the copy twice, and they stay in the suggestions' order.
   claim if best_first.all_distinct(it => it.part) { result.all_distinct(it => it.part) }
   claim if is_best_first(best_first) { is_best_first(result) }
 

@@ -24,7 +24,7 @@ view CheapJob(suggestion: Suggestion) {
     <div>
       <span class="title">{repair_of(part).title}</span>
       <strong class="now">"+{euros(price.now)}"</strong>
-      <span class="bar"><span style.width="{price.now * 100 / price.later}%"></span></span>
+      <span class="bar"><span style.width="{price.percent()}%"></span></span>
       <small class="later">"{euros(price.later)} later"</small>
     </div>
     <button class="small" aria-label="Add: {part.label}" on.click={shop.add(part)}>

@@ -12,11 +12,18 @@ test "a suggestion shows its price now and later, in the list and on the drawing
 
   // The fill valve adds 15 minutes and 30.50. Alone it takes 86 minutes and 32.50.
   // The total goes from 193.86 to 244.79. Rounding the VAT on the extra alone would be a cent out.
-  expect tab.texts(css("#suggestions .title"))[..2]
-    == ["Replace the fill valve", "Replace the pump"]
-  expect tab.texts(css("#suggestions .now"))[..2] == ["+€50.93", "+€67.10"]
-  expect tab.texts(css("#suggestions .later"))[..2] == ["€118.34 later", "€134.51 later"]
-  expect tab.attribute(css("#suggestions li:first-child .bar span"), "style") == "width: 43%;"
+  expect tab.texts(css("#suggestions .title"))[..5] == [
+    "Replace the thermostat",
+    "Rebuild the water tap",
+    "Replace the fill valve",
+    "Replace the vacuum valve",
+    "Replace the pump",
+  ]
+  expect tab.texts(css("#suggestions .now"))[..5]
+    == ["+€12.81", "+€35.68", "+€50.93", "+€22.75", "+€67.10"]
+  expect tab.texts(css("#suggestions .later"))[..5]
+    == ["€37.52 later", "€81.37 later", "€118.34 later", "€46.54 later", "€134.51 later"]
+  expect tab.attribute(css("#suggestions li:first-child .bar span"), "style") == "width: 34%;"
   expect tab.texts(css(".part[aria-label=Pump] .tag")) == ["+€67.10"]
   expect tab.count(css("svg .tag")) == 11
 

@@ -61,7 +61,7 @@ view OfferChoices() {
           on.change={shop.set_offered(part, checked)}
         />
         {part.label}
-        <small>"saves {euros(suggestion.price.saving())}"</small>
+        <small>"+{euros(suggestion.price.now)}"</small>
       </label>
     }
   </fieldset>

@@ -38,14 +38,29 @@ test "the copy has the one final test that the job needs, in either language" {
   expect lines(tab, "work")[3..] == ["Svuotamento, carico e collaudo: 20"]
 }
 
+// Changes the offers that a heating element begins with.
+fn offer_valve_and_pump(tab: BrowserTab) {
+  for name in ["Thermostat", "Water tap", "Pump"] { tab.click("Offer: {name}") }
+}
+
 test "the offers are compared one by one, and together with a single return visit" {
   tab = open_with(["Heating element"])
   show(tab, "Customer’s copy")
-  expect tab.texts(css("#offers .saving dd")) == ["€81.07"]
+  expect tab.texts(css("fieldset small"))[..4] == ["+€12.81", "+€35.68", "+€50.93", "+€22.75"]
+  expect tab.texts(css("#offers .title")) == [
+    "Replace the thermostat",
+    "Rebuild the water tap",
+    "Replace the fill valve",
+    "All of these together",
+  ]
+  expect tab.texts(css("#offers .now")) == ["+€12.81", "+€35.68", "+€50.93", "+€99.43"]
+  expect tab.texts(css("#offers .later")) == ["€37.52", "€81.37", "€118.34", "€186.90"]
+  expect tab.texts(css("#offers dd")) == ["€293.29", "€380.76", "€87.47"]
+  expect times_printed(tab, "You save") == 1
   expect tab.is_visible("Each job’s Later price is for a visit of its own.")
   expect tab.is_visible("With age: stops sealing, and floods the boiler.")
 
-  tab.click("Offer: Water tap")
+  offer_valve_and_pump(tab)
   expect tab.texts(css("#offers .title"))
     == ["Replace the fill valve", "Replace the pump", "All of these together"]
   expect tab.texts(css("#offers .now")) == ["+€50.93", "+€67.10", "+€116.20"]
@@ -63,7 +78,7 @@ test "the copy's promises are made at the workshop's own prices" {
   tab = open_with(["Heating element"])
   enter_own_prices(tab)
   show(tab, "Customer’s copy")
-  tab.click("Offer: Water tap")
+  offer_valve_and_pump(tab)
   expect tab.texts(css("#totals dt"))
     == ["Labor, 2 h 02 min × €60.00/h", "Parts and seals", "VAT 10%", "Total"]
   expect tab.texts(css("#totals dd")) == ["€122.00", "€67.40", "€18.94", "€208.34"]
@@ -73,7 +88,7 @@ test "the copy's promises are made at the workshop's own prices" {
 
   // Later they take 86 minutes and 32.50, 97 and 53.50, and 112 and 82.50.
   expect tab.texts(css("#offers .later")) == ["€130.35", "€165.55", "€213.95"]
-  expect tab.texts(css("fieldset small"))[..2] == ["saves €80.30", "saves €80.30"]
+  expect tab.texts(css("fieldset small"))[..3] == ["+€12.10", "+€50.05", "+€38.50"]
   expect tab.texts(css("#offers th")) == ["Optional job", "Now", "Later"]
   expect tab.texts(css("#offers dt, #offers dd")) == [
     "Everything now",
@@ -129,13 +144,49 @@ test "with nothing to suggest, the copy has no closing totals and no saving" {
 test "an offer goes from the copy once it's part of the job" {
   tab = open_with(["Heating element"])
   show(tab, "Customer’s copy")
-  for name in ["Fill valve", "Pump", "Water tap", "Gauge"] { tab.click("Offer: {name}") }
+  for name in ["Thermostat", "Water tap", "Fill valve", "Gauge"] { tab.click("Offer: {name}") }
   expect tab.texts(css("#offers .title")) == ["Replace the gauge"]
 
   show(tab, "Bench")
   pick(tab, "Gauge")
   show(tab, "Customer’s copy")
   expect tab.count(css("#offers")) == 0
+}
+
+test "an estimate that was saved under the old order keeps the mechanic's ticks" {
+  tab = open_with([])
+  job = `{"worn":["element"],"is_element_seized":false}`
+  choices = `[["control_box",true],["fill_valve",false]]`
+  tab.store(
+    :local,
+    "ticket",
+    `{"job":` + job + `,"customer":"","machine":"","offer_choices":` + choices + "}",
+  )
+  tab.reload()
+  show(tab, "Customer’s copy")
+  expect tab.texts(css("#offers .title")) == [
+    "Replace the thermostat",
+    "Rebuild the water tap",
+    "Replace the control box",
+    "All of these together",
+  ]
+  expect tab.is_checked("Offer: Control box") and not tab.is_checked("Offer: Fill valve")
+}
+
+test "a tick waits while its job isn't suggested, and counts again when it is" {
+  tab = open_with(["Heating element"])
+  show(tab, "Customer’s copy")
+  tab.click("Offer: Pressurestat")
+  show(tab, "Bench")
+  pick(tab, "Thermostat")
+  pick(tab, "Heating element")
+  show(tab, "Customer’s copy")
+  expect tab.count(css("#offers, fieldset")) == 0
+
+  show(tab, "Bench")
+  pick(tab, "Heating element")
+  show(tab, "Customer’s copy")
+  expect tab.is_checked("Offer: Pressurestat")
 }
 
 test "the copy is addressed, can be in Italian, and prints without the controls" {
@@ -178,7 +229,7 @@ test "the copy says that the element is seized only if it is" {
 test "the Italian copy makes the same promises, in Italian" {
   tab = open_with(["Heating element"])
   show(tab, "Customer’s copy")
-  tab.click("Offer: Water tap")
+  offer_valve_and_pump(tab)
   tab.click("Italiano")
   expect tab.is_checked("Offer: Pump") and not tab.is_checked("Offer: Water tap")
   expect tab.texts(css("#totals dd")) == ["91,50 €", "67,40 €", "34,96 €", "193,86 €"]
@@ -216,12 +267,12 @@ test "the copy is dated by the workshop's clock, and not in UTC" {
 test "one customer's offers aren't carried over to the next" {
   tab = open_with(["Heating element"])
   show(tab, "Customer’s copy")
-  for name in ["Pump", "Gauge"] { tab.click("Offer: {name}") }
+  for name in ["Thermostat", "Gauge"] { tab.click("Offer: {name}") }
   tab.click("New estimate")
   tab.click("Clear it")
   pick(tab, "Heating element")
   show(tab, "Customer’s copy")
-  expect tab.is_checked("Offer: Pump") and not tab.is_checked("Offer: Gauge")
+  expect tab.is_checked("Offer: Thermostat") and not tab.is_checked("Offer: Gauge")
 }
 
 test "a copy that's left open past midnight has the new day's date" {
