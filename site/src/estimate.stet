@@ -13,6 +13,9 @@ pub fn estimate_for(job: Job, tariff: Tariff) -> Estimate {
   claim result.vat == tariff.vat_on(result.labor + result.parts)
   claim result.total == result.labor + result.parts + result.vat
 
+  // Even with free parts, a repair costs its final test, so its price can be divided by.
+  claim job.worn.is_empty() or result.total > 0
+
   // No total is negative, and none is so large that comparing two could overflow.
   claim 0 <= result.total <= 10_000_000_000
 

@@ -5,7 +5,7 @@ import ./estimate { estimate_for }
 import ./job { Job }
 import ./parts { Part }
 import ./repairs { repair_of }
-import ./suggestions { compare }
+import ./suggestions { closing_for, compare }
 import ./tariff { Item, Tariff }
 import ./work { FinalTest, Work, each_removal_once, each_repair_once, work_for }
 
@@ -18,6 +18,13 @@ pub proof fn now_is_never_dearer(job: Job, more: [Part], tariff: Tariff) {
     work_is_shared(both, job, later)
     prices_follow_work(work_for(both), work_for(job), work_for(later), tariff)
   }
+}
+
+// The one saving on the copy is never a loss.
+pub proof fn saving_is_never_negative(job: Job, offered: [Part], tariff: Tariff) {
+  claim if closing_for(job, offered, tariff) returns closing { closing.saving >= 0 }
+
+  now_is_never_dearer(job, offered, tariff)
 }
 
 // The copy prices its offers together, but the mechanic adds them one at a time, in any order.

@@ -58,6 +58,8 @@ pub data Suggestion { key part: Part, price: Comparison }
 
 // The lowest percent comes first, then the lower price now, and then the earlier part.
 spec fn comes_before(first: Suggestion, second: Suggestion) -> Bool {
+  if first.price.later <= 0 or second.price.later <= 0 { return false }
+
   first_percent = (100 * first.price.now).floor_div(first.price.later)
   second_percent = (100 * second.price.now).floor_div(second.price.later)
   if first_percent != second_percent { return first_percent < second_percent }
@@ -90,6 +92,7 @@ pub fn suggestions_for(job: Job, tariff: Tariff) -> List<Suggestion> {
     suggestion.price.later == estimate_for(Job { worn: [suggestion.part] }, tariff).total
   }
 
+  claim every suggestion in result { suggestion.price.later > 0 }
   claim every suggestion in result { not job.worn.has(suggestion.part) }
 
   // An empty list would meet all of those, so these say what's in it.
@@ -123,6 +126,7 @@ proof fn filtering_repeats_none(parts: [Part], is_kept: fn(Part) -> Bool) {
 
 fn best_first(suggestions: [Suggestion]) -> List<Suggestion> {
   proved require suggestions.all_distinct(suggestion => suggestion.part)
+  proved require every suggestion in suggestions { suggestion.price.later > 0 }
   claim result.all_distinct(suggestion => suggestion.part)
   claim every suggestion: Suggestion { result.has(suggestion) == suggestions.has(suggestion) }
   claim is_best_first(result)

@@ -33,6 +33,14 @@ pub spec fn opens_water_circuit(items: [Item]) -> Bool {
   any seal: Seal { seal != :group_gasket and items.has(:seal(seal)) }
 }
 
+spec fn is_dry(part: Part) -> Bool {
+  match part {
+    :cup_tray | :drip_tray | :tank | :left_panel | :right_panel | :back_panel => true
+    :shower_screen | :thermostat | :control_box => true
+    else => false
+  }
+}
+
 pub fn work_for(job: Job) -> Work {
   // What comes off is what the job wants out and what's in the way, and nothing else.
   claim every part: Part {
@@ -58,6 +66,10 @@ pub fn work_for(job: Job) -> Work {
   // A visit has one final test, and pays for draining just when it opens the water circuit.
   claim (result.final_test is none) == job.worn.is_empty()
   claim (result.final_test == FinalTest.drained) == opens_water_circuit(result.items)
+
+  // Nobody pays for draining when only these come off, since no water is behind any of them.
+  // They're named here so that the table of seals is checked too.
+  claim (result.final_test == FinalTest.drained) == result.removals.any(part => not is_dry(part))
 
   // The parts list has each disturbed seal and each worn part's spare, once, and nothing else.
   claim every seal: Seal {
