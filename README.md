@@ -32,12 +32,14 @@ These are **proved** of the calculations, for every choice of parts and all pric
 | Adding or leaving out a repair changes no other. A seized element stays seized until it's left out or switched off. | job.stet |
 | Every disturbed single-use seal is on the parts list, once, and no other seal is. | work.stet |
 | Where a seal joins two parts, one is in the other's way, except at the gauge's tube and the pump's outlet. | seals.stet |
+| A visit pays for one final test, or for none if nothing is picked. It pays for draining just when a seal other than the portafilter gasket is on its parts list. That's never so if all that comes off is among the trays, the tank, the side and back panels, the shower screen, the thermostat and the control box, and always so otherwise. | work.stet |
 | The total is those minutes and that list, plus VAT. Labor and VAT are each rounded once, to the nearest cent. | estimate.stet, tariff.stet |
 | An item's own price is used in place of the list's, and setting it changes no other price. | tariff.stet |
 | The extra price of a job, or of several together, is exactly what the total rises by when they're added, in any order. The price later is what they would be quoted alone. | suggestions.stet, fairness.stet |
 | Adding repairs to a job never lowers its total, and never costs more than returning for them. | fairness.stet |
-| The jobs suggested are just those that meet the rule below, once each, with the biggest saving first. The first three are offered, unless the mechanic chooses otherwise, once each and in that order. | suggestions.stet, ticket.stet |
-| Changing a job, or working out an estimate, a comparison or the suggestions, never overflows or panics. | job.stet, estimate.stet, suggestions.stet |
+| The two closing totals are the estimate with the offers added, and the estimate plus one visit for the offers alone. The saving is exactly their difference, and is never negative. | suggestions.stet, fairness.stet |
+| The jobs suggested are just those that meet the rule below, once each, in the order given below. The first three are offered, unless the mechanic chooses otherwise, once each and in that order. | suggestions.stet, ticket.stet |
+| Changing a job, or working out an estimate, a comparison, the closing totals or the suggestions, never overflows or panics. | job.stet, estimate.stet, suggestions.stet |
 
 One thing is proved of the page itself, in app.stet: no handler calls `start_new_ticket` until a
 dialog has been answered yes. That relies on Stet's experimental model of how a page runs. That no
@@ -46,23 +48,24 @@ other control clears any of the estimate is only tested.
 The proofs stop in four places, and what's beyond them is only **tested**.
 
 - **The machine's tables.** The proofs take the times, list prices, blockers, seals, which parts wear
-  and the visit's 20 minutes as given. repairs.tests has what comes off, the minutes and the prices
-  of all 26 repairs, and seals.tests has each part's seals. If you change a table, work those out again.
+  and the final tests' 20 and 5 minutes as given. repairs.tests has what comes off, the minutes and
+  the prices of all 26 repairs, and seals.tests has each part's seals. If you change a table, work
+  those out again.
 - **The screens and the printed copy.** No claim says that a screen hands the calculations the open
-  job and the workshop's own prices, or shows their answers in the right place. That includes adding
-  up the copy's two closing totals. Tests read them back, at list prices and at a workshop's own,
-  against figures worked out by hand and against the plain model in model.tests.
+  job and the workshop's own prices, or shows their answers in the right place. That includes showing
+  just one final test and just one saving. Tests read them back, at list prices and at a workshop's
+  own, against figures worked out by hand and against the plain model in model.tests.
 - **Picking in the drawing.** Tests cover clicks, taps, held keys, and zooming without changing the job.
 - **Typing and saving.** Tests cover reading a typed price, refusing a bad one, leaving the page in
-  the middle of an entry, damaged data and two tabs.
+  the middle of an entry, damaged data, two tabs, and the ticks in an estimate that was saved earlier.
 
 These are **checked as the page runs**: that a rate, a price or a VAT rate is within its limits, when
 it's typed or loaded, and that a saved job has no seized element unless the element is worn.
 
 **Neither** can say that the data is true of a real machine. This one is an imagined one-group heat
 exchanger, and its times, list prices, joints and order of dismantling are examples. They're the
-tables in parts.stet, seals.stet and repairs.stet. Times can't be changed from the page. No native
-speaker has checked the Italian.
+tables in parts.stet, seals.stet, repairs.stet and work.stet. Times can't be changed from the page. No
+native speaker has checked the Italian.
 
 ## Where the brief was silent
 
