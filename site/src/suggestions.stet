@@ -101,7 +101,18 @@ pub fn suggestions_for(job: Job, tariff: Tariff) -> List<Suggestion> {
   claim result.all_distinct(suggestion => suggestion.part)
   claim is_best_first(result)
 
-  best_first(cheap_parts(job).map(part => Suggestion { part, price: compare(job, [part], tariff) }))
+  best_first(cheap_parts(job).map(part => suggestion_for(part, job, tariff)))
+}
+
+fn suggestion_for(part: Part, job: Job, tariff: Tariff) -> Suggestion {
+  proved require not job.worn.has(part)
+  claim never panics
+  claim result.part == part
+  claim estimate_for(job.toggling(part), tariff).total
+    == estimate_for(job, tariff).total + result.price.now
+  claim result.price.later == estimate_for(Job { worn: [part] }, tariff).total
+
+  Suggestion { part, price: compare(job, [part], tariff) }
 }
 
 fn cheap_parts(job: Job) -> List<Part> {
