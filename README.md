@@ -67,6 +67,37 @@ exchanger, and its times, list prices, joints and order of dismantling are examp
 tables in parts.stet, seals.stet, repairs.stet and work.stet. Times can't be changed from the page. No
 native speaker has checked the Italian.
 
+## The book of estimates
+
+These always hold:
+
+- An issued copy never changes, nothing on the page removes it, and no other estimate in the book
+  gets its number.
+- Accepting one offer raises the total by exactly the extra price printed for it, whatever the
+  workshop's prices have become.
+- An agreed job charges each removal once, and lists every disturbed seal.
+
+And this is how it works:
+
+- **The list** has the drafts first, newest first, and then the rest by year and number, highest
+  first. It's searched by number, customer or machine. A draft with no repair and no names isn't listed.
+- **A draft** follows today's prices. Only a draft can be deleted, and that asks first. The estimate
+  that was saved before there was a book is a draft.
+- **Issuing** needs a repair and a customer's name, and asks first. It gives today's date and that
+  year's next number, and fixes the repairs, offers, names, letterhead and all prices. If that can't
+  be saved, it stays a draft. It's Waiting through the 30th day after, and then Expired.
+- **An answer** declines a Waiting or Expired estimate, or accepts it with any of its offers, and can
+  be taken back. The agreed total is one job at the issued prices. While it's Accepted, the list has
+  that total and the bench has that job.
+- **Revising** starts a draft with the names, the choices of jobs to offer, and the repairs plus any
+  accepted offers, or opens the one that's been started. The old estimate is Replaced once that draft
+  is issued, and then can't be answered or revised.
+- **A backup** has the book, the prices and the letterhead. Restoring asks first, and replaces them. A
+  file that can't be wholly read, or that lacks an estimate issued in this book, changes nothing.
+
+**Separate browsers, or a book restored from an old backup, can repeat a number.** Each book knows
+only the numbers that are in it.
+
 ## Where the brief was silent
 
 - A job opens the water circuit if it spoils any seal other than the portafilter gasket. It then pays
