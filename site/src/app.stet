@@ -4,36 +4,29 @@ import widgets/tabs
 import widgets/toasts
 import widgets/tooltips
 import ./bench/bench { Bench }
+import ./book/estimates { Estimates }
 import ./customer/customer_copy { CustomerCopy }
 import ./prices { Prices }
 import ./shop
-import ./ticket { Ticket }
-
-// A cleared estimate can't be brought back.
-claim before shop.start_new_ticket() { dialog.confirm returned true }
 
 table Screen | label: Str {
   bench      | "Bench"
   customer   | "Customer’s copy"
+  estimates  | "Estimates"
   prices     | "Prices"
 }
 
 view Page() {
   var screen = Screen.bench
 
-  action start_over() {
-    skip if running
+  fn start_draft() {
+    shop.start_draft()
+    @screen = :bench
+  }
 
-    detail = "This one’s repairs and customer will be cleared. Your prices are kept."
-    if await dialog.confirm(
-      "Start a new estimate?",
-      detail: detail,
-      accept: "Clear it",
-      decline: "Keep it",
-    ) {
-      shop.start_new_ticket()
-      @screen = :bench
-    }
+  fn open(id: Str) {
+    shop.open(id)
+    @screen = :bench
   }
 
   <header class="masthead">
@@ -47,7 +40,7 @@ view Page() {
     >
       view label(choice) { <span>{choice.label}</span> }
     </tabs.Tabs>
-    <button disabled={shop.ticket == Ticket {}} on.click={start_over()}>
+    <button on.click={start_draft()}>
       <Icon name={icons.file_plus}/>"New estimate"
     </button>
   </header>
@@ -57,6 +50,7 @@ view Page() {
       match @screen {
         :bench => <Bench/>
         :customer => <CustomerCopy on.go_to_bench={@screen = :bench}/>
+        :estimates => <Estimates on.open={open(value)}/>
         :prices => <Prices/>
       }
     </tabs.Panel>
@@ -73,9 +67,9 @@ view Losses() {
       <button class="small" on.click={shop.confirm_prices()}>"I’ve checked my prices"</button>
     </p>
   }
-  if shop.was_ticket_lost {
+  if shop.were_drafts_lost {
     <p class="alert warning" role="alert">
-      "Your saved estimate couldn’t be read. Pick its repairs and enter its customer again."
+      "Your draft estimates couldn’t be read. Pick their repairs and enter their customers again."
     </p>
   }
 }

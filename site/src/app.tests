@@ -1,6 +1,6 @@
 import test_tabs { css, open_tab }
 import ./parts { Part }
-import ./reading { open_with, pick, show, total }
+import ./reading { open_with, pick, show, store_draft, total }
 
 with test_tabs
 
@@ -76,8 +76,11 @@ test "two open tabs that take turns lose none of each other's changes" {
 }
 
 test "a saved job that makes no sense is set aside, and the page says so" {
-  tab = open_with(["Pump"])
-  tab.store(:local, "ticket", `{"job":{"worn":["pump"],"is_element_seized":true}}`)
+  is_old = each(false, true)
+  tab = open_with([])
+  if not is_old { pick(tab, "Pump") }
+  ticket = `{"job":{"worn":["pump"],"is_element_seized":true}}`
+  if is_old { tab.store(:local, "ticket", ticket) } else { store_draft(tab, ticket) }
   tab.reload()
   expect total(tab) == "€0.00"
   expect tab.count(css(".alert"), showing: "estimate") == 1
@@ -86,19 +89,14 @@ test "a saved job that makes no sense is set aside, and the page says so" {
   expect total(tab) == "€134.51" and tab.count(css(".alert")) == 0
 }
 
-test "a new estimate asks first, and clears the job and the customer but not the prices" {
+test "a new estimate has no job and no customer, and keeps the prices" {
   tab = open_with(["Shower screen"])
   show(tab, "Prices")
   tab.type("VAT percent", "0")
   show(tab, "Customer’s copy")
   tab.type("Customer", "Bar Centrale")
   tab.click("New estimate")
-  tab.click("Keep it")
-  expect tab.value("Customer") == "Bar Centrale"
-
-  tab.click("New estimate")
-  tab.click("Clear it")
-  expect total(tab) == "€0.00" and tab.is_disabled("New estimate")
+  expect total(tab) == "€0.00"
   pick(tab, "Shower screen")
   expect total(tab) == "€24.25"
   show(tab, "Customer’s copy")
@@ -110,7 +108,7 @@ test "every screen fits a phone, where a tap picks a part" {
   tab.resize(360, 740)
   tab.tap(css("[aria-label=Boiler] .shifted"))
   expect tab.texts(css("#repairs .title")) == ["Descale the boiler"]
-  for screen in ["Customer’s copy", "Prices", "Bench"] {
+  for screen in ["Customer’s copy", "Estimates", "Prices", "Bench"] {
     show(tab, screen)
     expect not tab.overflows_horizontally(css("html"))
   }
@@ -133,13 +131,13 @@ test "a held key presses each control that changes the job once" {
     (seized, "space"),
   )
   tab = open_with(["Heating element", "Gauge"])
-  (ticket, before) = (tab.stored(:local, "ticket"), total(tab))
+  (drafts, before) = (tab.stored(:local, "drafts"), total(tab))
   tab.press_in(control, key)
   after_one_press = total(tab)
   expect after_one_press != before
 
   for repeats in 1..=2 {
-    tab.store(:local, "ticket", ticket)
+    tab.store(:local, "drafts", drafts)
     tab.focus(control)
     tab.key_down(key)
     for _ in 0..repeats { tab.key_repeat(key) }

@@ -41,9 +41,7 @@ view Settings() {
         on.enter={enter_vat(value)}
       />
     </label>
-    <p class="muted">
-      "These are kept in this browser, and apply to the estimate that’s open too."
-    </p>
+    <p class="muted">"These are kept in this browser, and apply to every draft."</p>
   </section>
 }
 

@@ -35,3 +35,41 @@ pub fn enter_own_prices(tab: BrowserTab) {
   tab.type("Your price: Vibration pump, 48 W", "50")
   show(tab, "Bench")
 }
+
+// Saves this JSON as the only draft, as another tab might.
+pub fn store_draft(tab: BrowserTab, ticket: Str) {
+  tab.store(:local, "drafts", `{"by_id":{"first":{"ticket":` + ticket + "}}}")
+}
+
+// Picks a part by its name, which is quicker to test than a click in the drawing.
+pub fn add(tab: BrowserTab, name: Str) {
+  tab.type("Add a part by name", name)
+  tab.press("enter")
+}
+
+// Starts a new estimate of one repair, and leaves its copy on show.
+pub fn draft(tab: BrowserTab, part: Str, customer: Str) {
+  tab.click("New estimate")
+  add(tab, part)
+  show(tab, "Customer’s copy")
+  tab.type("Customer", customer)
+}
+
+// The rows of the book without their empty cells, as in "Bar Roma | €193.86 | Draft".
+pub fn listed(tab: BrowserTab) -> List<Text> {
+  show(tab, "Estimates")
+  columns = [".serial", ".date", ".customer", ".machine", ".amount", ".state"].map(
+    name => tab.texts(css("#book td {name}"))
+  )
+  List.filled_by(
+    columns[5].size,
+    row => columns.map(cells => copy cells[row]).filter(cell => not cell.is_empty()).join(" | "),
+  )
+}
+
+pub fn open_listed(tab: BrowserTab, name: Str) {
+  show(tab, "Estimates")
+  tab.click("Open: {name}")
+}
+
+pub fn which_is_open(tab: BrowserTab) -> Text { tab.texts(css("#open > *")).join(" | ") }

@@ -1,6 +1,8 @@
 // The page's state: the machine that's on the bench, and all that follows from it.
 import json { Json }
+import page
 import storage
+import ./book/drafts { Draft, Drafts, first_id }
 import ./customer/wording { Language }
 import ./estimate { estimate_for }
 import ./job { Job }
@@ -21,41 +23,67 @@ pub data Workshop {
 pub Workshop is Json
 
 live saved_workshop = storage.slot("workshop", Workshop {})
-live saved_ticket = storage.slot("ticket", Ticket {})
 
-pub live ticket = @saved_ticket.value
+// The one estimate that was kept before there was a book. It stands in until a draft is saved.
+live old_ticket = storage.slot("ticket", Ticket {})
+live saved_drafts = storage.slot("drafts", Drafts.beginning_with(@old_ticket.value))
+
+// Each tab has its own estimate open, and a new tab begins with the last one that was opened.
+var open_id = Storage.get(:session, "open") else Storage.get(:local, "open") else first_id
+
+task remember_open {
+  restart on @open_id
+
+  _ = Storage.set(:session, "open", @open_id)
+}
+
+pub live drafts = @saved_drafts.value
+pub live ticket = @drafts.get(@open_id).ticket
 pub live job = @ticket.job
 pub live workshop = @saved_workshop.value
-pub live was_ticket_lost = @saved_ticket.is_unreadable
+
+pub live were_drafts_lost =
+  @saved_drafts.is_unreadable or (@saved_drafts.found is none and @old_ticket.is_unreadable)
+
 pub live were_prices_lost = @saved_workshop.is_unreadable or @workshop.needs_checking
 pub live tariff = @workshop.tariff
 pub live estimate = estimate_for(@job, @tariff)
 pub live suggestions = suggestions_for(@job, @tariff)
 pub live offers = @ticket.offers(@suggestions)
 
-pub fn start_new_ticket() { @saved_ticket.set(Ticket {}) }
+pub fn open(id: Str) {
+  @open_id = id
+  _ = Storage.set(:local, "open", id)
+}
 
-pub fn toggle(part: Part) { @saved_ticket.change(it => it.job = it.job.toggling(part)) }
+pub fn start_draft() { open(page.uuid()) }
+
+fn change_ticket(make_change: pure fn(edit Ticket)) {
+  id = copy @open_id
+  @saved_drafts.change(it => make_change(edit it.by_id.get_or_insert(id, Draft {}).ticket))
+}
+
+pub fn toggle(part: Part) { change_ticket(it => it.job = it.job.toggling(part)) }
 
 // A job that has been changed again since, as by another tab, is left alone.
 pub fn undo_toggle(part: Part, before: Job) {
-  @saved_ticket.change(it => if it.job == before.toggling(part) { it.job = before })
+  change_ticket(it => if it.job == before.toggling(part) { it.job = before })
 }
 
-pub fn add(part: Part) { @saved_ticket.change(it => it.job = it.job.adding([part])) }
+pub fn add(part: Part) { change_ticket(it => it.job = it.job.adding([part])) }
 
-pub fn drop(part: Part) { @saved_ticket.change(it => it.job = it.job.dropping(part)) }
+pub fn drop(part: Part) { change_ticket(it => it.job = it.job.dropping(part)) }
 
 pub fn set_element_seized(is_seized: Bool) {
-  @saved_ticket.change(it => it.job = it.job.with_element_seized(is_seized))
+  change_ticket(it => it.job = it.job.with_element_seized(is_seized))
 }
 
-pub fn set_customer(name: Str) { @saved_ticket.change(it => it.customer = name) }
+pub fn set_customer(name: Str) { change_ticket(it => it.customer = name) }
 
-pub fn set_machine(name: Str) { @saved_ticket.change(it => it.machine = name) }
+pub fn set_machine(name: Str) { change_ticket(it => it.machine = name) }
 
 pub fn set_offered(part: Part, is_offered: Bool) {
-  @saved_ticket.change(it => it.offer_choices[part] = is_offered)
+  change_ticket(it => it.offer_choices[part] = is_offered)
 }
 
 // Any save makes the slot readable again, so it has to record that the prices were lost.

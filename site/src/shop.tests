@@ -49,7 +49,7 @@ test "no one setting ends the warning that the prices were lost, since the rest 
 }
 
 fn expect_saved(tab: BrowserTab, open: Ticket, settings: Workshop) {
-  expect tab.stored(:local, "ticket") == json.encode(open)
+  expect tab.stored(:local, "drafts") == json.encode(Drafts.beginning_with(open))
   expect tab.stored(:local, "workshop") == json.encode(settings)
 }
 

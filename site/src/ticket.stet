@@ -1,5 +1,6 @@
-// All that's saved about the machine on the bench.
+// What the mechanic has entered about one machine.
 import json { Json }
+import unicode
 import ./job { Job }
 import ./parts { Part }
 import ./suggestions { Suggestion, is_best_first }
@@ -16,6 +17,13 @@ pub data Ticket {
 }
 
 pub Ticket is Json
+
+pub fn Ticket.has_customer(self) -> Bool { not unicode.trim(@customer).is_empty() }
+
+// Choices of jobs to offer don't count, since none shows until a repair is picked.
+pub fn Ticket.is_empty(self) -> Bool {
+  @job.worn.is_empty() and not @has_customer() and unicode.trim(@machine).is_empty()
+}
 
 pub fn Ticket.offers(self, best_first: [Suggestion]) -> List<Suggestion> {
   claim every offer in result {

@@ -1,5 +1,6 @@
 // The mechanic's screen: the drawing, and the estimate that grows beside it.
 import widgets/tabs
+import ../book/which { WhichIsOpen }
 import ../drawing/sheet { DrawingSheet }
 import ../parts { Part }
 import ../shop
@@ -12,6 +13,7 @@ pub view Bench() {
   <div class="bench">
     <DrawingSheet/>
     <div class="side" tabindex="-1">
+      <WhichIsOpen/>
       <Total/>
       <div class="finder"><Finder/></div>
       if shop.job.worn.is_empty() {

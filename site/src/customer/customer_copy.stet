@@ -1,5 +1,6 @@
 // The screen where the mechanic fills in the customer's copy and prints it.
 import icons { Icon }
+import ../book/which { WhichIsOpen }
 import ../figures { euros }
 import ../shop
 import ./paper { Paper }
@@ -8,6 +9,7 @@ import ./wording { Language }
 pub view CustomerCopy(on.go_to_bench) {
   if shop.job.worn.is_empty() {
     <div class="panel empty">
+      <WhichIsOpen/>
       <h2>"There’s nothing to quote yet"</h2>
       <button class="primary" on.click={on.go_to_bench()}>"Pick the worn parts"</button>
     </div>
@@ -22,6 +24,7 @@ pub view CustomerCopy(on.go_to_bench) {
 
 view Controls() {
   <section class="panel controls" aria-label="What the copy says">
+    <WhichIsOpen/>
     <label>
       "Customer" <input value={shop.ticket.customer} on.input={shop.set_customer(value)}/>
     </label>

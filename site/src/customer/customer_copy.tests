@@ -1,6 +1,6 @@
 import test_tabs { BrowserTab, css, open_blank_tab, wait }
 import time
-import ../reading { enter_own_prices, lines, open_with, pick, show, total }
+import ../reading { enter_own_prices, lines, open_with, pick, show, store_draft, total }
 
 with test_tabs
 
@@ -269,7 +269,6 @@ test "one customer's offers aren't carried over to the next" {
   show(tab, "Customer’s copy")
   for name in ["Thermostat", "Gauge"] { tab.click("Offer: {name}") }
   tab.click("New estimate")
-  tab.click("Clear it")
   pick(tab, "Heating element")
   show(tab, "Customer’s copy")
   expect tab.is_checked("Offer: Thermostat") and not tab.is_checked("Offer: Gauge")
@@ -290,7 +289,7 @@ test "a copy that has been left open prints just what a new one would" {
   if is_hidden { tab.hide() }
 
   // Meanwhile another tab changes the estimate and the prices.
-  tab.store(:local, "ticket", `{"job":{"worn":["pump"]},"customer":"Bar Sport"}`)
+  store_draft(tab, `{"job":{"worn":["pump"]},"customer":"Bar Sport"}`)
   tab.store(:local, "workshop", `{"name":"Bassi","tariff":{"hourly_rate":6000}}`)
   wait(time_away)
   if is_hidden { tab.show() }

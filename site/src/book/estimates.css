@@ -1,0 +1,3 @@
+section { max-width: 72rem; margin-inline: auto; font-variant-numeric: tabular-nums; }
+.serial { font-weight: 600; }
+.customer, .machine { overflow-wrap: anywhere; }

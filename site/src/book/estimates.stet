@@ -1,0 +1,69 @@
+// The screen that lists the book.
+import fields
+import extra/data_table
+import ../estimate { estimate_for }
+import ../figures { euros }
+import ../shop
+
+data Row { id: Text, number: Text, date: Text, customer: Text, machine: Text, state: Text }
+Row is fields.Fields
+
+fn draft_row(id: Str) -> Row {
+  ticket = shop.drafts.get(id).ticket
+  Row {
+    id,
+    number: "",
+    date: "",
+    customer: ticket.customer,
+    machine: ticket.machine,
+    state: "Draft",
+  }
+}
+
+// Only the rows that are on show are priced, which keeps a long book quick.
+fn total_of(id: Str) -> Int {
+  estimate_for(shop.drafts.get(id).ticket.job, shop.workshop.tariff).total
+}
+
+pub view Estimates(on.open: Text) {
+  live rows = shop.drafts.newest_first().map(id => draft_row(id))
+  live columns = [
+    data_table.column("number", "Number", sortable: false),
+    data_table.column("date", "Date", sortable: false, searchable: false),
+    data_table.column("customer", "Customer", sortable: false, cell_class: "wrap"),
+    data_table.column("machine", "Machine", sortable: false, cell_class: "wrap"),
+    data_table.column("total", "Total", sortable: false, numeric: true, has_data: false),
+    data_table.column("state", "State", sortable: false, searchable: false),
+    data_table.actions_column("Actions", width: 130),
+  ]
+  live table = data_table.table(@rows, row => row.id, @columns)
+
+  <section class="panel" id="book">
+    <h2>"Estimates"</h2>
+    <data_table.Search table={@table} label="Search by number, customer or machine"/>
+    <data_table.Table
+      table={@table}
+      label="Estimates"
+      empty="There are none yet. Pick a worn part at the bench to begin one."
+    >
+      view cell(row, field) {
+        match field {
+          "number" => <span class="serial">{row.number}</span>
+          "date" => <span class="date">{row.date}</span>
+          "customer" => <span class="customer">{row.customer}</span>
+          "machine" => <span class="machine">{row.machine}</span>
+          "total" => <span class="amount">{euros(total_of(row.id))}</span>
+          "state" => <span class="state badge">{row.state}</span>
+          else => <RowButtons row={row} on.open={on.open(row.id)}/>
+        }
+      }
+    </data_table.Table>
+    <data_table.Footer table={@table}/>
+  </section>
+}
+
+view RowButtons(row: Row, on.open) {
+  name = if row.customer.is_blank() { "draft" } else { "draft for {row.customer}" }
+
+  <button class="small" aria-label="Open: {name}" on.click={on.open()}>"Open"</button>
+}
