@@ -9,6 +9,9 @@ import ./customer/customer_copy { CustomerCopy }
 import ./prices { Prices }
 import ./shop
 
+// A deleted draft can't be brought back.
+claim before shop.delete_draft(_) { dialog.confirm returned true }
+
 table Screen | label: Str {
   bench      | "Bench"
   customer   | "Customer’s copy"

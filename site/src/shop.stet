@@ -58,6 +58,8 @@ pub fn open(id: Str) {
 
 pub fn start_draft() { open(page.uuid()) }
 
+pub fn delete_draft(id: Str) { @saved_drafts.change(it => it.remove(id)) }
+
 fn change_ticket(make_change: pure fn(edit Ticket)) {
   id = copy @open_id
   @saved_drafts.change(it => make_change(edit it.by_id.get_or_insert(id, Draft {}).ticket))

@@ -21,6 +21,8 @@ pub fn Drafts.beginning_with(ticket: Ticket) -> Drafts {
 // A new draft isn't saved until something is put in it.
 pub fn Drafts.get(self, id: Str) -> Draft { @by_id.get(id) else Draft {} }
 
+pub fn Drafts.remove(edit self, id: Str) { @by_id.retain((other, _) => other != id) }
+
 pub fn Drafts.newest_first(self) -> List<Text> {
   @by_id.keys().filter(id => not @get(id).ticket.is_empty()).reversed()
 }

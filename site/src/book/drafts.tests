@@ -85,3 +85,29 @@ test "a search finds a customer or a machine, whatever the case, and nothing els
     expect tab.texts(css("#book .customer")).join("|") == found
   }
 }
+
+test "deleting a draft asks first, and leaves the others in their order" {
+  tab = open_with_two()
+  draft(tab, "Pump", "Lido")
+  open_listed(tab, "draft for Bar Roma")
+  show(tab, "Estimates")
+  tab.click("Delete: draft for Bar Roma")
+  tab.click("Keep it")
+  expect listed(tab).size == 3
+
+  tab.click("Delete: draft for Bar Roma")
+  tab.click("Delete it")
+  tab.reload()
+  expect which_is_open(tab) == "Draft" and total(tab) == "€0.00"
+  expect listed(tab) == ["Lido | €134.51 | Draft", "Caffè Verdi | €57.65 | Draft"]
+}
+
+test "the estimate from before there was a book stays deleted" {
+  tab = open_tab("/")
+  tab.store(:local, "ticket", `{"job":{"worn":["element"]}}`)
+  show(tab, "Estimates")
+  tab.click("Delete: draft")
+  tab.click("Delete it")
+  tab.reload()
+  expect listed(tab).is_empty()
+}

@@ -1,3 +1,4 @@
 section { max-width: 72rem; margin-inline: auto; font-variant-numeric: tabular-nums; }
 .serial { font-weight: 600; }
 .customer, .machine { overflow-wrap: anywhere; }
+.buttons { display: flex; gap: 0.25rem; }

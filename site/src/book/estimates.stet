@@ -1,6 +1,8 @@
 // The screen that lists the book.
 import fields
+import icons { Icon }
 import extra/data_table
+import widgets/dialog
 import ../estimate { estimate_for }
 import ../figures { euros }
 import ../shop
@@ -65,5 +67,18 @@ pub view Estimates(on.open: Text) {
 view RowButtons(row: Row, on.open) {
   name = if row.customer.is_blank() { "draft" } else { "draft for {row.customer}" }
 
-  <button class="small" aria-label="Open: {name}" on.click={on.open()}>"Open"</button>
+  <div class="buttons">
+    <button class="small" aria-label="Open: {name}" on.click={on.open()}>"Open"</button>
+    <button class="ghost icon small" aria-label="Delete: {name}" on.click={ask_to_delete(row.id, name)}>
+      <Icon name={icons.trash}/>
+    </button>
+  </div>
+}
+
+action ask_to_delete(id: Text, name: Text) {
+  skip if running
+
+  if await dialog.confirm("Delete the {name}?", accept: "Delete it", decline: "Keep it", is_destructive: true) {
+    shop.delete_draft(id)
+  }
 }
