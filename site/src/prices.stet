@@ -3,10 +3,8 @@ import fields
 import extra/data_table
 import widgets/toasts
 import ./figures { euros, read_amount, typed_amount }
-import ./parts { Part }
-import ./seals { Seal }
 import ./shop
-import ./tariff { HourlyRate, Item, Percent, Price }
+import ./tariff { HourlyRate, Item, Percent, Price, items }
 
 pub view Prices() {
   <div class="prices">
@@ -89,9 +87,6 @@ fn enter_vat(typed: Str) {
 
 data Stock { name: Text, position: Size }
 Stock is fields.Fields
-
-const items: List<Item> =
-  Part.all.map(part => Item.spare(part)) + Seal.all.map(seal => Item.seal(seal))
 
 const stock: List<Stock> =
   List.filled_by(items.size, position => Stock { name: items[position].label(), position })

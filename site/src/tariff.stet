@@ -12,6 +12,9 @@ pub type Price = Int where 0 <= it <= 1_000_000
 pub type Item = spare(Part) | seal(Seal)
 pub Item is Json
 
+pub const items: List<Item> =
+  Part.all.map(part => Item.spare(part)) + Seal.all.map(seal => Item.seal(seal))
+
 pub fn Item.label(self) -> Str {
   match self {
     :spare(part) => repair_of(part).spare
@@ -50,6 +53,11 @@ pub fn Tariff.set_price(edit self, item: Item, price: Price?) {
   claim @hourly_rate == old @hourly_rate and @vat_percent == old @vat_percent
 
   if price is some(own) { @own_prices[item] = own } else { _ = @own_prices.swap_remove(item) }
+}
+
+// The same prices, with the list's written in, so that a new price list won't change them.
+pub fn Tariff.fixed(self) -> Tariff {
+  Tariff { ..self, own_prices: Map.of(items, item => (item, @price_of(item))) }
 }
 
 pub fn Tariff.labor_for(self, minutes: Int) -> Int {

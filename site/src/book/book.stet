@@ -1,0 +1,79 @@
+// The estimates that have been issued. Each keeps the id that it had as a draft.
+import json { Json }
+import time { Date }
+import ../suggestions { suggestions_for }
+import ./drafts { Draft }
+import ./issued { Issued, Number, Quote, Terms }
+
+const days_valid = 30
+
+pub table Refusal | reason: Str {
+  no_repair       | "It needs a repair."
+  no_customer     | "It needs a customer’s name."
+  already_issued  | "It has been issued already."
+}
+
+pub data Entry { quote: Quote, terms_at: Size }
+pub Entry is Json
+
+pub type Book {
+  pub readonly entries: Map<Text, Entry>,
+  // Which estimate has each number. With this, a saved book is checked for repeats in one pass.
+  pub readonly ids: Map<Number, Text>,
+  // Terms are large and seldom change, and a browser only keeps about 5 MB, so estimates share
+  // them.
+  pub readonly terms: List<Terms>,
+}
+  claim every id, entry in @entries { @ids.get(entry.quote.number) == id }, "a number is used twice"
+  claim every _, id in @ids { @entries.has(id) }, "an estimate is missing"
+  claim every _, entry in @entries { entry.terms_at < @terms.size }, "some prices are missing"
+
+pub Book is Json
+
+pub fn Book.new() -> Book { Book { entries: Map(), ids: Map(), terms: [] } }
+
+pub fn Book.get(self, id: Str) -> Issued? {
+  entry = try @entries.get(id)
+  Issued { quote: entry.quote, terms: @terms[entry.terms_at] }
+}
+
+pub fn Book.highest_first(self) -> List<(Text, Number)> {
+  @entries
+    .map((id, entry) => (copy id, entry.quote.number))
+    .sorted_by(((_, number)) => (number.year, number.serial))
+    .reversed()
+}
+
+fn Book.next_number(self, year: Int) -> Number {
+  var last = 0
+  for number, _ in @ids {
+    if number.year == year { last = max(last, number.serial) }
+  }
+
+  Number { year, serial: last + 1 }
+}
+
+pub fn Book.reason_not_to_issue(self, id: Str, draft: Draft) -> Refusal? {
+  if @entries.has(id) { return :already_issued }
+  if draft.ticket.job.worn.is_empty() { return :no_repair }
+  if not draft.ticket.has_customer() { return :no_customer }
+  none
+}
+
+pub fn Book.issue(edit self, id: Str, draft: Draft, terms: Terms, today: Date) {
+  if @reason_not_to_issue(id, draft) is some(refusal) { fail refusal }
+
+  ticket = draft.ticket
+  quote = Quote {
+    number: @next_number(today.year),
+    date: today,
+    valid_until: today.plus_days(days_valid) else panic("The calendar ends within a month."),
+    ticket,
+    offers: ticket.offers(suggestions_for(ticket.job, terms.tariff)).map(offer => offer.part),
+  }
+
+  fixed = Terms { ..terms, tariff: terms.tariff.fixed() }
+  if @terms.last() != fixed { @terms.push(fixed) }
+  @ids[quote.number] = id
+  @entries[id] = Entry { quote, terms_at: @terms.size - 1 }
+}
