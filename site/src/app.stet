@@ -5,12 +5,16 @@ import widgets/toasts
 import widgets/tooltips
 import ./bench/bench { Bench }
 import ./book/estimates { Estimates }
+import ./book/shelf
 import ./customer/customer_copy { CustomerCopy }
 import ./prices { Prices }
 import ./shop
 
 // A deleted draft can't be brought back.
 claim before shop.delete_draft(_) { dialog.confirm returned true }
+
+// Nor can an estimate be taken back once it's issued.
+claim before shelf.issue(_, _, _) { dialog.confirm returned true }
 
 table Screen | label: Str {
   bench      | "Bench"

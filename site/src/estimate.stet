@@ -5,6 +5,8 @@ import ./work { Work, work_for }
 
 pub data Estimate { work: Work, labor: Int, parts: Int, vat: Int, total: Int }
 
+pub fn Estimate.subtotal(self) -> Int { @labor + @parts }
+
 pub fn estimate_for(job: Job, tariff: Tariff) -> Estimate {
   claim never panics
   claim result.work == work_for(job)

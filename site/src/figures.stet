@@ -1,4 +1,5 @@
 // How money and time are written. An estimate reads the same whatever the browser's language is.
+import time { Date }
 
 pub fn euros(cents: Int) -> Text {
   require cents >= 0
@@ -37,3 +38,7 @@ pub fn hours_and_minutes(minutes: Int) -> Text {
 }
 
 expect [hours_and_minutes(59), hours_and_minutes(122)] == ["59 min", "2 h 02 min"]
+
+pub fn day_month_year(date: Date) -> Text {
+  "{date.day.zero_pad(2)}/{date.month.zero_pad(2)}/{date.year}"
+}

@@ -27,7 +27,7 @@ view Settings() {
       "Euros an hour, before VAT"
       <NumberField
         inputmode="decimal"
-        text={typed_amount(shop.tariff.hourly_rate)}
+        text={typed_amount(shop.workshop.tariff.hourly_rate)}
         on.enter={enter_rate(value)}
       />
     </label>
@@ -35,7 +35,7 @@ view Settings() {
       "VAT percent"
       <NumberField
         inputmode="numeric"
-        text="{shop.tariff.vat_percent}"
+        text="{shop.workshop.tariff.vat_percent}"
         on.enter={enter_vat(value)}
       />
     </label>
@@ -117,7 +117,7 @@ view PriceList() {
 }
 
 view OwnPrice(item: Item) {
-  price = shop.tariff.own_prices.get(item).map(cents => typed_amount(cents)) else ""
+  price = shop.workshop.tariff.own_prices.get(item).map(cents => typed_amount(cents)) else ""
 
   <NumberField
     class="own-price"

@@ -73,3 +73,11 @@ pub fn open_listed(tab: BrowserTab, name: Str) {
 }
 
 pub fn which_is_open(tab: BrowserTab) -> Text { tab.texts(css("#open > *")).join(" | ") }
+
+// Issues the draft whose copy is on show.
+pub fn issue(tab: BrowserTab) {
+  tab.click("Issue")
+  tab.click("Issue it")
+}
+
+pub fn heading(tab: BrowserTab) -> List<Text> { tab.texts(css(".paper header p")) }

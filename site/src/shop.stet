@@ -2,7 +2,10 @@
 import json { Json }
 import page
 import storage
+import ./book/book { Refusal }
 import ./book/drafts { Draft, Drafts, first_id }
+import ./book/issued { Terms }
+import ./book/shelf
 import ./customer/wording { Language }
 import ./estimate { estimate_for }
 import ./job { Job }
@@ -29,7 +32,7 @@ live old_ticket = storage.slot("ticket", Ticket {})
 live saved_drafts = storage.slot("drafts", Drafts.beginning_with(@old_ticket.value))
 
 // Each tab has its own estimate open, and a new tab begins with the last one that was opened.
-var open_id = Storage.get(:session, "open") else Storage.get(:local, "open") else first_id
+pub var open_id = Storage.get(:session, "open") else Storage.get(:local, "open") else first_id
 
 task remember_open {
   restart on @open_id
@@ -38,7 +41,9 @@ task remember_open {
 }
 
 pub live drafts = @saved_drafts.value
-pub live ticket = @drafts.get(@open_id).ticket
+pub live draft = @drafts.get(@open_id)
+pub live issued = shelf.book.get(@open_id)
+pub live ticket = @issued?.quote.ticket else @draft.ticket
 pub live job = @ticket.job
 pub live workshop = @saved_workshop.value
 
@@ -46,10 +51,15 @@ pub live were_drafts_lost =
   @saved_drafts.is_unreadable or (@saved_drafts.found is none and @old_ticket.is_unreadable)
 
 pub live were_prices_lost = @saved_workshop.is_unreadable or @workshop.needs_checking
-pub live tariff = @workshop.tariff
+
+// An issued estimate has its own letterhead and prices, and a draft has today's.
+pub live terms = @issued?.terms
+  else Terms { name: @workshop.name, address: @workshop.address, tariff: @workshop.tariff }
+
+pub live tariff = @terms.tariff
 pub live estimate = estimate_for(@job, @tariff)
-pub live suggestions = suggestions_for(@job, @tariff)
-pub live offers = @ticket.offers(@suggestions)
+pub live suggestions = if @issued is none { suggestions_for(@job, @tariff) } else { [] }
+pub live offers = @issued?.offers() else @ticket.offers(@suggestions)
 
 pub fn open(id: Str) {
   @open_id = id
@@ -58,9 +68,26 @@ pub fn open(id: Str) {
 
 pub fn start_draft() { open(page.uuid()) }
 
-pub fn delete_draft(id: Str) { @saved_drafts.change(it => it.remove(id)) }
+pub fn delete_draft(id: Str) { remove_draft(id) }
+
+fn remove_draft(id: Str) { @saved_drafts.change(it => it.remove(id)) }
+
+// The draft and the terms are those that the mechanic was shown before saying yes.
+pub fn issue(shown: Draft, shown_terms: Terms) {
+  shelf.catch_up()
+  @saved_drafts.read_again()
+  @saved_workshop.read_again()
+  if @issued is not none { fail Refusal.already_issued }
+  if @draft != shown or @terms != shown_terms { fail Refusal.changed }
+
+  shelf.issue(@open_id, shown, shown_terms)
+  remove_draft(@open_id)
+}
 
 fn change_ticket(make_change: pure fn(edit Ticket)) {
+  shelf.catch_up()
+  if @issued is not none { return }
+
   id = copy @open_id
   @saved_drafts.change(it => make_change(edit it.by_id.get_or_insert(id, Draft {}).ticket))
 }

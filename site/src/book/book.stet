@@ -11,6 +11,8 @@ pub table Refusal | reason: Str {
   no_repair       | "It needs a repair."
   no_customer     | "It needs a customer’s name."
   already_issued  | "It has been issued already."
+  changed         | "It or your prices were changed in another tab, so look at it again."
+  not_saved       | "This browser couldn’t save it, and may be out of room."
 }
 
 pub data Entry { quote: Quote, terms_at: Size }
@@ -37,10 +39,10 @@ pub fn Book.get(self, id: Str) -> Issued? {
   Issued { quote: entry.quote, terms: @terms[entry.terms_at] }
 }
 
-pub fn Book.highest_first(self) -> List<(Text, Number)> {
+pub fn Book.highest_first(self) -> List<(Text, Entry)> {
   @entries
-    .map((id, entry) => (copy id, entry.quote.number))
-    .sorted_by(((_, number)) => (number.year, number.serial))
+    .map((id, entry) => (id, entry))
+    .sorted_by(((_, entry)) => (entry.quote.number.year, entry.quote.number.serial))
     .reversed()
 }
 

@@ -14,7 +14,9 @@ fn draft_of(worn: List<Part>, customer: Str = "Bar Roma") -> Draft {
 
 fn Book.at(self, id: Str) -> Issued { @get(id) else panic("That hasn't been issued.") }
 
-fn Book.numbers(self) -> List<Text> { @highest_first().map(((_, number)) => number.label()) }
+fn Book.numbers(self) -> List<Text> {
+  @highest_first().map(((_, entry)) => entry.quote.number.label())
+}
 
 test "issuing needs a repair and a customer, and happens once" {
   var book = Book()

@@ -1,6 +1,7 @@
 // The estimates that are still being worked on. They hold no prices, so they follow today's.
 import json { Json }
 import ../ticket { Ticket }
+import ./book { Book }
 
 // A browser begins on this one, so tabs that are opened before anything is saved share a draft.
 pub const first_id = "first"
@@ -23,6 +24,9 @@ pub fn Drafts.get(self, id: Str) -> Draft { @by_id.get(id) else Draft {} }
 
 pub fn Drafts.remove(edit self, id: Str) { @by_id.retain((other, _) => other != id) }
 
-pub fn Drafts.newest_first(self) -> List<Text> {
-  @by_id.keys().filter(id => not @get(id).ticket.is_empty()).reversed()
+// A draft that has been issued can still be saved here, if the page was stopped before removing it.
+pub fn Drafts.listed(self, book: Book) -> Drafts {
+  var by_id = copy @by_id
+  by_id.retain((id, draft) => not draft.ticket.is_empty() and not book.entries.has(id))
+  Drafts { by_id }
 }

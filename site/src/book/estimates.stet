@@ -3,32 +3,54 @@ import fields
 import icons { Icon }
 import extra/data_table
 import widgets/dialog
+import ../calendar
 import ../estimate { estimate_for }
-import ../figures { euros }
+import ../figures { day_month_year, euros }
 import ../shop
+import ../ticket { Ticket }
+import ./book { Entry }
+import ./issued { State }
+import ./shelf
+import ./which { StateBadge }
 
-data Row { id: Text, number: Text, date: Text, customer: Text, machine: Text, state: Text }
+data Row {
+  id: Text,
+  number: Text = "",
+  date: Text = "",
+  customer: Text,
+  machine: Text,
+  state: State,
+}
+
 Row is fields.Fields
 
-fn draft_row(id: Str) -> Row {
-  ticket = shop.drafts.get(id).ticket
+fn draft_row(id: Str, ticket: Ticket) -> Row {
+  Row { id, customer: ticket.customer, machine: ticket.machine, state: :draft }
+}
+
+fn issued_row(id: Str, entry: Entry) -> Row {
+  quote = entry.quote
   Row {
-    id,
-    number: "",
-    date: "",
-    customer: ticket.customer,
-    machine: ticket.machine,
-    state: "Draft",
+    ..draft_row(id, quote.ticket),
+    number: quote.number.label(),
+    date: day_month_year(quote.date),
+    state: quote.state_on(calendar.today),
   }
+}
+
+fn all_rows() -> List<Row> {
+  shop.drafts.listed(shelf.book).by_id.map((id, draft) => draft_row(id, draft.ticket)).reversed()
+    + shelf.book.highest_first().map(((id, entry)) => issued_row(id, entry))
 }
 
 // Only the rows that are on show are priced, which keeps a long book quick.
 fn total_of(id: Str) -> Int {
+  if shelf.book.get(id) is some(issued) { return issued.total() }
   estimate_for(shop.drafts.get(id).ticket.job, shop.workshop.tariff).total
 }
 
 pub view Estimates(on.open: Text) {
-  live rows = shop.drafts.newest_first().map(id => draft_row(id))
+  live rows = all_rows()
   live columns = [
     data_table.column("number", "Number", sortable: false),
     data_table.column("date", "Date", sortable: false, searchable: false),
@@ -55,7 +77,7 @@ pub view Estimates(on.open: Text) {
           "customer" => <span class="customer">{row.customer}</span>
           "machine" => <span class="machine">{row.machine}</span>
           "total" => <span class="amount">{euros(total_of(row.id))}</span>
-          "state" => <span class="state badge">{row.state}</span>
+          "state" => <StateBadge state={row.state}/>
           else => <RowButtons row={row} on.open={on.open(row.id)}/>
         }
       }
@@ -65,20 +87,32 @@ pub view Estimates(on.open: Text) {
 }
 
 view RowButtons(row: Row, on.open) {
-  name = if row.customer.is_blank() { "draft" } else { "draft for {row.customer}" }
+  draft_name = if row.customer.is_blank() { "draft" } else { "draft for {row.customer}" }
+  name = if row.state == :draft { draft_name } else { row.number }
 
   <div class="buttons">
     <button class="small" aria-label="Open: {name}" on.click={on.open()}>"Open"</button>
-    <button class="ghost icon small" aria-label="Delete: {name}" on.click={ask_to_delete(row.id, name)}>
-      <Icon name={icons.trash}/>
-    </button>
+    if row.state == :draft {
+      <button
+        class="ghost icon small"
+        aria-label="Delete: {name}"
+        on.click={ask_to_delete(row.id, name)}
+      >
+        <Icon name={icons.trash}/>
+      </button>
+    }
   </div>
 }
 
 action ask_to_delete(id: Text, name: Text) {
   skip if running
 
-  if await dialog.confirm("Delete the {name}?", accept: "Delete it", decline: "Keep it", is_destructive: true) {
+  if await dialog.confirm(
+    "Delete the {name}?",
+    accept: "Delete it",
+    decline: "Keep it",
+    is_destructive: true,
+  ) {
     shop.delete_draft(id)
   }
 }

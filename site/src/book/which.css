@@ -1,3 +1,2 @@
-p { margin: 0; overflow-wrap: anywhere; }
+p { display: flex; flex-wrap: wrap; align-items: center; gap: 0.2rem 0.6rem; margin: 0; overflow-wrap: anywhere; }
 strong { font: 600 1.2rem var(--font-heading); font-variant-numeric: lining-nums; }
-span { margin-inline-start: 0.6rem; }

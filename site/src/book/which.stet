@@ -1,11 +1,24 @@
 // The line that says which estimate the bench and the copy are showing.
+import ../calendar
 import ../shop
+import ./issued { State }
 
 pub view WhichIsOpen() {
   names = [copy shop.ticket.customer, copy shop.ticket.machine].filter(name => not name.is_blank())
 
   <p id="open">
-    <strong>"Draft"</strong>
+    if shop.issued is some(issued) {
+      <strong>{issued.quote.number.label()}</strong>
+      <StateBadge state={issued.quote.state_on(calendar.today)}/>
+    } else {
+      <StateBadge state={:draft}/>
+    }
     if not names.is_empty() { <span>{names.join(" · ")}</span> }
   </p>
+}
+
+pub view StateBadge(state: State) {
+  <span class="state badge" class.primary={state == :waiting} class.warning={state == :expired}>
+    {state.label}
+  </span>
 }

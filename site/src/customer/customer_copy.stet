@@ -3,6 +3,7 @@ import icons { Icon }
 import ../book/which { WhichIsOpen }
 import ../figures { euros }
 import ../shop
+import ./issuing { IssueButton }
 import ./paper { Paper }
 import ./wording { Language }
 
@@ -25,17 +26,7 @@ pub view CustomerCopy(on.go_to_bench) {
 view Controls() {
   <section class="panel controls" aria-label="What the copy says">
     <WhichIsOpen/>
-    <label>
-      "Customer" <input value={shop.ticket.customer} on.input={shop.set_customer(value)}/>
-    </label>
-    <label>
-      "Machine"
-      <input
-        placeholder="Make, model, serial number"
-        value={shop.ticket.machine}
-        on.input={shop.set_machine(value)}
-      />
-    </label>
+    if shop.issued is none { <Names/> }
     <div class="segmented" role="group" aria-label="Language">
       for language in Language.all {
         <button
@@ -47,8 +38,25 @@ view Controls() {
       }
     </div>
     if not shop.suggestions.is_empty() { <OfferChoices/> }
-    <button class="primary" on.click={Window.print()}><Icon name={icons.printer}/>"Print"</button>
+    if shop.issued is none { <IssueButton/> }
+    <button class.primary={shop.issued is not none} on.click={Window.print()}>
+      <Icon name={icons.printer}/>"Print"
+    </button>
   </section>
+}
+
+view Names() {
+  <label>
+    "Customer" <input value={shop.ticket.customer} on.input={shop.set_customer(value)}/>
+  </label>
+  <label>
+    "Machine"
+    <input
+      placeholder="Make, model, serial number"
+      value={shop.ticket.machine}
+      on.input={shop.set_machine(value)}
+    />
+  </label>
 }
 
 view OfferChoices() {

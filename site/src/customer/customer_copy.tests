@@ -19,8 +19,8 @@ test "the copy itemizes the estimate" {
     "Steam pipe washer, tap end: €1.00",
   ]
   expect tab.texts(css("#totals dt"))
-    == ["Labor, 1 h 10 min × €45.00/h", "Parts and seals", "VAT 22%", "Total"]
-  expect tab.texts(css("#totals dd")) == ["€52.50", "€14.20", "€14.67", "€81.37"]
+    == ["Labor, 1 h 10 min × €45.00/h", "Parts and seals", "Subtotal", "VAT 22%", "Total"]
+  expect tab.texts(css("#totals dd")) == ["€52.50", "€14.20", "€66.70", "€14.67", "€81.37"]
 }
 
 test "the copy has the one final test that the job needs, in either language" {
@@ -80,8 +80,8 @@ test "the copy's promises are made at the workshop's own prices" {
   show(tab, "Customer’s copy")
   offer_valve_and_pump(tab)
   expect tab.texts(css("#totals dt"))
-    == ["Labor, 2 h 02 min × €60.00/h", "Parts and seals", "VAT 10%", "Total"]
-  expect tab.texts(css("#totals dd")) == ["€122.00", "€67.40", "€18.94", "€208.34"]
+    == ["Labor, 2 h 02 min × €60.00/h", "Parts and seals", "Subtotal", "VAT 10%", "Total"]
+  expect tab.texts(css("#totals dd")) == ["€122.00", "€67.40", "€189.40", "€18.94", "€208.34"]
 
   // Now the valve takes 15 minutes and 30.50, the pump 26 and 51.50, and both 41 and 80.50.
   expect tab.texts(css("#offers .now")) == ["+€50.05", "+€85.25", "+€133.65"]
@@ -232,7 +232,7 @@ test "the Italian copy makes the same promises, in Italian" {
   offer_valve_and_pump(tab)
   tab.click("Italiano")
   expect tab.is_checked("Offer: Pump") and not tab.is_checked("Offer: Water tap")
-  expect tab.texts(css("#totals dd")) == ["91,50 €", "67,40 €", "34,96 €", "193,86 €"]
+  expect tab.texts(css("#totals dd")) == ["91,50 €", "67,40 €", "158,90 €", "34,96 €", "193,86 €"]
   expect tab.texts(css("#offers th")) == ["Lavoro facoltativo", "Adesso", "Più avanti"]
   expect tab.texts(css("#offers .title"))
     == ["Sostituzione elettrovalvola", "Sostituzione pompa", "Tutti insieme"]

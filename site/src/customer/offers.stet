@@ -6,7 +6,7 @@ import ../shop
 import ../suggestions { Comparison, closing_for, compare }
 import ./wording { Language, what_later_means, why_not_the_sum, why_now }
 
-data Row { title: Text, note: Text, now: Text, later: Text }
+data Row { title: Text, note: Text, now: Text, later: Text, has_box: Bool = false }
 Row is fields.Fields
 
 fn Row.new(title: Str, note: Str, price: Comparison, language: Language) -> Row {
@@ -47,7 +47,8 @@ fn rows_for(together: Comparison, language: Language) -> List<Row> {
 
     // This says what could happen, and mustn't read as a fault that was found.
     symptom = (names.symptom else "").lower_ascii()
-    Row(names.repair, "{language.say(:with_age)}: {symptom}", offer.price, language)
+    row = Row(names.repair, "{language.say(:with_age)}: {symptom}", offer.price, language)
+    Row { ..row, has_box: shop.issued is not none }
   })
 
   if rows.size > 1 {
@@ -68,10 +69,17 @@ view OfferTable(rows: List<Row>, language: Language) {
   <data_table.Table table={@table} label={language.say(:while_open)}>
     view cell(row, field) {
       match field {
-        "title" => <div><span class="title">{row.title}</span><small>{row.note}</small></div>
+        "title" => <OfferTitle row={row}/>
         "now" => <span class="now">{row.now}</span>
         else => <span class="later">{row.later}</span>
       }
     }
   </data_table.Table>
+}
+
+view OfferTitle(row: Row) {
+  <div class="offer">
+    if row.has_box { <span class="box"></span> }
+    <div><span class="title">{row.title}</span><small>{row.note}</small></div>
+  </div>
 }

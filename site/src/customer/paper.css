@@ -15,6 +15,8 @@
 header { display: flex; flex-wrap: wrap; justify-content: space-between; gap: 1rem; padding-bottom: 1rem; border-bottom: 3px double; overflow-wrap: anywhere; }
 h2 { margin: 0 0 0.3rem; font: 600 1.9rem / 1.1 var(--font-heading); }
 p { margin: 0; }
+#number { font: 600 1.2rem var(--font-heading); font-variant-numeric: lining-nums; }
+#signature { align-self: end; width: min(18rem, 100%); margin-top: 2rem; border-top: 1px solid; }
 address { display: flex; flex-direction: column; font-style: normal; white-space: pre-line; }
 address strong { font: 600 1.2rem / 1.7 var(--font-heading); }
 

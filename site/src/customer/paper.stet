@@ -1,6 +1,7 @@
 // The sheet that the customer is handed.
-import locale
-import ../figures { hours_and_minutes }
+import ../book/issued { Quote }
+import ../calendar
+import ../figures { day_month_year, hours_and_minutes }
 import ../lines { Line, Lines }
 import ../parts { Part }
 import ../repairs { repair_of }
@@ -27,31 +28,31 @@ pub view Paper(language: Language) {
       <Totals language={language}/>
     </div>
     if not shop.offers.is_empty() { <Offers language={language}/> }
+    if shop.issued is not none { <p id="signature">{language.say(:signature)}</p> }
   </article>
 }
 
 view Letterhead(language: Language) {
-  var today = locale.local_date(Clock.now())
-
-  // One long sleep until midnight would end late if the computer slept too.
-  task keep_date {
-    loop {
-      await sleep(1s)
-      @today = locale.local_date(Clock.now())
-    }
-  }
-
   <header>
     <div>
       <h2>{language.say(:title)}</h2>
-      if @today is some(date) {
-        <p id="date">"{date.day.zero_pad(2)}/{date.month.zero_pad(2)}/{date.year}"</p>
+      if shop.issued is some(issued) {
+        <Reference quote={issued.quote} language={language}/>
+      } else {
+        <p id="number">{language.say(:draft)}</p>
+        <p id="date">{day_month_year(calendar.today)}</p>
       }
       <Detail label={language.say(:customer)} text={shop.ticket.customer}/>
       <Detail label={language.say(:machine)} text={shop.ticket.machine}/>
     </div>
-    <address><strong>{shop.workshop.name}</strong><span>{shop.workshop.address}</span></address>
+    <address><strong>{shop.terms.name}</strong><span>{shop.terms.address}</span></address>
   </header>
+}
+
+view Reference(quote: Quote, language: Language) {
+  <p id="number">"{language.say(:number)} "<span>{quote.number.label()}</span></p>
+  <p id="date">{day_month_year(quote.date)}</p>
+  <p id="validity">"{language.say(:valid_until)} {day_month_year(quote.valid_until)}"</p>
 }
 
 view Detail(label: Str, text: Str) {
@@ -96,6 +97,8 @@ view Totals(language: Language) {
     <dd>{language.money(estimate.labor)}</dd>
     <dt>{language.say(:parts)}</dt>
     <dd>{language.money(estimate.parts)}</dd>
+    <dt>{language.say(:subtotal)}</dt>
+    <dd>{language.money(estimate.subtotal())}</dd>
     <dt>"{language.say(:vat)} {shop.tariff.vat_percent}%"</dt>
     <dd>{language.money(estimate.vat)}</dd>
     <dt class="sum">{language.say(:total)}</dt>

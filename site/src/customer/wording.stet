@@ -16,6 +16,9 @@ pub Language is Json
 
 pub table Phrase | english: Str                      | italian: Str {
   title          | "Repair estimate"                 | "Preventivo di riparazione"
+  draft          | "Draft"                           | "Bozza"
+  number         | "No."                             | "N."
+  valid_until    | "Valid until"                     | "Valido fino al"
   customer       | "Customer"                        | "Cliente"
   machine        | "Machine"                         | "Macchina"
   work           | "Work"                            | "Lavoro"
@@ -25,6 +28,7 @@ pub table Phrase | english: Str                      | italian: Str {
   parts          | "Parts and seals"                 | "Ricambi e guarnizioni"
   price          | "Price"                           | "Prezzo"
   labor          | "Labor"                           | "Manodopera"
+  subtotal       | "Subtotal"                        | "Imponibile"
   vat            | "VAT"                             | "IVA"
   total          | "Total"                           | "Totale"
   while_open     | "While the machine is open"       | "Già che la macchina è aperta"
@@ -36,6 +40,7 @@ pub table Phrase | english: Str                      | italian: Str {
   together       | "All of these together"           | "Tutti insieme"
   all_now        | "Everything now"                  | "Tutto adesso"
   two_visits     | "This repair now, the rest later" | "Questa riparazione ora, il resto più avanti"
+  signature      | "Customer’s signature"            | "Firma del cliente"
 }
 
 pub table why_now(language: Language) -> Text {

@@ -1,0 +1,41 @@
+// Keeps the book in the browser. It's in the area that outlasts a crash, since an estimate that was
+// lost would have its number given out again.
+import json
+import storage
+import ../calendar
+import ./book { Book, Refusal }
+import ./drafts { Draft }
+import ./issued { Terms }
+
+const book_key = "book"
+
+// A slot goes on showing a change that it couldn't save, so this one is only read. `save` writes.
+live saved = storage.slot(book_key, Book(), area: :unsent)
+
+pub live book = @saved.value
+
+// A tab that has been asleep may not have heard what the others did.
+pub fn catch_up() { @saved.read_again() }
+
+data Loaded { text: Text?, book: Book }
+
+fn load() -> Loaded {
+  text = Storage.get(:unsent, book_key)
+  catch_up()
+  Loaded { text, book: @saved.value }
+}
+
+fn save(was: Loaded, now: Book) {
+  if not Storage.set_if_unchanged(:unsent, book_key, was.text, json.encode(now)) {
+    fail Refusal.not_saved
+  }
+
+  catch_up()
+}
+
+pub fn issue(id: Str, draft: Draft, terms: Terms) {
+  was = load()
+  var now = copy was.book
+  now.issue(id, draft, terms, calendar.read_date())
+  save(was, now)
+}

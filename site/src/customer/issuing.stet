@@ -1,0 +1,29 @@
+// The button that issues a draft.
+import widgets/dialog
+import widgets/toasts
+import ../book/shelf
+import ../figures { euros }
+import ../shop
+
+pub view IssueButton() {
+  live refusal = shelf.book.reason_not_to_issue(shop.open_id, shop.draft)
+
+  <button class="primary" disabled={@refusal is not none} on.click={ask_to_issue()}>"Issue"</button>
+  if @refusal is some(refusal) { <small class="muted">{refusal.reason}</small> }
+}
+
+action ask_to_issue() {
+  skip if running
+
+  (draft, terms) = (copy shop.draft, copy shop.terms)
+  if await dialog.confirm(
+    "Issue this estimate to {draft.ticket.customer.trim()}, at {euros(shop.estimate.total)}?",
+    detail: "It gets a number and today’s date, and can never be changed or deleted.",
+    accept: "Issue it",
+    decline: "Not yet",
+  ) {
+    shop.issue(draft, terms) catch refusal {
+      toasts.show("It wasn’t issued. {refusal.reason}", kind: :error)
+    }
+  }
+}

@@ -1,0 +1,136 @@
+import test_tabs { BrowserTab, css, open_blank_tab, open_tab, wait }
+import ../reading { add, draft, heading, issue, listed, open_listed, show, total, which_is_open }
+
+with test_tabs
+
+const roma = "1/2027 | 01/03/2027 | Bar Roma | €193.86 | Waiting"
+
+fn open_draft() -> BrowserTab {
+  tab = open_tab("/")
+  draft(tab, "Heating element", "Bar Roma")
+  tab
+}
+
+fn is_told(tab: BrowserTab, reason: Str) -> Bool { tab.is_visible("It wasn’t issued. {reason}") }
+
+test "issuing asks first, and gives the copy a number, dates, boxes to tick and a line to sign" {
+  tab = open_draft()
+  tab.click("Issue")
+  tab.click("Not yet")
+  expect heading(tab) == ["Draft", "01/03/2027", "Customer: Bar Roma"]
+  expect tab.count(css(".box, #signature")) == 0
+  tab.click("Italiano")
+  expect heading(tab)[0] == "Bozza" and tab.is_visible("Imponibile")
+
+  issue(tab)
+  expect heading(tab)
+    == ["N. 1/2027", "01/03/2027", "Valido fino al 31/03/2027", "Cliente: Bar Roma"]
+  expect tab.is_visible("Firma del cliente")
+  tab.click("English")
+  expect heading(tab)
+    == ["No. 1/2027", "01/03/2027", "Valid until 31/03/2027", "Customer: Bar Roma"]
+
+  // The row for all three together has no box.
+  expect tab.count(css(".box")) == 3 and tab.is_visible("Customer’s signature")
+  expect which_is_open(tab) == "1/2027 | Waiting | Bar Roma" and not tab.is_visible("Issue")
+  expect listed(tab) == [roma] and tab.count(css("[aria-label^=Delete]")) == 0
+}
+
+test "no price or letterhead changes an issued copy, and Prices still shows today's" {
+  tab = open_draft()
+  issue(tab)
+  issued = tab.texts(css(".paper"))
+  entries = [
+    ("Workshop name", "Neri"),
+    ("Address, phone and VAT number", "Bari"),
+    ("Euros an hour, before VAT", "60.00"),
+    ("VAT percent", "10"),
+    ("Your price: Solenoid fill valve", "70.00"),
+    ("Your price: Safety thermostat", "20.00"),
+  ]
+  show(tab, "Prices")
+  for (field, typed) in entries { tab.type(field, typed) }
+  tab.reload()
+  expect total(tab) == "€193.86"
+  show(tab, "Customer’s copy")
+  expect tab.texts(css(".paper")) == issued
+
+  show(tab, "Prices")
+  for (field, typed) in entries { expect tab.value(field) == typed }
+}
+
+test "an estimate that can't be saved stays a draft, and uses up no number" {
+  tab = open_draft()
+  tab.set_storage_full(true)
+  issue(tab)
+  expect is_told(tab, "This browser couldn’t save it, and may be out of room.")
+  expect heading(tab)[0] == "Draft" and listed(tab) == ["Bar Roma | €193.86 | Draft"]
+
+  tab.set_storage_full(false)
+  show(tab, "Customer’s copy")
+  issue(tab)
+  expect listed(tab) == [roma]
+}
+
+test "two tabs that are both asking issue one draft once, and two drafts with two numbers" {
+  is_same = each(true, false)
+  (first, second) = (open_draft(), open_tab("/"))
+  if is_same { show(second, "Customer’s copy") } else { draft(second, "Pump", "Lido") }
+  for tab in [first, second] { tab.click("Issue") }
+  for tab in [first, second] { tab.click("Issue it") }
+  expect is_told(second, "It has been issued already.") == is_same
+  lido = "2/2027 | 01/03/2027 | Lido | €134.51 | Waiting"
+  expect listed(first).join(", ") == if is_same { roma } else { "{lido}, {roma}" }
+}
+
+test "what's changed in another tab while the question is open isn't issued unseen" {
+  is_price = each(true, false)
+  (first, second) = (open_draft(), open_tab("/"))
+  first.click("Issue")
+  if is_price {
+    show(second, "Prices")
+    second.type("VAT percent", "10")
+    second.press("enter")
+  } else {
+    add(second, "Pump")
+  }
+
+  first.click("Issue it")
+  expect is_told(first, "It or your prices were changed in another tab, so look at it again.")
+  expect heading(first)[0] == "Draft"
+}
+
+test "a tab that hasn't heard that its draft was issued can't change it or issue it again" {
+  is_issuing = each(true, false)
+  tab = open_draft()
+  drafts = tab.stored(:local, "drafts")
+  issue(tab)
+  book = tab.stored(:unsent, "book")
+  tab.store(:unsent, "book", none)
+  tab.store(:local, "drafts", drafts)
+  tab.reload()
+  show(tab, "Customer’s copy")
+  tab.store(:unsent, "book", book, is_heard: false)
+  expect heading(tab)[0] == "Draft"
+
+  if is_issuing { issue(tab) } else { tab.click("Offer: Pump") }
+  expect tab.stored(:unsent, "book") == book and tab.stored(:local, "drafts") == drafts
+  expect heading(tab)[0] == "No. 1/2027" and listed(tab) == [roma]
+}
+
+test "an estimate is dated by the workshop's clock, on the day that the mechanic says yes" {
+  // It's 23:00 on 28 February here when the test's clock starts.
+  tab = open_blank_tab()
+  tab.set_time_zone("Pacific/Honolulu")
+  tab.visit("/")
+  draft(tab, "Pump", "Lido")
+  issue(tab)
+  draft(tab, "Pump", "Lido")
+  tab.click("Issue")
+  wait(61m)
+  tab.click("Issue it")
+  expect heading(tab)[1..3] == ["01/03/2027", "Valid until 31/03/2027"]
+  open_listed(tab, "1/2027")
+  show(tab, "Customer’s copy")
+  expect heading(tab)[1..3] == ["28/02/2027", "Valid until 30/03/2027"]
+}
