@@ -5,7 +5,7 @@ import ./shop
 pub var part: Part? = none
 
 // All that would come off if that part were added to the job.
-pub live removals: List<Part> = if @part is some(part) {
+pub live removals: List<Part> = if shop.is_draft and @part is some(part) {
   shop.job.adding([part]).removals()
 } else {
   []

@@ -43,6 +43,7 @@ task remember_open {
 pub live drafts = @saved_drafts.value
 pub live draft = @drafts.get(@open_id)
 pub live issued = shelf.book.get(@open_id)
+pub live is_draft = @issued is none
 pub live ticket = @issued?.quote.ticket else @draft.ticket
 pub live job = @ticket.job
 pub live workshop = @saved_workshop.value
@@ -58,7 +59,7 @@ pub live terms = @issued?.terms
 
 pub live tariff = @terms.tariff
 pub live estimate = estimate_for(@job, @tariff)
-pub live suggestions = if @issued is none { suggestions_for(@job, @tariff) } else { [] }
+pub live suggestions = if @is_draft { suggestions_for(@job, @tariff) } else { [] }
 pub live offers = @issued?.offers() else @ticket.offers(@suggestions)
 
 pub fn open(id: Str) {
@@ -77,7 +78,7 @@ pub fn issue(shown: Draft, shown_terms: Terms) {
   shelf.catch_up()
   @saved_drafts.read_again()
   @saved_workshop.read_again()
-  if @issued is not none { fail Refusal.already_issued }
+  if not @is_draft { fail Refusal.already_issued }
   if @draft != shown or @terms != shown_terms { fail Refusal.changed }
 
   shelf.issue(@open_id, shown, shown_terms)
@@ -86,7 +87,7 @@ pub fn issue(shown: Draft, shown_terms: Terms) {
 
 fn change_ticket(make_change: pure fn(edit Ticket)) {
   shelf.catch_up()
-  if @issued is not none { return }
+  if not @is_draft { return }
 
   id = copy @open_id
   @saved_drafts.change(it => make_change(edit it.by_id.get_or_insert(id, Draft {}).ticket))

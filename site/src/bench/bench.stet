@@ -15,7 +15,7 @@ pub view Bench() {
     <div class="side" tabindex="-1">
       <WhichIsOpen/>
       <Total/>
-      <div class="finder"><Finder/></div>
+      if shop.is_draft { <div class="finder"><Finder/></div> }
       if shop.job.worn.is_empty() {
         <Welcome/>
       } else {
@@ -41,15 +41,17 @@ fn count_for(detail: Detail) -> Int {
 }
 
 view Details() {
-  var shown = Detail.cheap
+  var chosen = Detail.cheap
+  live details = Detail.all.filter(detail => detail != :cheap or shop.is_draft)
+  live shown = if @details.has(@chosen) { @chosen } else { :labor }
 
   <section class="panel">
     <tabs.Tabs
       id="details"
       aria-label="Details"
-      items={Detail.all}
+      items={@details}
       selected={@shown}
-      on.select={@shown = value}
+      on.select={@chosen = value}
     >
       view label(detail) {
         <span>{detail.label}</span>

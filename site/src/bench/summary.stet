@@ -29,13 +29,15 @@ pub view Repairs() {
       for part in shop.estimate.work.repairs {
         <li>
           <span class="title">{repair_of(part).title}</span>
-          <button
-            class="ghost icon small"
-            aria-label="Leave out: {part.label}"
-            on.click={shop.drop(part)}
-          >
-            <Icon name={icons.x}/>
-          </button>
+          if shop.is_draft {
+            <button
+              class="ghost icon small"
+              aria-label="Leave out: {part.label}"
+              on.click={shop.drop(part)}
+            >
+              <Icon name={icons.x}/>
+            </button>
+          }
           if part == :element { <SeizedSwitch/> }
         </li>
       }
@@ -48,6 +50,7 @@ view SeizedSwitch() {
     <input
       type="checkbox"
       role="switch"
+      disabled={not shop.is_draft}
       checked={shop.job.is_element_seized}
       on.change={shop.set_element_seized(checked)}
     />

@@ -26,7 +26,7 @@ pub view CustomerCopy(on.go_to_bench) {
 view Controls() {
   <section class="panel controls" aria-label="What the copy says">
     <WhichIsOpen/>
-    if shop.issued is none { <Names/> }
+    if shop.is_draft { <Names/> }
     <div class="segmented" role="group" aria-label="Language">
       for language in Language.all {
         <button
@@ -38,8 +38,8 @@ view Controls() {
       }
     </div>
     if not shop.suggestions.is_empty() { <OfferChoices/> }
-    if shop.issued is none { <IssueButton/> }
-    <button class.primary={shop.issued is not none} on.click={Window.print()}>
+    if shop.is_draft { <IssueButton/> }
+    <button class.primary={not shop.is_draft} on.click={Window.print()}>
       <Icon name={icons.printer}/>"Print"
     </button>
   </section>

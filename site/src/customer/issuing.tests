@@ -1,5 +1,7 @@
 import test_tabs { BrowserTab, css, open_blank_tab, open_tab, wait }
-import ../reading { add, draft, heading, issue, listed, open_listed, show, total, which_is_open }
+import ../reading {
+  add, draft, heading, issue, listed, open_listed, pick, show, total, which_is_open,
+}
 
 with test_tabs
 
@@ -133,4 +135,27 @@ test "an estimate is dated by the workshop's clock, on the day that the mechanic
   open_listed(tab, "1/2027")
   show(tab, "Customer’s copy")
   expect heading(tab)[1..3] == ["28/02/2027", "Valid until 30/03/2027"]
+}
+
+test "the bench shows an issued estimate with no suggestions and nothing to pick" {
+  tab = open_draft()
+  tab.set_reduced_motion(true)
+  show(tab, "Bench")
+  choices = [
+    ".finder", "#suggestions", "svg .tag", "#repairs button", ".caption", ".would_come_off",
+  ]
+  tab.focus("Pump")
+  for selector in choices { expect tab.count(css(selector)) > 0 }
+
+  show(tab, "Customer’s copy")
+  issue(tab)
+  show(tab, "Bench")
+  pick(tab, "Pump")
+  pick(tab, "Heating element")
+  tab.press_in("Pump", "enter")
+  for selector in choices { expect tab.count(css(selector)) == 0 }
+  expect tab.is_disabled("It’s seized, so the boiler comes out too")
+  expect tab.texts(css("#details [role=tab] span")) == ["Comes off", "9", "Parts", "6"]
+  expect tab.is_visible("Drain, refill and test")
+  expect total(tab) == "€193.86" and listed(tab) == [roma]
 }

@@ -48,7 +48,7 @@ fn rows_for(together: Comparison, language: Language) -> List<Row> {
     // This says what could happen, and mustn't read as a fault that was found.
     symptom = (names.symptom else "").lower_ascii()
     row = Row(names.repair, "{language.say(:with_age)}: {symptom}", offer.price, language)
-    Row { ..row, has_box: shop.issued is not none }
+    Row { ..row, has_box: not shop.is_draft }
   })
 
   if rows.size > 1 {

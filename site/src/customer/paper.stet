@@ -28,7 +28,7 @@ pub view Paper(language: Language) {
       <Totals language={language}/>
     </div>
     if not shop.offers.is_empty() { <Offers language={language}/> }
-    if shop.issued is not none { <p id="signature">{language.say(:signature)}</p> }
+    if not shop.is_draft { <p id="signature">{language.say(:signature)}</p> }
   </article>
 }
 

@@ -29,11 +29,12 @@ path {
 .tube { stroke: var(--color); }
 
 .part { cursor: pointer; outline: none; }
+.part[aria-disabled=true] { cursor: inherit; }
 .halo { fill: transparent; stroke: transparent; stroke-width: 16; }
 .part:focus-visible .halo { stroke: #f0b53c; }
 
 @media (hover: hover) {
-  .part:hover .halo { stroke: #f6dc9f; }
+  .part:not([aria-disabled=true]):hover .halo { stroke: #f6dc9f; }
 }
 
 line { stroke: #b5a797; stroke-dasharray: 7 3 1 3; }

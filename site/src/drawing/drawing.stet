@@ -58,7 +58,8 @@ view DrawnPart(piece: Piece) {
   <g
     class="part {@look.name}"
     role="button"
-    tabindex="0"
+    tabindex={if shop.is_draft { 0 } else { -1 }}
+    aria-disabled={not shop.is_draft}
     aria-label={piece.part.label}
     aria-pressed={@look == :worn}
     on.pointerenter={preview.start(piece.part)}

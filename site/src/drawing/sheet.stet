@@ -24,14 +24,14 @@ pub view DrawingSheet() {
     >
       <Drawing is_assembled={@is_assembled}/>
     </Zoomable>
-    if preview.part is some(part) { <Caption part={part}/> }
+    if shop.is_draft and preview.part is some(part) { <Caption part={part}/> }
     <footer>
       <ul aria-label="Key">
         <li class="worn">"Worn"</li>
         <li class="comes-off">"Must come off"</li>
         <li class="stays">"Stays on"</li>
         <li class="new-seal">"New seal"</li>
-        <li class="cheap">"Cheap now"</li>
+        if shop.is_draft { <li class="cheap">"Cheap now"</li> }
       </ul>
       <label><input type="checkbox" role="switch" checked={edit @is_assembled}/>"Assembled"</label>
     </footer>
