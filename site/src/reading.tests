@@ -81,3 +81,5 @@ pub fn issue(tab: BrowserTab) {
 }
 
 pub fn heading(tab: BrowserTab) -> List<Text> { tab.texts(css(".paper header p")) }
+
+pub fn agreed(tab: BrowserTab) -> Text { tab.texts(css("#agreed")).join("|") }

@@ -45,7 +45,9 @@ pub live draft = @drafts.get(@open_id)
 pub live issued = shelf.book.get(@open_id)
 pub live is_draft = @issued is none
 pub live ticket = @issued?.quote.ticket else @draft.ticket
-pub live job = @ticket.job
+
+// The bench's job takes in the offers that have been accepted. The copy's is always the ticket's.
+pub live job = @issued?.job() else @ticket.job
 pub live workshop = @saved_workshop.value
 
 pub live were_drafts_lost =
@@ -59,6 +61,7 @@ pub live terms = @issued?.terms
 
 pub live tariff = @terms.tariff
 pub live estimate = estimate_for(@job, @tariff)
+pub live quoted = estimate_for(@ticket.job, @tariff)
 pub live suggestions = if @is_draft { suggestions_for(@job, @tariff) } else { [] }
 pub live offers = @issued?.offers() else @ticket.offers(@suggestions)
 

@@ -6,10 +6,14 @@ import ../shop
 
 pub view Total() {
   estimate = shop.estimate
+  is_agreed = shop.issued?.standing is some(:accepted(_))
 
   <section class="total" aria-label="Estimate">
     <p role="status">
-      <small>"Total with VAT"</small><strong id="total">{euros(estimate.total)}</strong>
+      <small>
+        if is_agreed { "Agreed total with VAT" } else { "Total with VAT" }
+      </small>
+      <strong id="total">{euros(estimate.total)}</strong>
     </p>
     <dl>
       <dt>"Labor, {hours_and_minutes(estimate.work.minutes)}"</dt>

@@ -1,21 +1,27 @@
 // The estimates that have been issued. Each keeps the id that it had as a draft.
 import json { Json }
 import time { Date }
+import ../parts { Part }
 import ../suggestions { suggestions_for }
 import ./drafts { Draft }
-import ./issued { Issued, Number, Quote, Terms }
+import ./issued { Issued, Number, Quote, Standing, Terms }
 
 const days_valid = 30
 
-pub table Refusal | reason: Str {
-  no_repair       | "It needs a repair."
-  no_customer     | "It needs a customer’s name."
-  already_issued  | "It has been issued already."
-  changed         | "It or your prices were changed in another tab, so look at it again."
-  not_saved       | "This browser couldn’t save it, and may be out of room."
+pub table Refusal  | reason: Str {
+  no_repair        | "It needs a repair."
+  no_customer      | "It needs a customer’s name."
+  already_issued   | "It has been issued already."
+  changed          | "It or your prices were changed in another tab, so look at it again."
+  not_issued       | "It isn’t in the book."
+  already_answered | "It has been answered already."
+  not_offered      | "That job wasn’t offered."
+  not_saved        | "This browser couldn’t save it, and may be out of room."
 }
 
-pub data Entry { quote: Quote, terms_at: Size }
+pub data Entry { quote: Quote, terms_at: Size, standing: Standing }
+  where standing.accepted_offers().all(part => quote.offers.has(part))
+
 pub Entry is Json
 
 pub type Book {
@@ -36,7 +42,7 @@ pub fn Book.new() -> Book { Book { entries: Map(), ids: Map(), terms: [] } }
 
 pub fn Book.get(self, id: Str) -> Issued? {
   entry = try @entries.get(id)
-  Issued { quote: entry.quote, terms: @terms[entry.terms_at] }
+  Issued { quote: entry.quote, terms: @terms[entry.terms_at], standing: entry.standing }
 }
 
 pub fn Book.highest_first(self) -> List<(Text, Entry)> {
@@ -77,5 +83,19 @@ pub fn Book.issue(edit self, id: Str, draft: Draft, terms: Terms, today: Date) {
   fixed = Terms { ..terms, tariff: terms.tariff.fixed() }
   if @terms.last() != fixed { @terms.push(fixed) }
   @ids[quote.number] = id
-  @entries[id] = Entry { quote, terms_at: @terms.size - 1 }
+  @entries[id] = Entry { quote, terms_at: @terms.size - 1, standing: :unanswered }
+}
+
+pub type Answer = accept(List<Part>) | decline | take_back
+
+pub fn Book.answer(edit self, id: Str, answer: Answer) {
+  edit entry = @entries.get(id) else fail Refusal.not_issued
+  if answer != :take_back and entry.standing != :unanswered { fail Refusal.already_answered }
+
+  entry.standing = match answer {
+    :accept(offers) if offers.all(part => entry.quote.offers.has(part)) => :accepted(offers)
+    :accept(_) => fail Refusal.not_offered
+    :decline => :declined
+    :take_back => :unanswered
+  }
 }

@@ -48,9 +48,10 @@ test "an estimate is Waiting through the 30th day after its date" {
   )
   var book = Book()
   book.issue("a", draft_of([:pump]), list_terms, day(issued))
-  quote = book.at("a").quote
-  expect quote.valid_until == day(last)
-  expect [issued, last, next].map(it => quote.state_on(day(it))) == [:waiting, :waiting, :expired]
+  estimate = book.at("a")
+  expect estimate.quote.valid_until == day(last)
+  expect [issued, last, next].map(it => estimate.state_on(day(it)))
+    == [:waiting, :waiting, :expired]
 }
 
 test "each estimate keeps the terms of its own day, and the list's prices are saved with them" {
@@ -76,4 +77,22 @@ test "a saved book can't be read if a number is in it twice, or an estimate has 
   expect json.try_decode<Book>(saved) == book
   expect json.try_decode<Book>(saved.replace(`"serial":2`, `"serial":1`)) is none
   expect json.try_decode<Book>(saved.replace(`"terms_at":0`, `"terms_at":1`)) is none
+}
+
+test "an estimate takes one answer at a time, and only with its own offers" {
+  var book = Book()
+  today = day("2027-03-01")
+  expect book.answer("a", :decline) fails Refusal.not_issued
+  book.issue("a", draft_of([:element]), list_terms, today)
+  expect book.answer("a", :accept([:thermostat, :pump])) fails Refusal.not_offered
+
+  book.answer("a", :accept([:thermostat]))
+  expect book.at("a").state_on(day("2030-01-01")) == :accepted and book.at("a").total() == 20667
+  expect book.answer("a", each(Answer.decline, :accept([]))) fails Refusal.already_answered
+
+  book.answer("a", :take_back)
+  expect book.at("a").state_on(day("2027-04-01")) == :expired
+  book.answer("a", :decline)
+  expect book.at("a").state_on(today) == :declined and book.at("a").total() == 19386
+  expect book.answer("a", :accept([])) fails Refusal.already_answered
 }

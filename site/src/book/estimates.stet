@@ -34,7 +34,7 @@ fn issued_row(id: Str, entry: Entry) -> Row {
     ..draft_row(id, quote.ticket),
     number: quote.number.label(),
     date: day_month_year(quote.date),
-    state: quote.state_on(calendar.today),
+    state: entry.standing.state(quote.valid_until, calendar.today),
   }
 }
 

@@ -2,6 +2,7 @@
 import json { Json }
 import time { Date }
 import ../estimate { estimate_for }
+import ../job { Job }
 import ../parts { Part }
 import ../suggestions { Suggestion, compare }
 import ../tariff { Tariff }
@@ -23,19 +24,43 @@ pub data Quote { number: Number, date: Date, valid_until: Date, ticket: Ticket, 
 
 pub Quote is Json
 
-pub data Issued { quote: Quote, terms: Terms }
+// What has become of it since. An acceptance has the offers that were taken.
+pub type Standing = unanswered | accepted(List<Part>) | declined
+pub Standing is Json
+
+pub fn Standing.accepted_offers(self) -> List<Part> {
+  if self is :accepted(offers) { offers } else { [] }
+}
 
 pub table State | label: Str {
   draft         | "Draft"
   waiting       | "Waiting"
   expired       | "Expired"
+  accepted      | "Accepted"
+  declined      | "Declined"
 }
 
-pub fn Quote.state_on(self, today: Date) -> State {
-  if today <= @valid_until { :waiting } else { :expired }
+pub fn Standing.state(self, valid_until: Date, today: Date) -> State {
+  match self {
+    :unanswered => if today <= valid_until { :waiting } else { :expired }
+    :accepted(_) => :accepted
+    :declined => :declined
+  }
 }
 
-pub fn Issued.total(self) -> Int { estimate_for(@quote.ticket.job, @terms.tariff).total }
+pub data Issued { quote: Quote, terms: Terms, standing: Standing }
+
+pub fn Issued.state_on(self, today: Date) -> State { @standing.state(@quote.valid_until, today) }
+
+// The repairs, and any offers that have been accepted.
+pub fn Issued.job(self) -> Job { @quote.ticket.job.adding(@standing.accepted_offers()) }
+
+// What the repairs and these offers come to as one job, at the issued prices.
+pub fn Issued.total_with(self, offers: [Part]) -> Int {
+  estimate_for(@quote.ticket.job.adding(offers), @terms.tariff).total
+}
+
+pub fn Issued.total(self) -> Int { @total_with(@standing.accepted_offers()) }
 
 // The offers as the copy prints them.
 pub fn Issued.offers(self) -> List<Suggestion> {

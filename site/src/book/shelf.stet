@@ -3,7 +3,7 @@
 import json
 import storage
 import ../calendar
-import ./book { Book, Refusal }
+import ./book { Answer, Book, Refusal }
 import ./drafts { Draft }
 import ./issued { Terms }
 
@@ -37,5 +37,12 @@ pub fn issue(id: Str, draft: Draft, terms: Terms) {
   was = load()
   var now = copy was.book
   now.issue(id, draft, terms, calendar.read_date())
+  save(was, now)
+}
+
+pub fn answer(id: Str, given: Answer) {
+  was = load()
+  var now = copy was.book
+  now.answer(id, given)
   save(was, now)
 }

@@ -9,7 +9,7 @@ pub view WhichIsOpen() {
   <p id="open">
     if shop.issued is some(issued) {
       <strong>{issued.quote.number.label()}</strong>
-      <StateBadge state={issued.quote.state_on(calendar.today)}/>
+      <StateBadge state={issued.state_on(calendar.today)}/>
     } else {
       <StateBadge state={:draft}/>
     }
@@ -18,7 +18,13 @@ pub view WhichIsOpen() {
 }
 
 pub view StateBadge(state: State) {
-  <span class="state badge" class.primary={state == :waiting} class.warning={state == :expired}>
+  <span
+    class="state badge"
+    class.primary={state == :waiting}
+    class.warning={state == :expired}
+    class.success={state == :accepted}
+    class.danger={state == :declined}
+  >
     {state.label}
   </span>
 }

@@ -3,6 +3,7 @@ import icons { Icon }
 import ../book/which { WhichIsOpen }
 import ../figures { euros }
 import ../shop
+import ./answer { CustomersAnswer }
 import ./issuing { IssueButton }
 import ./paper { Paper }
 import ./wording { Language }
@@ -42,6 +43,7 @@ view Controls() {
     <button class.primary={not shop.is_draft} on.click={Window.print()}>
       <Icon name={icons.printer}/>"Print"
     </button>
+    if shop.issued is some(issued) { <CustomersAnswer key={shop.open_id} issued={issued}/> }
   </section>
 }
 

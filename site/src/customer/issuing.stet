@@ -17,7 +17,7 @@ action ask_to_issue() {
 
   (draft, terms) = (copy shop.draft, copy shop.terms)
   if await dialog.confirm(
-    "Issue this estimate to {draft.ticket.customer.trim()}, at {euros(shop.estimate.total)}?",
+    "Issue this estimate to {draft.ticket.customer.trim()}, at {euros(shop.quoted.total)}?",
     detail: "It gets a number and today’s date, and can never be changed or deleted.",
     accept: "Issue it",
     decline: "Not yet",

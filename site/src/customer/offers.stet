@@ -16,8 +16,8 @@ fn Row.new(title: Str, note: Str, price: Comparison, language: Language) -> Row 
 pub view Offers(language: Language) {
   // Someone who came back would have them all done in one visit, so that's the fair comparison.
   live offered = shop.offers.map(offer => offer.part)
-  live together = compare(shop.job, @offered, shop.tariff)
-  live closing = closing_for(shop.job, @offered, shop.tariff)
+  live together = compare(shop.ticket.job, @offered, shop.tariff)
+  live closing = closing_for(shop.ticket.job, @offered, shop.tariff)
 
   <section id="offers" class="lines">
     <h3>{language.say(:while_open)}</h3>

@@ -60,7 +60,7 @@ view Detail(label: Str, text: Str) {
 }
 
 fn work_lines(language: Language) -> List<Line> {
-  work = shop.estimate.work
+  work = shop.quoted.work
   final_test = work.final_test else return []
   dismantling = Line {
     title: language.say(:dismantling),
@@ -76,20 +76,24 @@ fn repair_line(part: Part, language: Language) -> Line {
   minutes = repair_of(part).minutes
   Line {
     title: language.names_of(part).repair,
-    note: if part == :element and shop.job.is_element_seized { language.say(:seized) } else { "" },
+    note: if part == :element and shop.ticket.job.is_element_seized {
+      language.say(:seized)
+    } else {
+      ""
+    },
     amount: if minutes == 0 { "–" } else { "{minutes}" },
   }
 }
 
 fn part_lines(language: Language) -> List<Line> {
-  shop.estimate.work.items.map(item => Line {
+  shop.quoted.work.items.map(item => Line {
     title: language.item_name(item),
     amount: language.money(shop.tariff.price_of(item)),
   })
 }
 
 view Totals(language: Language) {
-  estimate = shop.estimate
+  estimate = shop.quoted
   time = hours_and_minutes(estimate.work.minutes)
 
   <dl id="totals">

@@ -1,0 +1,63 @@
+import test_tabs { BrowserTab, css, open_tab, wait }
+import ../reading { agreed, draft, issue, listed, show, total, which_is_open }
+
+with test_tabs
+
+fn open_issued() -> BrowserTab {
+  tab = open_tab("/")
+  draft(tab, "Heating element", "Bar Roma")
+  issue(tab)
+  tab
+}
+
+test "ticks count only once they're accepted, and a declined estimate is as it was issued" {
+  tab = open_issued()
+  for name in ["Thermostat", "Water tap", "Thermostat"] { tab.click("Accept: {name}") }
+  expect agreed(tab) == "€229.54"
+  tab.click("Decline")
+  expect not tab.is_visible("Accept") and not tab.is_visible("Decline")
+  tab.reload()
+  expect total(tab) == "€193.86" and tab.is_visible("Total with VAT")
+  expect listed(tab) == ["1/2027 | 01/03/2027 | Bar Roma | €193.86 | Declined"]
+
+  show(tab, "Customer’s copy")
+  tab.click("Take back the answer")
+  expect which_is_open(tab) == "1/2027 | Waiting | Bar Roma" and agreed(tab) == "€193.86"
+}
+
+test "an acceptance outlasts a reload, and changes the bench but not the copy" {
+  tab = open_issued()
+  printed = tab.texts(css(".paper"))
+  tab.click("Accept: Water tap")
+  tab.click("Accept")
+  tab.reload()
+  expect total(tab) == "€229.54" and tab.is_visible("Agreed total with VAT")
+  expect tab.texts(css("svg .worn .name")).sorted() == ["Heating element", "Water tap"]
+
+  show(tab, "Customer’s copy")
+  expect tab.texts(css(".paper")) == printed and agreed(tab) == "€229.54"
+  expect tab.is_checked("Accept: Water tap") and not tab.is_checked("Accept: Thermostat")
+  expect tab.is_disabled("Accept: Thermostat")
+}
+
+test "an answer that can't be saved isn't shown as given, and the ticks are kept" {
+  tab = open_issued()
+  tab.click("Accept: Thermostat")
+  tab.set_storage_full(true)
+  tab.click("Accept")
+  expect tab.count(css(".toast"), showing: "The answer wasn’t changed. This browser couldn’t") == 1
+  expect which_is_open(tab) == "1/2027 | Waiting | Bar Roma" and agreed(tab) == "€206.67"
+}
+
+test "a tab that hasn't heard of an answer can't give another in its place" {
+  tab = open_issued()
+  tab.click("Decline")
+  declined = tab.stored(:unsent, "book")
+  wait(1s)
+  tab.click("Take back the answer")
+  tab.store(:unsent, "book", declined, is_heard: false)
+  wait(1s)
+  tab.click("Accept")
+  expect tab.is_visible("The answer wasn’t changed. It has been answered already.")
+  expect which_is_open(tab) == "1/2027 | Declined | Bar Roma"
+}
