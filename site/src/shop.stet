@@ -44,6 +44,7 @@ pub live drafts = @saved_drafts.value
 pub live draft = @drafts.get(@open_id)
 pub live issued = shelf.book.get(@open_id)
 pub live is_draft = @issued is none
+pub live number_to_replace = if @is_draft { shelf.book.number_replaced_by(@draft) } else { none }
 pub live ticket = @issued?.quote.ticket else @draft.ticket
 
 // The bench's job takes in the offers that have been accepted. The copy's is always the ticket's.
@@ -71,6 +72,13 @@ pub fn open(id: Str) {
 }
 
 pub fn start_draft() { open(page.uuid()) }
+
+pub fn revise() {
+  shelf.catch_up()
+  original = copy @issued else fail Refusal.not_issued
+  (original_id, new_id) = (copy @open_id, page.uuid())
+  open(@saved_drafts.change(it => it.revise(original_id, original, new_id)))
+}
 
 pub fn delete_draft(id: Str) { remove_draft(id) }
 

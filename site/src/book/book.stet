@@ -16,6 +16,8 @@ pub table Refusal  | reason: Str {
   not_issued       | "It isn’t in the book."
   already_answered | "It has been answered already."
   not_offered      | "That job wasn’t offered."
+  replaced         | "It has been replaced by a later estimate."
+  no_original      | "The estimate that it revises has been replaced, or isn’t in the book."
   not_saved        | "This browser couldn’t save it, and may be out of room."
 }
 
@@ -65,7 +67,16 @@ pub fn Book.reason_not_to_issue(self, id: Str, draft: Draft) -> Refusal? {
   if @entries.has(id) { return :already_issued }
   if draft.ticket.job.worn.is_empty() { return :no_repair }
   if not draft.ticket.has_customer() { return :no_customer }
+  if draft.revises is some(original_id) {
+    original = @entries.get(original_id) else return :no_original
+    if original.standing == :replaced { return :no_original }
+  }
+
   none
+}
+
+pub fn Book.number_replaced_by(self, draft: Draft) -> Number? {
+  @entries.get(try draft.revises)?.quote.number
 }
 
 pub fn Book.issue(edit self, id: Str, draft: Draft, terms: Terms, today: Date) {
@@ -78,18 +89,23 @@ pub fn Book.issue(edit self, id: Str, draft: Draft, terms: Terms, today: Date) {
     valid_until: today.plus_days(days_valid) else panic("The calendar ends within a month."),
     ticket,
     offers: ticket.offers(suggestions_for(ticket.job, terms.tariff)).map(offer => offer.part),
+    replaces: @number_replaced_by(draft),
   }
 
   fixed = Terms { ..terms, tariff: terms.tariff.fixed() }
   if @terms.last() != fixed { @terms.push(fixed) }
   @ids[quote.number] = id
   @entries[id] = Entry { quote, terms_at: @terms.size - 1, standing: :unanswered }
+  if draft.revises is some(original_id) and edit @entries.get(original_id) is some(original) {
+    original.standing = :replaced
+  }
 }
 
 pub type Answer = accept(List<Part>) | decline | take_back
 
 pub fn Book.answer(edit self, id: Str, answer: Answer) {
   edit entry = @entries.get(id) else fail Refusal.not_issued
+  if entry.standing == :replaced { fail Refusal.replaced }
   if answer != :take_back and entry.standing != :unanswered { fail Refusal.already_answered }
 
   entry.standing = match answer {

@@ -96,3 +96,20 @@ test "an estimate takes one answer at a time, and only with its own offers" {
   expect book.at("a").state_on(today) == :declined and book.at("a").total() == 19386
   expect book.answer("a", :accept([])) fails Refusal.already_answered
 }
+
+test "an estimate is replaced once, and is then past answering" {
+  var book = Book()
+  today = day("2027-03-01")
+  revision = Draft { ..draft_of([:pump]), revises: "a" }
+  expect book.issue("b", revision, list_terms, today) fails Refusal.no_original
+
+  book.issue("a", draft_of([:element]), list_terms, today)
+  book.answer("a", each(Answer.accept([:thermostat]), :decline, :take_back))
+  book.issue("b", revision, list_terms, day("2028-01-01"))
+  expect book.at("b").quote.replaces?.label() == "1/2027" and book.numbers() == ["1/2028", "1/2027"]
+  expect book.at("a").state_on(today) == :replaced and book.at("a").total() == 19386
+  expect book.issue("c", revision, list_terms, today) fails Refusal.no_original
+  for answer in [Answer.accept([]), :decline, :take_back] {
+    expect book.answer("a", answer) fails Refusal.replaced
+  }
+}

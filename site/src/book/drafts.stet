@@ -1,12 +1,14 @@
 // The estimates that are still being worked on. They hold no prices, so they follow today's.
 import json { Json }
 import ../ticket { Ticket }
-import ./book { Book }
+import ./book { Book, Refusal }
+import ./issued { Issued }
 
 // A browser begins on this one, so tabs that are opened before anything is saved share a draft.
 pub const first_id = "first"
 
-pub data Draft { ticket: Ticket = Ticket {} }
+// `revises` is the id of the estimate that it will replace.
+pub data Draft { ticket: Ticket = Ticket {}, revises: Text? = none }
 pub Draft is Json
 
 // They're in the order that they were begun.
@@ -23,6 +25,19 @@ pub fn Drafts.beginning_with(ticket: Ticket) -> Drafts {
 pub fn Drafts.get(self, id: Str) -> Draft { @by_id.get(id) else Draft {} }
 
 pub fn Drafts.remove(edit self, id: Str) { @by_id.retain((other, _) => other != id) }
+
+// Returns the id of the draft that revises this estimate, which is `new_id` if there wasn't one.
+pub fn Drafts.revise(edit self, original_id: Str, original: Issued, new_id: Str) -> Text {
+  if original.standing == :replaced { fail Refusal.replaced }
+  for id, draft in @by_id {
+    if draft.revises == original_id and not draft.ticket.is_empty() { return id }
+  }
+
+  // One that has been emptied isn't listed, so it couldn't be deleted to start again.
+  @by_id.retain((_, draft) => draft.revises != original_id)
+  @by_id[new_id] = Draft { ticket: original.to_revise(), revises: original_id }
+  new_id
+}
 
 // A draft that has been issued can still be saved here, if the page was stopped before removing it.
 pub fn Drafts.listed(self, book: Book) -> Drafts {

@@ -18,14 +18,21 @@ pub data Terms { name: Text, address: Text, tariff: Tariff }
 pub Terms is Json
 
 // All that issuing fixes, apart from the terms.
-pub data Quote { number: Number, date: Date, valid_until: Date, ticket: Ticket, offers: List<Part> }
+pub data Quote {
+  number: Number,
+  date: Date,
+  valid_until: Date,
+  ticket: Ticket,
+  offers: List<Part>,
+  replaces: Number?,
+}
   where not ticket.job.worn.is_empty()
     and offers.all(part => offers.count(other => other == part) == 1)
 
 pub Quote is Json
 
 // What has become of it since. An acceptance has the offers that were taken.
-pub type Standing = unanswered | accepted(List<Part>) | declined
+pub type Standing = unanswered | accepted(List<Part>) | declined | replaced
 pub Standing is Json
 
 pub fn Standing.accepted_offers(self) -> List<Part> {
@@ -38,6 +45,7 @@ pub table State | label: Str {
   expired       | "Expired"
   accepted      | "Accepted"
   declined      | "Declined"
+  replaced      | "Replaced"
 }
 
 pub fn Standing.state(self, valid_until: Date, today: Date) -> State {
@@ -45,6 +53,7 @@ pub fn Standing.state(self, valid_until: Date, today: Date) -> State {
     :unanswered => if today <= valid_until { :waiting } else { :expired }
     :accepted(_) => :accepted
     :declined => :declined
+    :replaced => :replaced
   }
 }
 
@@ -54,6 +63,9 @@ pub fn Issued.state_on(self, today: Date) -> State { @standing.state(@quote.vali
 
 // The repairs, and any offers that have been accepted.
 pub fn Issued.job(self) -> Job { @quote.ticket.job.adding(@standing.accepted_offers()) }
+
+// What a revision begins with.
+pub fn Issued.to_revise(self) -> Ticket { Ticket { ..@quote.ticket, job: @job() } }
 
 // What the repairs and these offers come to as one job, at the issued prices.
 pub fn Issued.total_with(self, offers: [Part]) -> Int {

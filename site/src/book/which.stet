@@ -12,6 +12,7 @@ pub view WhichIsOpen() {
       <StateBadge state={issued.state_on(calendar.today)}/>
     } else {
       <StateBadge state={:draft}/>
+      if shop.number_to_replace is some(number) { <strong>"Revises {number.label()}"</strong> }
     }
     if not names.is_empty() { <span>{names.join(" · ")}</span> }
   </p>

@@ -17,6 +17,9 @@ pub view CustomersAnswer(issued: Issued) {
         <TakeBack/>
       }
       :declined => <TakeBack/>
+      :replaced => <p class="muted">
+        "This has been replaced, so it can’t be answered or revised."
+      </p>
     }
   </section>
 }

@@ -4,7 +4,7 @@ import ../book/which { WhichIsOpen }
 import ../figures { euros }
 import ../shop
 import ./answer { CustomersAnswer }
-import ./issuing { IssueButton }
+import ./issuing { IssueButton, ReviseButton }
 import ./paper { Paper }
 import ./wording { Language }
 
@@ -19,12 +19,12 @@ pub view CustomerCopy(on.go_to_bench) {
   }
 
   <div class="customer-copy">
-    <Controls/>
+    <Controls on.go_to_bench={on.go_to_bench()}/>
     <Paper language={shop.workshop.language}/>
   </div>
 }
 
-view Controls() {
+view Controls(on.go_to_bench) {
   <section class="panel controls" aria-label="What the copy says">
     <WhichIsOpen/>
     if shop.is_draft { <Names/> }
@@ -43,7 +43,10 @@ view Controls() {
     <button class.primary={not shop.is_draft} on.click={Window.print()}>
       <Icon name={icons.printer}/>"Print"
     </button>
-    if shop.issued is some(issued) { <CustomersAnswer key={shop.open_id} issued={issued}/> }
+    if shop.issued is some(issued) {
+      if issued.standing != :replaced { <ReviseButton on.go_to_bench={on.go_to_bench()}/> }
+      <CustomersAnswer key={shop.open_id} issued={issued}/>
+    }
   </section>
 }
 

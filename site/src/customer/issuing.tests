@@ -159,3 +159,64 @@ test "the bench shows an issued estimate with no suggestions and nothing to pick
   expect tab.is_visible("Drain, refill and test")
   expect total(tab) == "€193.86" and listed(tab) == [roma]
 }
+
+fn revise_first(tab: BrowserTab) {
+  open_listed(tab, "1/2027")
+  show(tab, "Customer’s copy")
+  tab.click("Revise")
+}
+
+test "a revision keeps the names, the seized element and the choices of jobs to offer" {
+  tab = open_draft()
+  tab.type("Machine", "Aurora 61")
+  show(tab, "Bench")
+  tab.click("It’s seized, so the boiler comes out too")
+  show(tab, "Customer’s copy")
+  for name in ["Thermostat", "Pump"] { tab.click("Offer: {name}") }
+  offers = tab.texts(css("#offers .title"))
+  issue(tab)
+
+  tab.click("Revise")
+  expect which_is_open(tab) == "Draft | Revises 1/2027 | Bar Roma · Aurora 61"
+  expect total(tab) == "€286.09"
+  show(tab, "Customer’s copy")
+  expect tab.texts(css("#offers .title")) == offers and offers.has("Replace the pump")
+  issue(tab)
+  tab.click("Italiano")
+  expect heading(tab)[3] == "Sostituisce 1/2027"
+}
+
+test "a revision that's deleted or emptied leaves the original, which can be revised afresh" {
+  is_deleted = each(true, false)
+  tab = open_draft()
+  issue(tab)
+  tab.click("Revise")
+  if is_deleted {
+    show(tab, "Estimates")
+    tab.click("Delete: draft for Bar Roma")
+    tab.click("Delete it")
+  } else {
+    show(tab, "Customer’s copy")
+    tab.type("Customer", "")
+    show(tab, "Bench")
+    tab.click("Leave out: Heating element")
+  }
+
+  expect listed(tab) == [roma]
+  revise_first(tab)
+  expect listed(tab) == ["Bar Roma | €193.86 | Draft", roma]
+}
+
+test "two tabs that revise one estimate get one draft, and a failed issue replaces nothing" {
+  first = open_draft()
+  issue(first)
+  second = open_tab("/")
+  for tab in [first, second] { revise_first(tab) }
+  add(second, "Pump")
+  expect total(first) == "€260.96"
+
+  show(first, "Customer’s copy")
+  first.set_storage_full(true)
+  issue(first)
+  expect listed(first) == ["Bar Roma | €260.96 | Draft", roma]
+}

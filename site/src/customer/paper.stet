@@ -53,6 +53,9 @@ view Reference(quote: Quote, language: Language) {
   <p id="number">"{language.say(:number)} "<span>{quote.number.label()}</span></p>
   <p id="date">{day_month_year(quote.date)}</p>
   <p id="validity">"{language.say(:valid_until)} {day_month_year(quote.valid_until)}"</p>
+  if quote.replaces is some(number) {
+    <p id="replaces">"{language.say(:replaces)} {number.label()}"</p>
+  }
 }
 
 view Detail(label: Str, text: Str) {

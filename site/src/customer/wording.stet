@@ -19,6 +19,7 @@ pub table Phrase | english: Str                      | italian: Str {
   draft          | "Draft"                           | "Bozza"
   number         | "No."                             | "N."
   valid_until    | "Valid until"                     | "Valido fino al"
+  replaces       | "Replaces"                        | "Sostituisce"
   customer       | "Customer"                        | "Cliente"
   machine        | "Machine"                         | "Macchina"
   work           | "Work"                            | "Lavoro"
