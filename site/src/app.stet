@@ -10,7 +10,8 @@ import ./customer/customer_copy { CustomerCopy }
 import ./prices { Prices }
 import ./shop
 
-// A deleted draft can't be brought back.
+// Drafts that are deleted or restored over can't be brought back.
+claim before shop.restore(_) { dialog.confirm returned true }
 claim before shop.delete_draft(_) { dialog.confirm returned true }
 
 // Nor can an estimate be taken back once it's issued.

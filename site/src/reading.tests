@@ -83,3 +83,24 @@ pub fn issue(tab: BrowserTab) {
 pub fn heading(tab: BrowserTab) -> List<Text> { tab.texts(css(".paper header p")) }
 
 pub fn agreed(tab: BrowserTab) -> Text { tab.texts(css("#agreed")).join("|") }
+
+pub fn save_backup(tab: BrowserTab) -> Text {
+  show(tab, "Estimates")
+  tab.click("Save a backup")
+  wait(1s)
+  tab.downloads().last()?.text() else panic("Nothing was downloaded.")
+}
+
+pub fn choose_backup(tab: BrowserTab, contents: [u8]) {
+  show(tab, "Estimates")
+  tab.add_file("backup.json", "application/json", contents)
+  tab.type(css("input[type=file]"), "backup.json")
+  wait(1s)
+}
+
+pub fn last_toast(tab: BrowserTab) -> Text { tab.texts(css(".toast")).last() else "" }
+
+// All that the browser has saved, to show that it hasn't changed.
+pub fn all_saved(tab: BrowserTab) -> List<Text?> {
+  [tab.stored(:unsent, "book"), tab.stored(:local, "drafts"), tab.stored(:local, "workshop")]
+}

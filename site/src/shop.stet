@@ -2,6 +2,7 @@
 import json { Json }
 import page
 import storage
+import ./book/backup { Backup }
 import ./book/book { Refusal }
 import ./book/drafts { Draft, Drafts, first_id }
 import ./book/issued { Terms }
@@ -24,6 +25,8 @@ pub data Workshop {
 }
 
 pub Workshop is Json
+
+fn Workshop.terms(self) -> Terms { Terms { name: @name, address: @address, tariff: @tariff } }
 
 live saved_workshop = storage.slot("workshop", Workshop {})
 
@@ -57,14 +60,18 @@ pub live were_drafts_lost =
 pub live were_prices_lost = @saved_workshop.is_unreadable or @workshop.needs_checking
 
 // An issued estimate has its own letterhead and prices, and a draft has today's.
-pub live terms = @issued?.terms
-  else Terms { name: @workshop.name, address: @workshop.address, tariff: @workshop.tariff }
-
+pub live terms = @issued?.terms else @workshop.terms()
 pub live tariff = @terms.tariff
 pub live estimate = estimate_for(@job, @tariff)
 pub live quoted = estimate_for(@ticket.job, @tariff)
 pub live suggestions = if @is_draft { suggestions_for(@job, @tariff) } else { [] }
 pub live offers = @issued?.offers() else @ticket.offers(@suggestions)
+
+fn catch_up() {
+  shelf.catch_up()
+  @saved_drafts.read_again()
+  @saved_workshop.read_again()
+}
 
 pub fn open(id: Str) {
   @open_id = id
@@ -86,9 +93,7 @@ fn remove_draft(id: Str) { @saved_drafts.change(it => it.remove(id)) }
 
 // The draft and the terms are those that the mechanic was shown before saying yes.
 pub fn issue(shown: Draft, shown_terms: Terms) {
-  shelf.catch_up()
-  @saved_drafts.read_again()
-  @saved_workshop.read_again()
+  catch_up()
   if not @is_draft { fail Refusal.already_issued }
   if @draft != shown or @terms != shown_terms { fail Refusal.changed }
 
@@ -151,3 +156,40 @@ pub fn set_price(item: Item, price: Price?) {
 }
 
 pub fn set_language(language: Language) { change_workshop(it => it.language = language) }
+
+pub fn backup() -> Backup {
+  catch_up()
+  Backup {
+    book: shelf.book,
+    drafts: @drafts.listed(shelf.book),
+    terms: @workshop.terms(),
+    were_prices_lost: @were_prices_lost,
+  }
+}
+
+// The three saves can't be made as one, so if one fails, the others are put back. The book's is
+// last, since nothing is ever taken out of it.
+pub fn restore(file: Backup) {
+  catch_up()
+  old_drafts = copy @drafts
+  old_workshop = Workshop { ..@workshop, needs_checking: @were_prices_lost }
+  save_all(file) catch e {
+    @saved_workshop.set(old_workshop)
+    @saved_drafts.set(old_drafts)
+    fail e
+  }
+}
+
+fn save_all(file: Backup) {
+  @saved_drafts.set(file.drafts)
+  @saved_workshop.set(Workshop {
+    ..@workshop,
+    name: file.terms.name,
+    address: file.terms.address,
+    tariff: file.terms.tariff,
+    needs_checking: file.were_prices_lost,
+  })
+
+  if @saved_drafts.has_failed or @saved_workshop.has_failed { fail Refusal.not_saved }
+  shelf.restore(file.book)
+}

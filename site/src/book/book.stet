@@ -115,3 +115,15 @@ pub fn Book.answer(edit self, id: Str, answer: Answer) {
     :take_back => :unanswered
   }
 }
+
+pub data Lacking { number: Number }
+
+// Another browser may have given the same number to a different estimate, so all of it is compared.
+pub fn Book.check_is_within(self, other: Book) {
+  for id, entry in @entries {
+    is_there = other.entries.get(id) is some(theirs)
+      and theirs.quote == entry.quote
+      and other.terms[theirs.terms_at] == @terms[entry.terms_at]
+    if not is_there { fail Lacking { number: entry.quote.number } }
+  }
+}

@@ -8,6 +8,7 @@ import ../estimate { estimate_for }
 import ../figures { day_month_year, euros }
 import ../shop
 import ../ticket { Ticket }
+import ./backup_buttons { BackupButtons }
 import ./book { Entry }
 import ./issued { State }
 import ./shelf
@@ -63,7 +64,7 @@ pub view Estimates(on.open: Text) {
   live table = data_table.table(@rows, row => row.id, @columns)
 
   <section class="panel" id="book">
-    <h2>"Estimates"</h2>
+    <header><h2>"Estimates"</h2><BackupButtons/></header>
     <data_table.Search table={@table} label="Search by number, customer or machine"/>
     <data_table.Table
       table={@table}

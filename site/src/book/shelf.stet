@@ -46,3 +46,11 @@ pub fn answer(id: Str, given: Answer) {
   now.answer(id, given)
   save(was, now)
 }
+
+pub fn check_nothing_is_lost(restored: Book) { load().book.check_is_within(restored) }
+
+pub fn restore(restored: Book) {
+  was = load()
+  was.book.check_is_within(restored)
+  save(was, restored)
+}

@@ -1,0 +1,119 @@
+import test_tabs { BrowserTab, css, open_tab }
+import ../reading {
+  all_saved, choose_backup, draft, issue, last_toast, listed, open_listed, save_backup, show,
+}
+
+// This is in the form that backups were first saved in. Its estimate has been handed to a customer,
+// so no change to the machine's tables or to the rules may change its figures.
+const first_backup: Text = `{"book":{"entries":{"a":{"quote":{"number":{"year":2027,"serial":1},`
+  + `"date":"2027-03-01","valid_until":"2027-03-31","ticket":{"job":{"worn":["element"],`
+  + `"is_element_seized":false},"customer":"Bar Roma","machine":"","offer_choices":[]},`
+  + `"offers":["thermostat","fill_valve"]},"terms_at":0,"standing":{"accepted":["thermostat"]}}},`
+  + `"ids":[[{"year":2027,"serial":1},"a"]],"terms":[{"name":"Bassi","address":"Roma",`
+  + `"tariff":{"hourly_rate":4500,"vat_percent":22,"own_prices":[]}}]},"drafts":{"by_id":{}},`
+  + `"terms":{"name":"Neri","address":"Bari","tariff":{"hourly_rate":5000,"vat_percent":10,`
+  + `"own_prices":[[{"spare":"pump"},5000]]}},"were_prices_lost":false}`
+
+test "the first version's backup can be read, with the same figures" {
+  issued = read_backup(first_backup).book.get("a") else panic("It's in the file.")
+  expect issued.total_with([]) == 19386 and issued.total() == 20667
+  expect issued.offers().map(it => (it.price.now, it.price.later)) == [(1281, 3752), (5093, 11834)]
+  expect read_backup(json.pretty(first_backup)) == read_backup(first_backup)
+}
+
+test "a backup that's cut short anywhere is refused" {
+  for size in 0..first_backup.size {
+    expect read_backup(first_backup.first_bytes(size)) fails Unreadable { .. }
+  }
+}
+
+test "a backup is refused if any of it is unknown, missing or makes no sense" {
+  (sound, damaged) = each(
+    (`"machine":""`, `"machine":"","notes":""`),
+    (`"customer":"Bar Roma",`, ""),
+    (`"hourly_rate":5000,`, ""),
+    (`"drafts":{"by_id":{}},`, ""),
+    (`"vat_percent":22`, `"vat_percent":122`),
+    (`"worn":["element"]`, `"worn":["grinder"]`),
+    (`"worn":["element"]`, `"worn":[]`),
+    (`"accepted":["thermostat"]`, `"accepted":["pump"]`),
+    (`"fill_valve"]`, `"thermostat"]`),
+    (`"2027-03-31"`, `"2027-02-31"`),
+    (`"terms_at":0`, `"terms_at":1`),
+    (`5000]]`, `5000],[{"spare":"pump"},1]]`),
+  )
+  expect first_backup.contains(sound)
+  expect read_backup(first_backup.replace(sound, damaged)) fails Unreadable { .. }
+}
+
+const restored = "1/2027 | 01/03/2027 | Bar Roma | €206.67 | Accepted"
+
+fn open_with_own_work() -> BrowserTab {
+  tab = open_tab("/")
+  draft(tab, "Pump", "Lido")
+  tab.click("Italiano")
+  tab
+}
+
+test "restoring asks first, and replaces the drafts, prices and letterhead, but not the language"
+    with test_tabs {
+  tab = open_with_own_work()
+  before = all_saved(tab)
+  choose_backup(tab, first_backup)
+  tab.click("Keep mine")
+  expect all_saved(tab) == before
+
+  choose_backup(tab, first_backup)
+  tab.click("Restore it")
+  tab.reload()
+  expect listed(tab) == [restored] and save_backup(tab) == first_backup
+  open_listed(tab, "1/2027")
+  show(tab, "Customer’s copy")
+  expect tab.texts(css(".sum")) == ["Totale", "193,86 €"]
+}
+
+test "a file is refused if its estimate of the same number is a different one" with test_tabs {
+  tab = open_with_own_work()
+  issue(tab)
+  (own, before) = (save_backup(tab), all_saved(tab))
+  for file in [first_backup, own.replace("Lido", "Roma"), own.replace("3400", "3401")] {
+    tab.reload()
+    choose_backup(tab, file)
+    expect last_toast(tab).starts_with("Nothing was restored. That file lacks 1/2027")
+    expect all_saved(tab) == before
+  }
+}
+
+test "an estimate that's issued in another tab while the question is open isn't lost"
+    with test_tabs {
+  (first, second) = (open_with_own_work(), open_tab("/"))
+  choose_backup(second, first_backup)
+  issue(first)
+  before = all_saved(first)
+  second.click("Restore it")
+  expect last_toast(second).starts_with("Nothing was restored. That file lacks 1/2027")
+  expect all_saved(first) == before
+}
+
+test "a restore that there's no room for changes nothing" with test_tabs {
+  set_time_limit(120s)
+  is_wholly_full = each(true, false)
+  tab = open_with_own_work()
+  before = all_saved(tab)
+
+  // In the second case the drafts and the prices fit, and then the book doesn't.
+  tab.set_storage_full(is_wholly_full)
+  choose_backup(
+    tab,
+    first_backup.replace("Bassi", "B".repeat(if is_wholly_full { 1 } else { 6_000_000 })),
+  )
+  tab.click("Restore it")
+  expect last_toast(tab).starts_with("Nothing was restored. This browser couldn’t save it")
+  expect all_saved(tab) == before and listed(tab) == ["Lido | €134.51 | Draft"]
+}
+
+test "a file that isn't text is refused" with test_tabs {
+  tab = open_tab("/")
+  choose_backup(tab, [0xff, 0xd8, 0xff])
+  expect last_toast(tab).contains("can’t be wholly read as a backup (it isn’t text)")
+}
