@@ -16,6 +16,7 @@ claim before shop.delete_draft(_) { dialog.confirm returned true }
 
 // Nor can an estimate be taken back once it's issued.
 claim before shelf.issue(_, _, _) { dialog.confirm returned true }
+claim before shelf.set_aside_unreadable() { dialog.confirm returned true }
 
 table Screen | label: Str {
   bench      | "Bench"
@@ -68,7 +69,26 @@ view Page() {
   <tooltips.Tooltips/>
 }
 
+action ask_to_go_on() {
+  skip if running
+
+  if await dialog.confirm(
+    "Go on without the estimates that can’t be read?",
+    detail: "Their numbers may be given out again.",
+    accept: "Go on without them",
+    is_destructive: true,
+  ) {
+    shelf.set_aside_unreadable() catch refusal { toasts.show(refusal.reason, kind: :error) }
+  }
+}
+
 view Losses() {
+  if shelf.is_unreadable {
+    <p class="alert warning" role="alert">
+      "Your issued estimates couldn’t be read, so no more can be issued. Restore a backup under Estimates."
+      <button class="small" on.click={ask_to_go_on()}>"I have no backup"</button>
+    </p>
+  }
   if shop.were_prices_lost {
     <p class="alert warning" role="alert">
       "Your saved prices couldn’t be read, and went back to the list’s. Enter yours under Prices."

@@ -98,9 +98,21 @@ pub fn choose_backup(tab: BrowserTab, contents: [u8]) {
   wait(1s)
 }
 
-pub fn last_toast(tab: BrowserTab) -> Text { tab.texts(css(".toast")).last() else "" }
+pub fn last_toast(tab: BrowserTab) -> Text {
+  (tab.texts(css(".toast")).first() else "").replace(" ×", "")
+}
 
 // All that the browser has saved, to show that it hasn't changed.
 pub fn all_saved(tab: BrowserTab) -> List<Text?> {
   [tab.stored(:unsent, "book"), tab.stored(:local, "drafts"), tab.stored(:local, "workshop")]
+}
+
+pub fn search(tab: BrowserTab, typed: Str) -> List<Text> {
+  show(tab, "Estimates")
+  tab.type("Search by number, customer or machine", typed)
+  wait(1s)
+  found = listed(tab)
+  tab.type("Search by number, customer or machine", "")
+  wait(1s)
+  found
 }

@@ -11,7 +11,9 @@ import ./book { Lacking, Refusal }
 import ./shelf
 
 pub view BackupButtons() {
-  <button on.click={save_backup()}><Icon name={icons.download}/>"Save a backup"</button>
+  <button disabled={shelf.is_unreadable} on.click={save_backup()}>
+    <Icon name={icons.download}/>"Save a backup"
+  </button>
   <uploads.FileButton
     accept=".json"
     multiple={false}

@@ -18,6 +18,7 @@ pub table Refusal  | reason: Str {
   not_offered      | "That job wasn’t offered."
   replaced         | "It has been replaced by a later estimate."
   no_original      | "The estimate that it revises has been replaced, or isn’t in the book."
+  unreadable       | "The book of issued estimates can’t be read."
   not_saved        | "This browser couldn’t save it, and may be out of room."
 }
 

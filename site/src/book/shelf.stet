@@ -13,6 +13,7 @@ const book_key = "book"
 live saved = storage.slot(book_key, Book(), area: :unsent)
 
 pub live book = @saved.value
+pub live is_unreadable = @saved.is_unreadable
 
 // A tab that has been asleep may not have heard what the others did.
 pub fn catch_up() { @saved.read_again() }
@@ -25,23 +26,32 @@ fn load() -> Loaded {
   Loaded { text, book: @saved.value }
 }
 
+// An empty book mustn't take a damaged one's place unasked, and give out its numbers again.
+fn load_readable() -> Loaded {
+  loaded = load()
+  if @is_unreadable { fail Refusal.unreadable }
+  loaded
+}
+
 fn save(was: Loaded, now: Book) {
   if not Storage.set_if_unchanged(:unsent, book_key, was.text, json.encode(now)) {
     fail Refusal.not_saved
   }
 
+  // As with a slot, what couldn't be read is set aside if there's room.
+  if @is_unreadable { _ = Storage.set(:unsent, "{book_key}.unread", was.text) }
   catch_up()
 }
 
 pub fn issue(id: Str, draft: Draft, terms: Terms) {
-  was = load()
+  was = load_readable()
   var now = copy was.book
   now.issue(id, draft, terms, calendar.read_date())
   save(was, now)
 }
 
 pub fn answer(id: Str, given: Answer) {
-  was = load()
+  was = load_readable()
   var now = copy was.book
   now.answer(id, given)
   save(was, now)
@@ -53,4 +63,9 @@ pub fn restore(restored: Book) {
   was = load()
   was.book.check_is_within(restored)
   save(was, restored)
+}
+
+pub fn set_aside_unreadable() {
+  was = load()
+  save(was, was.book)
 }
