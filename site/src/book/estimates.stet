@@ -1,7 +1,7 @@
 // The screen that lists the book.
 import fields
 import icons { Icon }
-import extra/data_table
+import extra/data_table { Query }
 import widgets/dialog
 import ../calendar
 import ../estimate { estimate_for }
@@ -44,6 +44,12 @@ fn all_rows() -> List<Row> {
     + shelf.book.highest_first().map(((id, entry)) => issued_row(id, entry))
 }
 
+// Whoever types a whole number, such as 1/2027, doesn't mean 11/2027 or 21/2027 too.
+fn narrowed_to_number(rows: [Row], typed: Str) -> List<Row> {
+  is_number = not typed.is_empty() and rows.any(row => row.number == typed)
+  rows.filter(row => not is_number or row.number == typed or not row.number.ends_with(typed))
+}
+
 // Only the rows that are on show are priced, which keeps a long book quick.
 fn total_of(id: Str) -> Int {
   if shelf.book.get(id) is some(issued) { return issued.total() }
@@ -51,7 +57,9 @@ fn total_of(id: Str) -> Int {
 }
 
 pub view Estimates(on.open: Text) {
+  var query = Query {}
   live rows = all_rows()
+  live searched = narrowed_to_number(@rows, @query.search.trim())
   live columns = [
     data_table.column("number", "Number", sortable: false),
     data_table.column("date", "Date", sortable: false, searchable: false),
@@ -61,7 +69,8 @@ pub view Estimates(on.open: Text) {
     data_table.column("state", "State", sortable: false, searchable: false),
     data_table.actions_column("Actions", width: 130),
   ]
-  live table = data_table.table(@rows, row => row.id, @columns)
+  live table =
+    data_table.table(@searched, row => row.id, @columns, @query, on.query: @query = value)
 
   <section class="panel" id="book">
     <header><h2>"Estimates"</h2><BackupButtons/></header>

@@ -1,0 +1,42 @@
+import json
+import test_tabs { css, open_tab }
+import time { Date }
+import ../job { Job }
+import ../reading { draft, issue, listed, save_backup, choose_backup, search }
+import ../tariff { Tariff }
+import ./book { Book }
+import ./drafts { Draft }
+import ./issued { Terms }
+
+// It has 500 pumps a year from 2024 to 2027, and the rate goes up by a cent after every tenth.
+fn long_book() -> Book {
+  var long = Book()
+  for at in 0..2000 {
+    ticket = Ticket { job: Job { worn: [:pump] }, customer: "Bar {at}", machine: "Aurora {at % 7}" }
+    terms = Terms { name: "Bassi", address: "Roma", tariff: Tariff { hourly_rate: 4301 + at / 10 } }
+    date = Date.of(2024 + at / 500, 2, 1) else panic("That's a date.")
+    long.issue("estimate {at}", Draft { ticket }, terms, date)
+  }
+
+  long
+}
+
+test "a book of 2,000 is listed, searched, added to and restored" with test_tabs {
+  set_time_limit(300s)
+  tab = open_tab("/")
+  tab.store(:unsent, "book", json.encode(long_book()))
+  expect listed(tab)[0] == "500/2027 | 01/02/2027 | Bar 1999 | Aurora 4 | €134.51 | Waiting"
+  expect tab.count(css("#book .serial")) == 25
+
+  // A pump takes 97 minutes and 37.50 in parts. This one was quoted at 43.01 an hour.
+  expect search(tab, " 1/2024") == ["1/2024 | 01/02/2024 | Bar 0 | Aurora 0 | €130.58 | Expired"]
+  expect search(tab, "499/").size == 4 and search(tab, "01/02").is_empty()
+
+  draft(tab, "Pump", "Lido")
+  issue(tab)
+  other = open_tab("/", browser: "laptop")
+  choose_backup(other, save_backup(tab))
+  other.click("Restore it")
+  expect listed(other)[0] == "501/2027 | 01/03/2027 | Lido | €134.51 | Waiting"
+  expect other.stored(:unsent, "book") == tab.stored(:unsent, "book")
+}
