@@ -73,7 +73,7 @@ pub view Estimates(on.open: Text) {
     data_table.table(@searched, row => row.id, @columns, @query, on.query: @query = value)
 
   <section class="panel" id="book">
-    <header><h2>"Estimates"</h2><BackupButtons/></header>
+    <header><h2>"Estimates"</h2><div class="buttons"><BackupButtons/></div></header>
     <data_table.Search table={@table} label="Search by number, customer or machine"/>
     <data_table.Table
       table={@table}

@@ -21,7 +21,7 @@ pub view WhichIsOpen() {
 pub view StateBadge(state: State) {
   <span
     class="state badge"
-    class.primary={state == :waiting}
+    class.waiting={state == :waiting}
     class.warning={state == :expired}
     class.success={state == :accepted}
     class.danger={state == :declined}

@@ -36,12 +36,14 @@ view Letterhead(language: Language) {
   <header>
     <div>
       <h2>{language.say(:title)}</h2>
-      if shop.issued is some(issued) {
-        <Reference quote={issued.quote} language={language}/>
-      } else {
-        <p id="number">{language.say(:draft)}</p>
-        <p id="date">{day_month_year(calendar.today)}</p>
-      }
+      <div class="reference">
+        if shop.issued is some(issued) {
+          <Reference quote={issued.quote} language={language}/>
+        } else {
+          <p id="number">{language.say(:draft)}</p>
+          <p id="date">{day_month_year(calendar.today)}</p>
+        }
+      </div>
       <Detail label={language.say(:customer)} text={shop.ticket.customer}/>
       <Detail label={language.say(:machine)} text={shop.ticket.machine}/>
     </div>

@@ -29,7 +29,7 @@ path {
 .tube { stroke: var(--color); }
 
 .part { cursor: pointer; outline: none; }
-.part[aria-disabled=true] { cursor: inherit; }
+.part[aria-disabled=true] { cursor: inherit; opacity: 1; }
 .halo { fill: transparent; stroke: transparent; stroke-width: 16; }
 .part:focus-visible .halo { stroke: #f0b53c; }
 
