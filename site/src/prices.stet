@@ -3,8 +3,10 @@ import fields
 import extra/data_table
 import widgets/toasts
 import ./figures { euros, read_amount, typed_amount }
+import ./parts { Part }
+import ./seals { Seal }
 import ./shop
-import ./tariff { HourlyRate, Item, Percent, Price, items }
+import ./tariff { HourlyRate, Item, Percent, Price }
 
 pub view Prices() {
   <div class="prices">
@@ -87,6 +89,9 @@ fn enter_vat(typed: Str) {
 
 data Stock { name: Text, position: Size }
 Stock is fields.Fields
+
+const items: List<Item> =
+  Part.all.map(part => Item.spare(part)) + Seal.all.map(seal => Item.seal(seal))
 
 const stock: List<Stock> =
   List.filled_by(items.size, position => Stock { name: items[position].label(), position })

@@ -12,9 +12,6 @@ pub type Price = Int where 0 <= it <= 1_000_000
 pub type Item = spare(Part) | seal(Seal)
 pub Item is Json
 
-pub const items: List<Item> =
-  Part.all.map(part => Item.spare(part)) + Seal.all.map(seal => Item.seal(seal))
-
 pub fn Item.label(self) -> Str {
   match self {
     :spare(part) => repair_of(part).spare
@@ -57,7 +54,26 @@ pub fn Tariff.set_price(edit self, item: Item, price: Price?) {
 
 // The same prices, with the list's written in, so that a new price list won't change them.
 pub fn Tariff.fixed(self) -> Tariff {
-  Tariff { ..self, own_prices: Map.of(items, item => (item, @price_of(item))) }
+  claim every item: Item { result.own_prices.get(item) == @price_of(item) }
+  claim result.hourly_rate == @hourly_rate and result.vat_percent == @vat_percent
+
+  var own_prices = Map<Item, Price>()
+  for at, part in Part.all {
+    invariant every done in Part.all[..at] {
+      own_prices.get(:spare(done)) == @price_of(:spare(done))
+    }
+
+    own_prices[:spare(part)] = @price_of(:spare(part))
+  }
+
+  for at, seal in Seal.all {
+    invariant every part: Part { own_prices.get(:spare(part)) == @price_of(:spare(part)) }
+    invariant every done in Seal.all[..at] { own_prices.get(:seal(done)) == @price_of(:seal(done)) }
+
+    own_prices[:seal(seal)] = @price_of(:seal(seal))
+  }
+
+  Tariff { ..self, own_prices }
 }
 
 pub fn Tariff.labor_for(self, minutes: Int) -> Int {

@@ -1,5 +1,4 @@
 import json
-import ../job { Job }
 import ../parts { Part }
 import ../tariff { Tariff }
 import ../ticket { Ticket }

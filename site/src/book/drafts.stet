@@ -24,7 +24,12 @@ pub fn Drafts.beginning_with(ticket: Ticket) -> Drafts {
 // A new draft isn't saved until something is put in it.
 pub fn Drafts.get(self, id: Str) -> Draft { @by_id.get(id) else Draft {} }
 
-pub fn Drafts.remove(edit self, id: Str) { @by_id.retain((other, _) => other != id) }
+pub fn Drafts.remove(edit self, id: Str) {
+  claim not @by_id.has(id)
+  claim every other_id, other in old @by_id { other_id == id or @by_id.get(other_id) == other }
+
+  @by_id.retain((other, _) => other != id)
+}
 
 // Returns the id of the draft that revises this estimate, which is `new_id` if there wasn't one.
 pub fn Drafts.revise(edit self, original_id: Str, original: Issued, new_id: Str) -> Text {
@@ -41,6 +46,10 @@ pub fn Drafts.revise(edit self, original_id: Str, original: Issued, new_id: Str)
 
 // A draft that has been issued can still be saved here, if the page was stopped before removing it.
 pub fn Drafts.listed(self, book: Book) -> Drafts {
+  claim every id, draft in @by_id {
+    (result.by_id.get(id) == draft) == (not draft.ticket.is_empty() and not book.entries.has(id))
+  }
+
   var by_id = copy @by_id
   by_id.retain((id, draft) => not draft.ticket.is_empty() and not book.entries.has(id))
   Drafts { by_id }

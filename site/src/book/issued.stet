@@ -2,6 +2,7 @@
 import json { Json }
 import time { Date }
 import ../estimate { estimate_for }
+import ../fairness { now_is_never_dearer }
 import ../job { Job }
 import ../parts { Part }
 import ../suggestions { Suggestion, compare }
@@ -49,6 +50,11 @@ pub table State | label: Str {
 }
 
 pub fn Standing.state(self, valid_until: Date, today: Date) -> State {
+  claim (result == :waiting)
+    == (self == :unanswered and today.day_number() <= valid_until.day_number())
+  claim (result == :expired)
+    == (self == :unanswered and today.day_number() > valid_until.day_number())
+
   match self {
     :unanswered => if today <= valid_until { :waiting } else { :expired }
     :accepted(_) => :accepted
@@ -62,7 +68,16 @@ pub data Issued { quote: Quote, terms: Terms, standing: Standing }
 pub fn Issued.state_on(self, today: Date) -> State { @standing.state(@quote.valid_until, today) }
 
 // The repairs, and any offers that have been accepted.
-pub fn Issued.job(self) -> Job { @quote.ticket.job.adding(@standing.accepted_offers()) }
+pub fn Issued.job(self) -> Job {
+  claim every part: Part {
+    result.worn.has(part)
+      == (@quote.ticket.job.worn.has(part) or (@standing is :accepted(offers) and offers.has(part)))
+  }
+
+  claim result.is_element_seized == @quote.ticket.job.is_element_seized
+
+  @quote.ticket.job.adding(@standing.accepted_offers())
+}
 
 // What a revision begins with.
 pub fn Issued.to_revise(self) -> Ticket { Ticket { ..@quote.ticket, job: @job() } }
@@ -72,12 +87,42 @@ pub fn Issued.total_with(self, offers: [Part]) -> Int {
   estimate_for(@quote.ticket.job.adding(offers), @terms.tariff).total
 }
 
-pub fn Issued.total(self) -> Int { @total_with(@standing.accepted_offers()) }
+pub fn Issued.total(self) -> Int {
+  // It's the price of the bench's job, so all that's proved of one job's work holds of it.
+  claim result == estimate_for(@job(), @terms.tariff).total
+
+  // Until an offer is accepted, it's the total on the copy.
+  claim if @standing.accepted_offers().is_empty() {
+    result == estimate_for(@quote.ticket.job, @terms.tariff).total
+  }
+
+  proof accepting_is_never_dearer(self, @standing.accepted_offers())
+  @total_with(@standing.accepted_offers())
+}
 
 // The offers as the copy prints them.
 pub fn Issued.offers(self) -> List<Suggestion> {
+  claim result.map(offer => offer.part) == @quote.offers
+
+  // Accepting one raises the copy's total by exactly the price that's printed for it.
+  claim every offer in result {
+    @total_with([offer.part])
+      == estimate_for(@quote.ticket.job, @terms.tariff).total + offer.price.now
+  }
+
   @quote.offers.map(part => Suggestion {
     part,
     price: compare(@quote.ticket.job, [part], @terms.tariff),
   })
+}
+
+// However many offers are accepted, the customer pays no less than the copy's total, and no more
+// than that and one return visit for them.
+pub proof fn accepting_is_never_dearer(issued: Issued, offers: [Part]) {
+  spec quoted = estimate_for(issued.quote.ticket.job, issued.terms.tariff).total
+  claim quoted
+    <= issued.total_with(offers)
+    <= quoted + estimate_for(Job { worn: offers }, issued.terms.tariff).total
+
+  now_is_never_dearer(issued.quote.ticket.job, offers, issued.terms.tariff)
 }

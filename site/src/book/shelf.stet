@@ -3,7 +3,7 @@
 import json
 import storage
 import ../calendar
-import ./book { Answer, Book, Refusal }
+import ./book { Answer, Book, Refusal, keeps_every_copy }
 import ./drafts { Draft }
 import ./issued { Terms }
 
@@ -34,6 +34,9 @@ fn load_readable() -> Loaded {
 }
 
 fn save(was: Loaded, now: Book) {
+  // Every save comes through here, so nothing on the page changes or removes an issued copy.
+  proved require keeps_every_copy(was.book, now)
+
   if not Storage.set_if_unchanged(:unsent, book_key, was.text, json.encode(now)) {
     fail Refusal.not_saved
   }
