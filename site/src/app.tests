@@ -1,6 +1,6 @@
 import test_tabs { css, open_tab }
 import ./parts { Part }
-import ./reading { open_with, pick, show, store_draft, total }
+import ./reading { draft, issue, open_listed, open_with, pick, show, store_draft, total }
 
 with test_tabs
 
@@ -114,6 +114,17 @@ test "every screen fits a phone, where a tap picks a part" {
   }
 }
 
+test "an issued estimate with a long name fits a phone on every screen" {
+  tab = open_with([])
+  tab.resize(360, 740)
+  draft(tab, "Boiler", "Torrefazione".repeat(5))
+  issue(tab)
+  for screen in ["Estimates", "Bench", "Customer’s copy"] {
+    show(tab, screen)
+    expect not tab.overflows_horizontally(css("html"))
+  }
+}
+
 test "random use breaks nothing" {
   set_time_limit(120s)
   open_with(["Heating element"]).run_random_steps(60)
@@ -144,6 +155,21 @@ test "a held key presses each control that changes the job once" {
     tab.key_up(key)
     expect total(tab) == after_one_press
   }
+}
+
+test "random use leaves an issued copy as it was" {
+  set_time_limit(120s)
+  tab = open_with([])
+  draft(tab, "Heating element", "Bar Roma")
+  issue(tab)
+  printed = tab.texts(css(".paper"))
+  tab.run_random_steps(60)
+
+  next = open_tab("/")
+  open_listed(next, "1/2027")
+  show(next, "Customer’s copy")
+  next.click("English")
+  expect next.texts(css(".paper")) == printed
 }
 
 type Leaving = reload | close | switch_app

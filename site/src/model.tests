@@ -2,6 +2,10 @@
 // the machine's tables with the page, but none of its calculations.
 import json
 import test_tabs { BrowserTab, css }
+import time { Date }
+import ./book/book { Answer, Book }
+import ./book/drafts { Draft }
+import ./book/issued { Terms }
 import ./estimate { estimate_for }
 import ./figures { euros }
 import ./job { Job }
@@ -14,7 +18,7 @@ import ./suggestions { suggestions_for }
 import ./tariff { Item, Tariff }
 import ./ticket { Ticket }
 
-data Bill { removed: List<Part>, minutes: Int, parts: List<(Text, Int)>, total: Int }
+data Bill { removed: List<Part>, minutes: Int, parts: List<(Text, Int)>, net: Int, total: Int }
 
 fn take_off(part: Part, edit removed: List<Part>) {
   for blocker in part.blockers { take_off(blocker, edit removed) }
@@ -53,7 +57,7 @@ fn bill(job: Job, tariff: Tariff, more: List<Part> = []) -> Bill {
   if is_drained { minutes += 20 } else if not worn.is_empty() { minutes += 5 }
   net = rounded(minutes * tariff.hourly_rate, 60) + parts.sum(line => line.1)
   removed.sort_by(part => Int(part))
-  Bill { removed, minutes, parts, total: rounded(net * (100 + tariff.vat_percent), 100) }
+  Bill { removed, minutes, parts, net, total: rounded(net * (100 + tariff.vat_percent), 100) }
 }
 
 data Extra { part: Part, now: Int, later: Int }
@@ -90,7 +94,7 @@ fn awkward_tariff() -> Tariff {
 fn expect_bench(tab: BrowserTab, job: Job, tariff: Tariff) {
   (expected, cheap) = (bill(job, tariff), extras(job, tariff))
   expect total(tab) == euros(expected.total)
-  expect tab.texts(css(".badge"))
+  expect tab.texts(css("#details .badge"))
     == ["{cheap.size}", "{expected.removed.size}", "{expected.parts.size}"]
   expect tab.texts(css("#suggestions .title")) == cheap.map(it => "{repair_of(it.part).title}")
   expect tab.texts(css("#suggestions .now")) == cheap.map(it => "+{euros(it.now)}")
@@ -116,6 +120,7 @@ fn expect_copy(tab: BrowserTab, job: Job, tariff: Tariff) {
   expect tab.texts(css("#work .note")).last()
     == expected.removed.map(it => "{it.label}").join(" · ")
   expect lines(tab, "parts") == expected.parts.map(((name, cents)) => "{name}: {euros(cents)}")
+  expect tab.texts(css("#totals > *"))[4..6] == ["Subtotal", euros(expected.net)]
   expect tab.texts(css(".sum")) == ["Total", euros(expected.total)]
 
   var offers = extras(job, tariff)
@@ -160,4 +165,113 @@ test "the bench and the copy agree with the model, at prices that are all the wo
   show(tab, "Bench")
   pick(tab, "Front panel")
   expect total(tab) == euros(with_panel)
+}
+
+// An issued estimate as a paper book would have it: a line, with its prices written beside it.
+data Page {
+  year: Int,
+  serial: Int,
+  day: Int,
+  job: Job,
+  tariff: Tariff,
+  offers: List<Extra>,
+  state: Text = "Waiting",
+  accepted: List<Part> = [],
+}
+
+type Step =
+  | issue(Part, Bool)
+  | revise(u8)
+  | accept(u8, u8)
+  | decline(u8)
+  | take_back(u8)
+  | change_prices(Tariff)
+  | let_days_pass(u8)
+
+type Steps = List<Step> where it.size <= 20
+
+fn new_page(pages: [Page], job: Job, tariff: Tariff, today: Date) -> Page {
+  var offers = extras(job, tariff)
+  offers.truncate(3)
+  serial = pages.count(page => page.year == today.year) + 1
+  Page { year: today.year, serial, day: today.day_number(), job, tariff, offers }
+}
+
+fn expect_book(kept: Book, pages: [Page], today: Date) {
+  expect kept.highest_first().map(row => row.1.quote.number.label())
+    == pages.reversed().map(page => "{page.serial}/{page.year}")
+  for at, page in pages {
+    found = kept.get("{at}") else panic("It was issued.")
+    is_expired = page.state == "Waiting" and today.day_number() - page.day > 30
+    expect found.state_on(today).label == if is_expired { "Expired" } else { page.state }
+    expect found.offers()
+        .map(it => Extra { part: it.part, now: it.price.now, later: it.price.later })
+      == page.offers
+
+    agreed = bill(page.job, page.tariff, more: page.accepted)
+    work = estimate_for(found.job(), found.terms.tariff).work
+    expect found.total() == agreed.total and work.removals == agreed.removed
+    expect work.items.map(item => "{item.label()}") == agreed.parts.map(line => copy line.0)
+  }
+}
+
+fn is_taken(edit kept: Book, at: Int, answer: Answer) -> Bool {
+  kept.answer("{at}", answer) catch _ { return false }
+  true
+}
+
+test "the book agrees with the model, whatever is done to it" (steps: Steps) {
+  set_time_limit(120s)
+  var kept = Book(), pages = List<Page>(), prices = Tariff {}
+  var today = Date.of(2027, 12, 1) else panic("That's a date.")
+  for step in [Step.issue(:element, false)] + steps {
+    terms = Terms { name: "", address: "", tariff: prices }
+    match step {
+      :issue(part, is_seized) => {
+        job = Job { worn: [part] }.with_element_seized(is_seized)
+        kept.issue("{pages.size}", Draft { ticket: Ticket { job, customer: "Lido" } }, terms, today)
+        pages.push(new_page(pages, job, prices, today))
+      }
+      :revise(which) => {
+        at = Int(which) % pages.size
+        if pages[at].state == "Replaced" { continue }
+        original = kept.get("{at}") else panic("It was issued.")
+        kept.issue(
+          "{pages.size}",
+          Draft { ticket: original.to_revise(), revises: "{at}" },
+          terms,
+          today,
+        )
+        job = Job { ..pages[at].job, worn: pages[at].job.worn + pages[at].accepted }
+        (pages[at].state, pages[at].accepted) = ("Replaced", [])
+        pages.push(new_page(pages, job, prices, today))
+      }
+      :accept(which, bits) => {
+        at = Int(which) % pages.size
+        var ticked = List<Part>()
+        for bit, offer in pages[at].offers {
+          if (bits >> bit) & 1 == 1 { ticked.push(offer.part) }
+        }
+
+        expect is_taken(edit kept, at, :accept(ticked)) == (pages[at].state == "Waiting")
+        if pages[at].state == "Waiting" {
+          (pages[at].state, pages[at].accepted) = ("Accepted", ticked)
+        }
+      }
+      :decline(which) => {
+        at = Int(which) % pages.size
+        expect is_taken(edit kept, at, :decline) == (pages[at].state == "Waiting")
+        if pages[at].state == "Waiting" { pages[at].state = "Declined" }
+      }
+      :take_back(which) => {
+        at = Int(which) % pages.size
+        expect is_taken(edit kept, at, :take_back) == (pages[at].state != "Replaced")
+        if pages[at].state != "Replaced" { (pages[at].state, pages[at].accepted) = ("Waiting", []) }
+      }
+      :change_prices(changed) => prices = changed
+      :let_days_pass(days) => today = today.plus_days(days) else panic("That's a date.")
+    }
+  }
+
+  expect_book(json.decode<Book>(json.encode(kept)), pages, today)
 }
