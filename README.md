@@ -7,11 +7,13 @@ dismantling once, and shows which other jobs have become cheap.
   off turns blue, a ring marks each new seal, and a green tag shows what a nearby job would add.
   If the heating element is seized, say so, and the boiler comes out too.
 - **Customer's copy.** Choose which jobs to offer, and print the estimate in English or Italian. It
-  compares doing them now with returning later.
+  compares doing them now with returning later. Issue it there, record the answer, or revise it.
+- **Estimates.** Search the book and open any estimate, or save and restore a backup.
 - **Prices.** Enter your letterhead, hourly rate, VAT and the prices of spares and seals.
 
-There's no server. Your prices and the one open estimate are kept in one browser. There's no history
-or backup, and a browser that's killed can lose the last minute's changes.
+There's no server. Your prices and the book are kept in one browser, so save a backup often. A browser
+that's killed can lose the last minute's changes to drafts and prices. It has room for about 10,000
+issued estimates, or about 2,500 if your prices or letterhead change before every one.
 
     stet run --watch    # serves the page, and prints its address
     stet release        # writes the site to site/dist
@@ -39,18 +41,27 @@ These are **proved** of the calculations, for every choice of parts and all pric
 | Adding repairs to a job never lowers its total, and never costs more than returning for them. | fairness.stet |
 | The two closing totals are the estimate with the offers added, and the estimate plus one visit for the offers alone. The saving is exactly their difference, and is never negative. | suggestions.stet, fairness.stet |
 | The jobs suggested are just those that meet the rule below, once each, in the order given below. The first three are offered, unless the mechanic chooses otherwise, once each and in that order. | suggestions.stet, ticket.stet |
+| No two estimates in a book have the same number, and whatever book is saved has every copy that the one just read had, unchanged. That covers issuing, answering, revising and restoring. | book/book.stet, book/shelf.stet |
+| The book takes a draft just when it has a repair and a customer, hasn't been issued, and revises nothing or an estimate that's there and isn't Replaced. It gets that year's next number, the day's date, 30 days' validity, and the draft's repairs, names and offers, with the letterhead and the same prices. | book/book.stet, tariff.stet |
+| Issuing a revision makes its original Replaced and names it, and touches no other estimate. A Replaced one can't be answered. | book/book.stet |
+| Only an unanswered estimate can be accepted or declined, and only with its own offers. An answer changes no other estimate. An unanswered one is Waiting through its last valid day, and then Expired. | book/book.stet, book/issued.stet |
+| Accepting one offer raises the total by exactly the extra price printed for it. Both come from the issued prices alone. | book/issued.stet |
+| The agreed total is the price of one job, made of the repairs and the accepted offers, so the rules above on removals and seals hold of it. It's never less than the copy's total, nor more than that and one return visit. | book/issued.stet |
+| The book lists every issued estimate, by year and number, highest first. Removing a draft removes no other. | book/book.stet, book/drafts.stet |
 | Changing a job, or working out an estimate, a comparison, the closing totals or the suggestions, never overflows or panics. | job.stet, estimate.stet, suggestions.stet |
 
-One thing is proved of the page itself, in app.stet: no handler calls `start_new_ticket` until a
-dialog has been answered yes. That relies on Stet's experimental model of how a page runs. That no
-other control clears any of the estimate is only tested.
+One thing is proved of the page itself, in app.stet: no handler calls the functions that delete a
+draft, issue one, restore a backup or set a damaged book aside until a dialog has been answered yes.
+That relies on Stet's experimental model of how a page runs. That no other control clears any of a
+draft, or writes the book without going through `save` in book/shelf.stet, is only tested.
 
-The proofs stop in four places, and what's beyond them is only **tested**.
+The proofs stop in five places, and what's beyond them is only **tested**.
 
 - **The machine's tables.** The proofs take the times, list prices, blockers, seals, which parts wear
   and the final tests' 20 and 5 minutes as given. repairs.tests has what comes off, the minutes and
   the prices of all 26 repairs, and seals.tests has each part's seals. If you change a table, work
-  those out again.
+  those out again. **An issued estimate saves its prices, but not these times, blockers and seals,**
+  so a version that changes them, or the rules of pricing, has to keep the old ones for it.
 - **The screens and the printed copy.** No claim says that a screen hands the calculations the open
   job and the workshop's own prices, or shows their answers in the right place. That includes showing
   just one final test and just one saving. Tests read them back, at list prices and at a workshop's
@@ -58,9 +69,13 @@ The proofs stop in four places, and what's beyond them is only **tested**.
 - **Picking in the drawing.** Tests cover clicks, taps, held keys, and zooming without changing the job.
 - **Typing and saving.** Tests cover reading a typed price, refusing a bad one, leaving the page in
   the middle of an entry, damaged data, two tabs, and the ticks in an estimate that was saved earlier.
+- **Keeping the book.** Tests cover the order of drafts, searching, starting a revision, a full
+  browser, a damaged book or backup, a tab that's behind, and a book of 2,000. A browser has no lock
+  on its storage, so two tabs that saved within a few milliseconds could still lose one's change.
 
 These are **checked as the page runs**: that a rate, a price or a VAT rate is within its limits, when
-it's typed or loaded, and that a saved job has no seized element unless the element is worn.
+it's typed or loaded, and that a saved job has no seized element unless the element is worn. A saved book
+or a backup is refused if it has a number twice, or an acceptance of something that wasn't offered.
 
 **Neither** can say that the data is true of a real machine. This one is an imagined one-group heat
 exchanger, and its times, list prices, joints and order of dismantling are examples. They're the
@@ -122,17 +137,27 @@ only the numbers that are in it.
   other entry is refused with the reason, and its field goes back to the value that's in use. An
   emptied price goes back to the list's. An entry counts at Enter, or when its field or the page is left.
 - A double click or tap that zooms the drawing leaves the job as it was.
-- The copy has today's date by the workshop's clock, and not the date that the estimate was begun.
+- A draft's copy has today's date by the workshop's clock, and not the date that it was begun.
+- Each tab has its own estimate open. A new tab begins with the one that was last opened in any.
+- If another tab changes the draft or the prices while "Issue" is asking, nothing is issued.
+- An answer has to be taken back before another is given. The copy's boxes stay empty either way.
+- A revision is for the estimate as it stood when "Revise" was first pressed. If that draft has been
+  deleted or emptied, "Revise" starts afresh.
+- A search ignores accents too. A whole number, such as 1/2027, doesn't also find 11/2027.
+- A restore puts drafts and answers back as the file has them, and leaves the copy's language alone.
+  An estimate with the same number but a different copy counts as lacking.
 - If the saved prices can't be read, the list's are used, and the page says so until the mechanic
-  presses "I’ve checked my prices". A saved estimate that can't be read is set aside, and the page
-  says so until a repair is picked.
+  presses "I’ve checked my prices". Drafts that can't be read are set aside, and the page says so
+  until a draft is changed.
+- If the issued estimates can't be read, the page says so, and issues nothing until a backup is
+  restored or the mechanic chooses to go on without them. Going on can repeat a number.
 
 ## Stet's parts
 
 The page uses the starter's look, data_table, zoomable, gestures, tabs, combobox, dialog, toasts,
-tooltips and icons. It leaves out these:
+tooltips, uploads and icons. It leaves out these:
 
 - **MultiSelect,** since the repairs are a list with a switch in it, and not chips.
 - **extra/tree_view,** since a part can be in the way of several others, and a tree would repeat it.
 - **extra/panes,** since the drawing already takes the room that's left, and stacks on a phone.
-- **extra/undo,** since a second click takes a part off the job, and New estimate asks first.
+- **extra/undo,** since a second click takes a part off the job, and deleting a draft asks first.
