@@ -69,9 +69,10 @@ The proofs stop in five places, and what's beyond them is only **tested**.
 - **Picking in the drawing.** Tests cover clicks, taps, held keys, and zooming without changing the job.
 - **Typing and saving.** Tests cover reading a typed price, refusing a bad one, leaving the page in
   the middle of an entry, damaged data, two tabs, and the ticks in an estimate that was saved earlier.
-- **Keeping the book.** Tests cover the order of drafts, searching, starting a revision, a full
-  browser, a damaged book or backup, a tab that's behind, and a book of 2,000. A browser has no lock
-  on its storage, so two tabs that saved within a few milliseconds could still lose one's change.
+- **Keeping the book.** Tests cover the order of drafts, searching, what counts as a blank name,
+  starting a revision, a full browser, a damaged book or backup, a tab that's behind, and a book of
+  2,000. A browser has no lock on its storage, so two tabs that saved within a few milliseconds could
+  still lose one's change.
 
 These are **checked as the page runs**: that a rate, a price or a VAT rate is within its limits, when
 it's typed or loaded, and that a saved job has no seized element unless the element is worn. A saved book

@@ -91,6 +91,9 @@ pub fn Issued.total(self) -> Int {
   // It's the price of the bench's job, so all that's proved of one job's work holds of it.
   claim result == estimate_for(@job(), @terms.tariff).total
 
+  // It's the total that was shown as the offers were ticked.
+  claim if @standing is :accepted(offers) { result == @total_with(offers) }
+
   // Until an offer is accepted, it's the total on the copy.
   claim if @standing.accepted_offers().is_empty() {
     result == estimate_for(@quote.ticket.job, @terms.tariff).total
