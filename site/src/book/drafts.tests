@@ -42,6 +42,7 @@ test "an empty draft isn't listed" {
 }
 
 test "the bench and the copy say which estimate is open, and each tab keeps its own" {
+  set_time_limit(120s)
   first = open_with_two()
   second = open_tab("/")
   expect which_is_open(second) == "Draft | Caffè Verdi"

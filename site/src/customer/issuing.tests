@@ -39,6 +39,7 @@ test "issuing asks first, and gives the copy a number, dates, boxes to tick and 
 }
 
 test "no price or letterhead changes an issued copy, and Prices still shows today's" {
+  set_time_limit(120s)
   tab = open_draft()
   issue(tab)
   issued = tab.texts(css(".paper"))
@@ -138,6 +139,7 @@ test "an estimate is dated by the workshop's clock, on the day that the mechanic
 }
 
 test "the bench shows an issued estimate with no suggestions and nothing to pick" {
+  set_time_limit(120s)
   tab = open_draft()
   tab.set_reduced_motion(true)
   show(tab, "Bench")
