@@ -9,7 +9,7 @@ dismantling once, and shows which other jobs have become cheap.
 - **Customer's copy.** Choose which jobs to offer, and print the estimate in English or Italian. It
   compares doing them now with returning later. Issue it there, record the answer, or revise it.
 - **Estimates.** Search the book and open any estimate, or save and restore a backup.
-- **Prices.** Enter your letterhead, hourly rate, VAT and the prices of spares and seals.
+- **Prices.** Enter your letterhead, hourly rate, minimum labor, VAT and the prices of spares and seals.
 
 There's no server. Your prices and the book are kept in one browser, so save a backup often. A browser
 that's killed can lose the last minute's changes to drafts and prices. It has room for about 10,000
@@ -113,6 +113,29 @@ And this is how it works:
 
 **Separate browsers, or a book restored from an old backup, can repeat a number.** Each book knows
 only the numbers that are in it.
+
+## The minimum charge
+
+These always hold:
+
+- A visit is charged for the greater of its own minutes and its minimum, once, however many repairs it
+  has. With nothing picked, nothing is charged.
+- The minutes in a list of work add up to those on its Labor line.
+
+And this is how it works:
+
+- **The minimum** is a whole number of minutes from 0 to 240, and 0 turns it off. It's 30 until it's
+  changed. It's one of the prices, so it's backed up with them, and issuing fixes it.
+- **A shorter job's list of work** ends with "Up to the minimum charge" and the minutes that this adds,
+  at the bench and on the copy. If that copy has two or more offers, it also says that together they
+  can cost more than their sum.
+- **A return visit** has its own minimum, which is in the Later prices and the saving.
+- **Suggestions** are chosen by the minutes that the jobs really take, and ordered by their prices.
+- **An estimate that was issued before there was a minimum has none,** since its copy never changes.
+  That goes for its offers, its Later prices and its agreed total too. A revision of it is a draft, and
+  has today's minimum.
+- **Prices that were saved or backed up before there was a minimum** get 30. So restoring such a backup
+  sets the minimum to 30, and leaves its issued estimates with none.
 
 ## Where the brief was silent
 
