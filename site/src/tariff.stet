@@ -5,8 +5,11 @@ import ./repairs { repair_of }
 import ./seals { Seal }
 
 pub type HourlyRate = Int where 100 <= it <= 100_000
+pub type MinimumMinutes = Int where 0 <= it <= 240
 pub type Percent = Int where 0 <= it <= 100
 pub type Price = Int where 0 <= it <= 1_000_000
+
+pub const usual_minimum = 30
 
 // Something that's taken from the shelf.
 pub type Item = spare(Part) | seal(Seal)
@@ -28,6 +31,8 @@ pub fn Item.list_price(self) -> Price {
 
 pub data Tariff {
   hourly_rate: HourlyRate = 4500,
+  // The least labor that a visit is charged for.
+  minimum_minutes: MinimumMinutes = usual_minimum,
   vat_percent: Percent = 22,
   own_prices: Map<Item, Price> = Map(),
 }
@@ -48,6 +53,7 @@ pub fn Tariff.set_price(edit self, item: Item, price: Price?) {
   }
 
   claim @hourly_rate == old @hourly_rate and @vat_percent == old @vat_percent
+  claim @minimum_minutes == old @minimum_minutes
 
   if price is some(own) { @own_prices[item] = own } else { _ = @own_prices.swap_remove(item) }
 }
@@ -56,6 +62,7 @@ pub fn Tariff.set_price(edit self, item: Item, price: Price?) {
 pub fn Tariff.fixed(self) -> Tariff {
   claim every item: Item { result.own_prices.get(item) == @price_of(item) }
   claim result.hourly_rate == @hourly_rate and result.vat_percent == @vat_percent
+  claim result.minimum_minutes == @minimum_minutes
 
   var own_prices = Map<Item, Price>()
   for at, part in Part.all {

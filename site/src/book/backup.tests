@@ -21,9 +21,18 @@ test "the first version's backup can be read, with the same figures" {
   expect read_backup(json.pretty(first_backup)) == read_backup(first_backup)
 }
 
+// The same, as it's saved now. Its estimate has no minimum, and its prices have the usual one.
+const second_backup: Text = first_backup
+  .replace(`{"name"`, `{"stet_version":2,"name"`)
+  .replace(`"hourly_rate":4500,`, `"hourly_rate":4500,"minimum_minutes":0,`)
+  .replace(`"hourly_rate":5000,`, `"hourly_rate":5000,"minimum_minutes":30,`)
+
+expect read_backup(first_backup) == read_backup(second_backup)
+
 test "a backup that's cut short anywhere is refused" {
-  for size in 0..first_backup.size {
-    expect read_backup(first_backup.first_bytes(size)) fails Unreadable { .. }
+  sound = each(first_backup, second_backup)
+  for size in 0..sound.size {
+    expect read_backup(sound.first_bytes(size)) fails Unreadable { .. }
   }
 }
 
@@ -42,8 +51,22 @@ test "a backup is refused if any of it is unknown, missing or makes no sense" {
     (`"terms_at":0`, `"terms_at":1`),
     (`5000]]`, `5000],[{"spare":"pump"},1]]`),
   )
-  expect first_backup.contains(sound)
-  expect read_backup(first_backup.replace(sound, damaged)) fails Unreadable { .. }
+  file = each(first_backup, second_backup)
+  expect file.contains(sound)
+  expect read_backup(file.replace(sound, damaged)) fails Unreadable { .. }
+}
+
+test "a backup that has lost a minimum or its version isn't taken for an old one" {
+  (sound, damaged) = each(
+    (`"minimum_minutes":0,`, ""),
+    (`"minimum_minutes":30,`, ""),
+    (`"minimum_minutes":30`, `"minimum_minutes":241`),
+    (`"stet_version":2,`, ""),
+    (`"stet_version":2,"name":"Bassi"`, `"name":"Bassi"`),
+    (`"stet_version":2`, `"stet_version":3`),
+  )
+  expect second_backup.contains(sound)
+  expect read_backup(second_backup.replace(sound, damaged)) fails Unreadable { .. }
 }
 
 const restored = "1/2027 | 01/03/2027 | Bar Roma | €206.67 | Accepted"
@@ -66,7 +89,7 @@ test "restoring asks first, and replaces the drafts, prices and letterhead, but 
   choose_backup(tab, first_backup)
   tab.click("Restore it")
   tab.reload()
-  expect listed(tab) == [restored] and save_backup(tab) == first_backup
+  expect listed(tab) == [restored] and save_backup(tab) == second_backup
   open_listed(tab, "1/2027")
   show(tab, "Customer’s copy")
   expect tab.texts(css(".sum")) == ["Totale", "193,86 €"]

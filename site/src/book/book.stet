@@ -38,15 +38,16 @@ pub type Book {
   // them.
   pub readonly terms: List<Terms>,
 }
-  claim every id, entry in @entries { @ids.get(entry.quote.number) == id }, "a number is used twice"
+  // No number is used twice, no estimate is missing, and each has its prices. With a message on any
+  // of these, `stet accept` can't compare two versions of the book.
+  claim every id, entry in @entries { @ids.get(entry.quote.number) == id }
   claim every number, id in @ids {
     @entries.get(id) is some(entry) and entry.quote.number == number
-  },
-    "an estimate is missing"
-  claim every _, entry in @entries { entry.terms_at < @terms.size }, "some prices are missing"
+  }
+  claim every _, entry in @entries { entry.terms_at < @terms.size }
   claim every method { keeps_every_copy(old self, self) }
 
-pub Book is Json
+pub Book is Json { is_saved = true }
 
 // Each estimate that was in the book is still there, with all that issuing fixed.
 pub spec fn keeps_every_copy(was: Book, now: Book) -> Bool {
@@ -134,6 +135,7 @@ spec fn are_alike(fixed: Terms, terms: Terms) -> Bool {
   fixed.name == terms.name
     and fixed.address == terms.address
     and fixed.tariff.hourly_rate == terms.tariff.hourly_rate
+    and fixed.tariff.minimum_minutes == terms.tariff.minimum_minutes
     and fixed.tariff.vat_percent == terms.tariff.vat_percent
     and every item: Item {
       fixed.tariff.own_prices.get(item) == terms.tariff.price_of(item)

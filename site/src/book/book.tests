@@ -66,6 +66,17 @@ test "each estimate keeps the terms of its own day, and the list's prices are sa
   expect book.terms.size == 3 and book.at("0").terms.tariff.own_prices.get(:spare(:pump)) == 3400
 }
 
+test "a saved book keeps each estimate's own minimum" {
+  var book = Book()
+  for minimum_minutes in [30, 0, 45] {
+    terms = Terms { ..list_terms, tariff: Tariff { minimum_minutes } }
+    book.issue("{minimum_minutes}", draft_of([:drip_tray]), terms, day("2027-03-01"))
+  }
+
+  saved = json.decode_saved<Book>(json.encode(book))
+  expect ["30", "0", "45"].map(id => saved.at(id).terms.tariff.minimum_minutes) == [30, 0, 45]
+}
+
 test "a saved book can't be read if a number is in it twice, or an estimate has no terms" {
   var book = Book()
   for id in ["a", "b"] {

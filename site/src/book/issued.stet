@@ -8,6 +8,7 @@ import ../parts { Part }
 import ../suggestions { Suggestion, compare }
 import ../tariff { Tariff }
 import ../ticket { Ticket }
+import ./before_minimum { TermsV1 }
 
 pub data Number { year: Int, serial: Int } where serial >= 1
 pub Number is Json
@@ -16,7 +17,11 @@ pub fn Number.label(self) -> Text { "{@serial}/{@year}" }
 
 // The letterhead and the prices.
 pub data Terms { name: Text, address: Text, tariff: Tariff }
-pub Terms is Json
+
+pub Terms is Json {
+  version = 2
+  fn upgrade(take old: TermsV1) -> Terms { old.with_no_minimum() }
+}
 
 // All that issuing fixes, apart from the terms.
 pub data Quote {

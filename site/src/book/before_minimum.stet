@@ -1,0 +1,36 @@
+// The terms and the backup as they were saved before there was a minimum charge.
+import json { Json }
+import ../tariff { HourlyRate, Item, Percent, Price, Tariff }
+import ./book { Entry }
+import ./drafts { Drafts }
+import ./issued { Number, Terms }
+
+pub data TariffV1 {
+  hourly_rate: HourlyRate = 4500,
+  vat_percent: Percent = 22,
+  own_prices: Map<Item, Price> = Map(),
+}
+
+pub TariffV1 is Json
+
+pub data TermsV1 { name: Text, address: Text, tariff: TariffV1 }
+pub TermsV1 is Json
+
+// An issued copy never changes, so one that had no minimum mustn't be given the usual one.
+pub fn TermsV1.with_no_minimum(self) -> Terms {
+  tariff = Tariff {
+    hourly_rate: @tariff.hourly_rate,
+    minimum_minutes: 0,
+    vat_percent: @tariff.vat_percent,
+    own_prices: @tariff.own_prices,
+  }
+
+  Terms { name: @name, address: @address, tariff }
+}
+
+// An old file is read as a Backup. These two only serve to show that nothing is missing from it.
+pub data BackupV1 { book: BookV1, drafts: Drafts, terms: TermsV1, were_prices_lost: Bool }
+pub BackupV1 is Json
+
+pub data BookV1 { entries: Map<Text, Entry>, ids: Map<Number, Text>, terms: List<TermsV1> }
+pub BookV1 is Json
