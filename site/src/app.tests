@@ -98,7 +98,7 @@ test "a new estimate has no job and no customer, and keeps the prices" {
   tab.click("New estimate")
   expect total(tab) == "€0.00"
   pick(tab, "Shower screen")
-  expect total(tab) == "€24.25"
+  expect total(tab) == "€34.00"
   show(tab, "Customer’s copy")
   expect tab.value("Customer") == ""
 }

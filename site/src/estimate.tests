@@ -1,11 +1,15 @@
 import ./parts { Part }
 
-fn figures(worn: List<Part>, tariff: Tariff = Tariff {}) -> List<Int> {
+const no_minimum = Tariff { minimum_minutes: 0 }
+
+fn figures(worn: List<Part>, tariff: Tariff = no_minimum) -> List<Int> {
   estimate = estimate_for(Job { worn }, tariff)
-  [estimate.work.minutes, estimate.labor, estimate.parts, estimate.vat, estimate.total]
+  [estimate.minutes, estimate.labor, estimate.parts, estimate.vat, estimate.total]
 }
 
-test "a machine with nothing wrong costs nothing" { expect figures([]) == [0, 0, 0, 0, 0] }
+test "a machine with nothing wrong costs nothing" (tariff: Tariff) {
+  expect figures([], tariff: tariff) == [0, 0, 0, 0, 0]
+}
 
 test "the heating element, worked by hand" {
   // 20 for draining, 6 + 4 + 9 + 9 + 9 + 7 + 12 + 14 + 22 off and on, and 10 at the bench.
@@ -32,14 +36,26 @@ test "a visit pays for one final test, whatever its repairs would each need alon
   expect figures([:vacuum_valve, :level_probe])[0] == 15 + 10 + 20
 }
 
+test "a short visit is charged for the minimum, once, however many repairs it has" {
+  expect figures([:drip_tray], tariff: Tariff {}) == [30, 2250, 4200, 1419, 7869]
+  expect figures([:drip_tray, :cup_tray], tariff: Tariff {}) == [30, 2250, 8000, 2255, 12505]
+  expect figures([:element], tariff: Tariff {}) == figures([:element])
+}
+
 test "labor and VAT are rounded to the nearest cent" {
   // 17 minutes at 40.00 is 11.333, and 10% of 22.83 is 2.283.
-  expect figures([:shower_screen], tariff: Tariff { hourly_rate: 4000, vat_percent: 10 })
-    == [17, 1133, 1150, 228, 2511]
+  expect figures([:shower_screen], tariff: Tariff {
+    ..no_minimum,
+    hourly_rate: 4000,
+    vat_percent: 10,
+  }) == [17, 1133, 1150, 228, 2511]
 
   // At 50.00 it's 14.167, and 50% of 25.67 is 12.835.
-  expect figures([:shower_screen], tariff: Tariff { hourly_rate: 5000, vat_percent: 50 })
-    == [17, 1417, 1150, 1284, 3851]
+  expect figures([:shower_screen], tariff: Tariff {
+    ..no_minimum,
+    hourly_rate: 5000,
+    vat_percent: 50,
+  }) == [17, 1417, 1150, 1284, 3851]
 }
 
 test "the order that parts are picked in, and any repeats, make no difference" (

@@ -1,9 +1,15 @@
 // A table of an estimate's lines, each with its time or its price.
 import fields
 import extra/data_table { Query }
+import ./estimate { Estimate }
 
 pub data Line { title: Text, amount: Text, note: Text = "" }
 pub Line is fields.Fields
+
+// The line that ends a list of work, if the job is shorter than the minimum.
+pub fn top_up_lines(estimate: Estimate, title: Str) -> List<Line> {
+  if estimate.top_up() > 0 { [Line { title, amount: "{estimate.top_up()}" }] } else { [] }
+}
 
 // No table here has more rows than this, so each is shown whole.
 pub const one_page = Query { page_size: 100 }

@@ -7,7 +7,7 @@ import ./book/book { Answer, Book }
 import ./book/drafts { Draft }
 import ./book/issued { Terms }
 import ./estimate { estimate_for }
-import ./figures { euros }
+import ./figures { euros, hours_and_minutes }
 import ./job { Job }
 import ./parts { Part }
 import ./reading { lines, open_with, pick, show, total }
@@ -18,7 +18,14 @@ import ./suggestions { suggestions_for }
 import ./tariff { Item, Tariff }
 import ./ticket { Ticket }
 
-data Bill { removed: List<Part>, minutes: Int, parts: List<(Text, Int)>, net: Int, total: Int }
+data Bill {
+  removed: List<Part>,
+  minutes: Int,
+  charged: Int,
+  parts: List<(Text, Int)>,
+  net: Int,
+  total: Int,
+}
 
 fn take_off(part: Part, edit removed: List<Part>) {
   for blocker in part.blockers { take_off(blocker, edit removed) }
@@ -55,9 +62,18 @@ fn bill(job: Job, tariff: Tariff, more: List<Part> = []) -> Bill {
   }
 
   if is_drained { minutes += 20 } else if not worn.is_empty() { minutes += 5 }
-  net = rounded(minutes * tariff.hourly_rate, 60) + parts.sum(line => line.1)
+  var charged = minutes
+  while not worn.is_empty() and charged < tariff.minimum_minutes { charged += 1 }
+  net = rounded(charged * tariff.hourly_rate, 60) + parts.sum(line => line.1)
   removed.sort_by(part => Int(part))
-  Bill { removed, minutes, parts, net, total: rounded(net * (100 + tariff.vat_percent), 100) }
+  Bill {
+    removed,
+    minutes,
+    charged,
+    parts,
+    net,
+    total: rounded(net * (100 + tariff.vat_percent), 100),
+  }
 }
 
 data Extra { part: Part, now: Int, later: Int }
@@ -83,12 +99,13 @@ test "the estimate and the suggestions agree with the model" (job: Job, tariff: 
     .map(it => Extra { part: it.part, now: it.price.now, later: it.price.later })
 }
 
-// No price here is the list's, no two are alike, and the rate leaves fractions of a cent.
+// No price here is the list's, no two are alike, and the rate leaves fractions of a cent. A group
+// head is under the minimum, and goes over it with its offers.
 fn awkward_tariff() -> Tariff {
   var own_prices = Map<Item, tariff.Price>()
   for part in Part.all { own_prices[:spare(part)] = 1001 + 137 * Int(part) }
   for seal in Seal.all { own_prices[:seal(seal)] = 33 + 20 * Int(seal) }
-  Tariff { hourly_rate: 5273, vat_percent: 7, own_prices }
+  Tariff { hourly_rate: 5273, minimum_minutes: 143, vat_percent: 7, own_prices }
 }
 
 fn expect_bench(tab: BrowserTab, job: Job, tariff: Tariff) {
@@ -109,14 +126,17 @@ fn expect_bench(tab: BrowserTab, job: Job, tariff: Tariff) {
   }
 
   show(tab, "Comes off")
-  expect minutes_in(tab, "labor") == expected.minutes
+  expect minutes_in(tab, "labor") == expected.charged
+  expect tab.texts(css(".total dt"))[0] == "Labor, {hours_and_minutes(expected.charged)}"
   show(tab, "Parts")
   expect lines(tab, "parts") == expected.parts.map(((name, cents)) => "{name}: {euros(cents)}")
 }
 
 fn expect_copy(tab: BrowserTab, job: Job, tariff: Tariff) {
   expected = bill(job, tariff)
-  expect minutes_in(tab, "work") == expected.minutes
+  expect minutes_in(tab, "work") == expected.charged
+  expect tab.texts(css("#totals dt"))[0]
+    .starts_with("Labor, {hours_and_minutes(expected.charged)} ×")
   expect tab.texts(css("#work .note")).last()
     == expected.removed.map(it => "{it.label}").join(" · ")
   expect lines(tab, "parts") == expected.parts.map(((name, cents)) => "{name}: {euros(cents)}")

@@ -14,24 +14,24 @@ fn total_after(tab: BrowserTab, field: Str, typed: Str) -> Text {
 }
 
 test "the workshop's rate, VAT and prices are used, and outlast a reload" {
-  // This takes 17 minutes, a screen at 7.00 and a gasket at 4.50.
+  // This is charged for 30 minutes, a screen at 7.00 and a gasket at 4.50.
   tab = open_with(["Shower screen"])
-  expect total_after(tab, rate, "60") == "€34.77"
-  expect total_after(tab, "VAT percent", "10") == "€31.35"
-  expect total_after(tab, "Your price: Shower screen", "13,50") == "€38.50"
+  expect total_after(tab, rate, "60") == "€50.63"
+  expect total_after(tab, "VAT percent", "10") == "€45.65"
+  expect total_after(tab, "Your price: Shower screen", "13,50") == "€52.80"
   tab.reload()
-  expect total(tab) == "€38.50"
-  expect total_after(tab, "Your price: Shower screen", "0") == "€23.65"
-  expect total_after(tab, "Your price: Shower screen", "") == "€31.35"
+  expect total(tab) == "€52.80"
+  expect total_after(tab, "Your price: Shower screen", "0") == "€37.95"
+  expect total_after(tab, "Your price: Shower screen", "") == "€45.65"
 }
 
 test "an entry that can't be right changes nothing" {
   set_time_limit(120s)
   tab = open_with(["Shower screen"])
-  for typed in ["", "0", "lots", "1000.01"] { expect total_after(tab, rate, typed) == "€29.59" }
-  expect total_after(tab, "VAT percent", "122") == "€29.59"
-  expect total_after(tab, "Your price: Shower screen", "8") == "€30.81"
-  expect total_after(tab, "Your price: Shower screen", "-3") == "€30.81"
+  for typed in ["", "0", "lots", "1000.01"] { expect total_after(tab, rate, typed) == "€41.48" }
+  expect total_after(tab, "VAT percent", "122") == "€41.48"
+  expect total_after(tab, "Your price: Shower screen", "8") == "€42.70"
+  expect total_after(tab, "Your price: Shower screen", "-3") == "€42.70"
 }
 
 test "a rate that's refused is put back, with the reason" {
@@ -48,7 +48,7 @@ test "a VAT rate that's refused is put back, with the reason" {
   typed = each("22,5", "", "101", "-1")
   key = each("enter", "tab")
   tab = open_with(["Shower screen"])
-  expect total_after(tab, "VAT percent", "10") == "€26.68"
+  expect total_after(tab, "VAT percent", "10") == "€37.40"
 
   show(tab, "Prices")
   tab.type("VAT percent", typed)
@@ -56,7 +56,7 @@ test "a VAT rate that's refused is put back, with the reason" {
   expect tab.value("VAT percent") == "10"
   expect tab.is_visible("The VAT wasn’t changed. Enter a whole number from 0 to 100.")
   show(tab, "Bench")
-  expect total(tab) == "€26.68" and tab.is_visible("VAT 10%")
+  expect total(tab) == "€37.40" and tab.is_visible("VAT 10%")
 }
 
 test "a price that's refused is put back, with the reason" {
@@ -72,13 +72,13 @@ test "a price that's refused is put back, with the reason" {
 test "the limits that the refusals name are accepted" {
   set_time_limit(120s)
 
-  // This takes 17 minutes, a screen at 7.00 and a gasket at 4.50.
+  // This is charged for 30 minutes, a screen at 7.00 and a gasket at 4.50.
   tab = open_with(["Shower screen"])
-  expect total_after(tab, "VAT percent", " 100 ") == "€48.50"
-  expect total_after(tab, "VAT percent", "0") == "€24.25"
-  expect total_after(tab, rate, "1") == "€11.78"
-  expect total_after(tab, rate, "1000") == "€294.83"
-  expect total_after(tab, "Your price: Shower screen", "10000") == "€10,287.83"
+  expect total_after(tab, "VAT percent", " 100 ") == "€68.00"
+  expect total_after(tab, "VAT percent", "0") == "€34.00"
+  expect total_after(tab, rate, "1") == "€12.00"
+  expect total_after(tab, rate, "1000") == "€511.50"
+  expect total_after(tab, "Your price: Shower screen", "10000") == "€10,504.50"
 }
 
 test "a seal can be found and repriced" {
@@ -86,7 +86,7 @@ test "a seal can be found and repriced" {
   show(tab, "Prices")
   tab.type("Search the price list", "portafilter")
   expect becomes_true(2s, () => tab.texts(css(".title")) == ["Portafilter gasket"])
-  expect total_after(tab, "Your price: Portafilter gasket", "9") == "€35.08"
+  expect total_after(tab, "Your price: Portafilter gasket", "9") == "€46.97"
 }
 
 test "an own price is shown beside the list price, and not in its place" {
@@ -114,7 +114,7 @@ test "saved prices that can't be read aren't swapped for the list's in silence" 
   expect not tab.is_visible(warning)
   tab.store(:local, "workshop", `{"tariff":{"hourly_rate":6000,"vat_percent":122}}`)
   tab.reload()
-  expect total(tab) == "€29.59" and tab.is_visible(warning)
+  expect total(tab) == "€41.48" and tab.is_visible(warning)
 
   // It's for the mechanic, and not the customer.
   show(tab, "Customer’s copy")
@@ -123,10 +123,10 @@ test "saved prices that can't be read aren't swapped for the list's in silence" 
   expect not tab.is_visible(warning)
   tab.set_printing(false)
 
-  expect total_after(tab, rate, "60") == "€34.77" and tab.is_visible(warning)
+  expect total_after(tab, rate, "60") == "€50.63" and tab.is_visible(warning)
   tab.click("I’ve checked my prices")
   tab.reload()
-  expect total(tab) == "€34.77" and not tab.is_visible(warning)
+  expect total(tab) == "€50.63" and not tab.is_visible(warning)
   expect tab.stored(:local, "workshop.unread") is not none
 }
 
@@ -135,7 +135,7 @@ test "a rate that's typed just before a reload is kept" {
   show(tab, "Prices")
   tab.type(rate, "60")
   tab.reload()
-  expect total(tab) == "€34.77"
+  expect total(tab) == "€50.63"
 }
 
 test "a bad price that's typed just before a reload isn't kept, and nor is its first part" {
@@ -143,7 +143,7 @@ test "a bad price that's typed just before a reload isn't kept, and nor is its f
   show(tab, "Prices")
   tab.type("Your price: Shower screen", "20000")
   tab.reload()
-  expect total(tab) == "€29.59"
+  expect total(tab) == "€41.48"
 }
 
 test "choosing the copy's language doesn't end the warning that the prices were lost" {

@@ -35,16 +35,16 @@ test "at the same whole percent, the lower price now comes first" {
 test "at the same percent and price, the earlier part comes first" {
   (job, tap) = (Job { worn: [:front_panel] }, Comparison { now: 2562, later: 8137 })
   expect suggestions_for(job, Tariff {})[..3] == [
+    Suggestion { part: :shower_screen, price: Comparison { now: 1220, later: 4148 } },
     Suggestion { part: :steam_tap, price: tap },
     Suggestion { part: :water_tap, price: tap },
-    Suggestion { part: :shower_screen, price: Comparison { now: 1220, later: 2959 } },
   ]
   expect estimate_for(job, Tariff {}).total == 30494
   expect closing_for(job, suggested(job)[..3], Tariff {}).saving == 10053
 }
 
 test "at the lowest rate, with every part free, a later visit still has a price to divide by" {
-  var cheapest = Tariff { hourly_rate: 100, vat_percent: 0 }
+  var cheapest = Tariff { hourly_rate: 100, minimum_minutes: 0, vat_percent: 0 }
   for part in Part.all { cheapest.set_price(:spare(part), 0) }
   for seal in Seal.all { cheapest.set_price(:seal(seal), 0) }
 
@@ -62,12 +62,28 @@ test "a tray doesn't make the boiler's fittings cheap, since they'd add the drai
 }
 
 test "a return visit is drained only if its own repairs call for it" {
-  // The element's visit is drained, but the thermostat's takes 22 + 2 + 5 minutes.
-  expect compare(element, [:thermostat], Tariff {}) == Comparison { now: 1281, later: 3752 }
+  // The element's visit is drained, but the thermostat's takes 22 + 2 + 5 minutes, and pays for 30.
+  expect compare(element, [:thermostat], Tariff {}) == Comparison { now: 1281, later: 3843 }
 
   // The pressurestat turns a test of 5 minutes into one of 20, and would need the 20 later too.
   expect compare(Job { worn: [:thermostat] }, [:pressurestat], Tariff {})
-    == Comparison { now: 12554 - 3752, later: 10632 }
+    == Comparison { now: 12554 - 3843, later: 10632 }
+}
+
+test "the minimum changes the order of the suggestions, but not which they are" (
+  job: Job,
+  tariff: Tariff,
+) {
+  parts = suggestions_for(job, tariff).map(it => it.part)
+  without = suggestions_for(job, Tariff { ..tariff, minimum_minutes: 0 }).map(it => it.part)
+  expect Set.of(parts) == Set.of(without)
+}
+
+test "a job that the minimum covers adds only its parts, which may be nothing" {
+  var generous = Tariff { minimum_minutes: 240 }
+  generous.set_price(:spare(:thermostat), 0)
+  expect suggestions_for(element, generous).first()
+    == Suggestion { part: :thermostat, price: Comparison { now: 0, later: 21960 } }
 }
 
 test "descaling becomes cheap once the boiler has to come out" {

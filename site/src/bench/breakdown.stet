@@ -1,6 +1,7 @@
 // The estimate line by line, for the mechanic.
+import ../customer/wording { Phrase }
 import ../figures { euros }
-import ../lines { Line, Lines }
+import ../lines { Line, Lines, top_up_lines }
 import ../parts { Part }
 import ../repairs { repair_of }
 import ../shop
@@ -11,7 +12,10 @@ pub view Labor() {
   repairs = work.repairs.filter(part => repair_of(part).minutes > 0)
   final_test = work.final_test else return
   testing = Line { title: final_test.label, amount: "{final_test.minutes}" }
-  lines = work.removals.map(part => removal_line(part)) + repairs.map(repair_line) + [testing]
+  lines = work.removals.map(part => removal_line(part))
+    + repairs.map(repair_line)
+    + [testing]
+    + top_up_lines(shop.estimate, Phrase.top_up.english)
 
   <p class="muted">"Take these off from the top down, and refit them in reverse."</p>
   <Lines id="labor" label="Work" amount_label="Minutes" lines={lines}/>

@@ -25,9 +25,10 @@ test "draining comes and goes with the repair that opens the water circuit" {
     "Thermostat: 7",
     "Replace the thermostat: 2",
     "Switch on and test: 5",
+    "Up to the minimum charge: 1",
   ]
   expect lines(tab, "labor") == closed
-  expect tab.is_visible("Labor, 29 min") and total(tab) == "€37.52"
+  expect tab.is_visible("Labor, 30 min") and total(tab) == "€38.43"
 
   pick(tab, "Pressurestat")
   expect lines(tab, "labor") == [
@@ -37,7 +38,7 @@ test "draining comes and goes with the repair that opens the water circuit" {
   expect tab.is_visible("Labor, 1 h 08 min") and total(tab) == "€125.54"
 
   tab.click("Leave out: Pressurestat")
-  expect lines(tab, "labor") == closed and total(tab) == "€37.52"
+  expect lines(tab, "labor") == closed and total(tab) == "€38.43"
 }
 
 test "a new portafilter gasket doesn't call for draining" {
@@ -45,8 +46,13 @@ test "a new portafilter gasket doesn't call for draining" {
   show(tab, "Parts")
   expect lines(tab, "parts") == ["Shower screen: €7.00", "Portafilter gasket: €4.50"]
   show(tab, "Comes off")
-  expect lines(tab, "labor")
-    == ["Drip tray: 2", "Shower screen: 6", "Replace the shower screen: 4", "Switch on and test: 5"]
+  expect lines(tab, "labor") == [
+    "Drip tray: 2",
+    "Shower screen: 6",
+    "Replace the shower screen: 4",
+    "Switch on and test: 5",
+    "Up to the minimum charge: 13",
+  ]
 }
 
 test "the parts list has the spares, and the seals of pipes that were only in the way" {

@@ -22,8 +22,8 @@ test "a suggestion shows its price now and later, in the list and on the drawing
   expect tab.texts(css("#suggestions .now"))[..5]
     == ["+€12.81", "+€35.68", "+€50.93", "+€22.75", "+€67.10"]
   expect tab.texts(css("#suggestions .later"))[..5]
-    == ["€37.52 later", "€81.37 later", "€118.34 later", "€46.54 later", "€134.51 later"]
-  expect tab.attribute(css("#suggestions li:first-child .bar span"), "style") == "width: 34%;"
+    == ["€38.43 later", "€81.37 later", "€118.34 later", "€46.54 later", "€134.51 later"]
+  expect tab.attribute(css("#suggestions li:first-child .bar span"), "style") == "width: 33%;"
   expect tab.texts(css(".part[aria-label=Pump] .tag")) == ["+€67.10"]
   expect tab.count(css("svg .tag")) == 11
 

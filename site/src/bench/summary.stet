@@ -16,7 +16,7 @@ pub view Total() {
       <strong id="total">{euros(estimate.total)}</strong>
     </p>
     <dl>
-      <dt>"Labor, {hours_and_minutes(estimate.work.minutes)}"</dt>
+      <dt>"Labor, {hours_and_minutes(estimate.minutes)}"</dt>
       <dd>{euros(estimate.labor)}</dd>
       <dt>"Parts and seals"</dt>
       <dd>{euros(estimate.parts)}</dd>

@@ -9,7 +9,7 @@ with test_tabs
 
 const copy_screen = "Customer’s copy"
 const roma = "1/2027 | 01/03/2027 | Bar Roma"
-const tray = "Caffè Verdi | €58.35 | Draft"
+const tray = "Caffè Verdi | €81.74 | Draft"
 
 fn open_copy(tab: BrowserTab, name: Str) {
   open_listed(tab, name)
@@ -58,7 +58,7 @@ fn issue_the_element(tab: BrowserTab) {
 
 fn change_the_prices(tab: BrowserTab) {
   draft(tab, "Drip tray", "Caffè Verdi")
-  expect tab.texts(css(".sum")) == ["Total", "€57.65"]
+  expect tab.texts(css(".sum")) == ["Total", "€78.69"]
   show(tab, "Prices")
   tab.type("Euros an hour, before VAT", "50")
   tab.type("Your price: Safety thermostat", "20")
@@ -136,7 +136,7 @@ fn restore_elsewhere(tab: BrowserTab) {
   expect other.stored(:local, "workshop") == tab.stored(:local, "workshop")
 
   issue(other)
-  expect listed(other)[0] == "3/2027 | 01/03/2027 | Caffè Verdi | €58.35 | Waiting"
+  expect listed(other)[0] == "3/2027 | 01/03/2027 | Caffè Verdi | €81.74 | Waiting"
   before = all_saved(other)
   choose_backup(other, backup)
   expect last_toast(other).starts_with("Nothing was restored. That file lacks 3/2027")

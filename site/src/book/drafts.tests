@@ -13,7 +13,7 @@ fn open_with_two() -> BrowserTab {
 
 test "a new estimate clears nothing, and drafts are listed newest first, at today's prices" {
   tab = open_with_two()
-  expect listed(tab) == ["Caffè Verdi | €57.65 | Draft", "Bar Roma | Aurora 61 | €193.86 | Draft"]
+  expect listed(tab) == ["Caffè Verdi | €78.69 | Draft", "Bar Roma | Aurora 61 | €193.86 | Draft"]
 
   // Changing a draft doesn't make it any newer.
   open_listed(tab, "draft for Bar Roma")
@@ -22,7 +22,7 @@ test "a new estimate clears nothing, and drafts are listed newest first, at toda
   tab.type("Euros an hour, before VAT", "50")
 
   // That's 148 minutes, and 102.90 in parts.
-  expect listed(tab) == ["Caffè Verdi | €58.35 | Draft", "Bar Roma | Aurora 61 | €276.00 | Draft"]
+  expect listed(tab) == ["Caffè Verdi | €81.74 | Draft", "Bar Roma | Aurora 61 | €276.00 | Draft"]
 }
 
 test "an empty draft isn't listed" {
@@ -50,13 +50,13 @@ test "the bench and the copy say which estimate is open, and each tab keeps its 
   open_listed(first, "draft for Bar Roma")
   for tab in [first, second] { tab.reload() }
   expect which_is_open(first) == "Draft | Bar Roma · Aurora 61" and total(first) == "€193.86"
-  expect which_is_open(second) == "Draft | Caffè Verdi" and total(second) == "€57.65"
+  expect which_is_open(second) == "Draft | Caffè Verdi" and total(second) == "€78.69"
   show(first, "Customer’s copy")
   expect which_is_open(first) == "Draft | Bar Roma · Aurora 61"
 
   add(second, "Cup tray")
   first.type("Machine", "Stella")
-  expect listed(first) == ["Caffè Verdi | €109.50 | Draft", "Bar Roma | Stella | €193.86 | Draft"]
+  expect listed(first) == ["Caffè Verdi | €125.05 | Draft", "Bar Roma | Stella | €193.86 | Draft"]
 }
 
 test "the estimate that was saved before there was a book is its one draft" {
@@ -100,7 +100,7 @@ test "deleting a draft asks first, and leaves the others in their order" {
   tab.click("Delete it")
   tab.reload()
   expect which_is_open(tab) == "Draft" and total(tab) == "€0.00"
-  expect listed(tab) == ["Lido | €134.51 | Draft", "Caffè Verdi | €57.65 | Draft"]
+  expect listed(tab) == ["Lido | €134.51 | Draft", "Caffè Verdi | €78.69 | Draft"]
 }
 
 test "the estimate from before there was a book stays deleted" {

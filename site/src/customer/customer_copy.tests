@@ -26,11 +26,15 @@ test "the copy itemizes the estimate" {
 test "the copy has the one final test that the job needs, in either language" {
   tab = open_with(["Drip tray"])
   show(tab, "Customer’s copy")
-  expect lines(tab, "work")
-    == ["Replace the drip tray: –", "Remove and refit, once each: 2", "Switch on and test: 5"]
-  expect tab.texts(css(".sum")) == ["Total", "€57.65"]
+  expect lines(tab, "work") == [
+    "Replace the drip tray: –",
+    "Remove and refit, once each: 2",
+    "Switch on and test: 5",
+    "Up to the minimum charge: 23",
+  ]
+  expect tab.texts(css(".sum")) == ["Total", "€78.69"]
   tab.click("Italiano")
-  expect lines(tab, "work")[2..] == ["Accensione e collaudo: 5"]
+  expect lines(tab, "work")[2..] == ["Accensione e collaudo: 5", "Integrazione al minimo: 23"]
 
   show(tab, "Bench")
   pick(tab, "Gauge")
@@ -54,7 +58,7 @@ test "the offers are compared one by one, and together with a single return visi
     "All of these together",
   ]
   expect tab.texts(css("#offers .now")) == ["+€12.81", "+€35.68", "+€50.93", "+€99.43"]
-  expect tab.texts(css("#offers .later")) == ["€37.52", "€81.37", "€118.34", "€186.90"]
+  expect tab.texts(css("#offers .later")) == ["€38.43", "€81.37", "€118.34", "€186.90"]
   expect tab.texts(css("#offers dd")) == ["€293.29", "€380.76", "€87.47"]
   expect times_printed(tab, "You save") == 1
   expect tab.is_visible("Each job’s Later price is for a visit of its own.")
@@ -120,14 +124,14 @@ test "a single offer has one saving too, and it goes when the offer does" {
   show(tab, "Customer’s copy")
   expect tab.texts(css(".sum")) == ["Total", "€164.40"]
   expect tab.texts(css("#offers .title")) == ["Replace the thermostat"]
-  expect tab.texts(css("#offers .now, #offers .later")) == ["+€19.21", "€37.52"]
-  expect tab.texts(css("#offers dd")) == ["€183.61", "€201.92", "€18.31"]
-  expect times_printed(tab, "You save") == 1 and times_printed(tab, "€18.31") == 1
+  expect tab.texts(css("#offers .now, #offers .later")) == ["+€19.21", "€38.43"]
+  expect tab.texts(css("#offers dd")) == ["€183.61", "€202.83", "€19.22"]
+  expect times_printed(tab, "You save") == 1 and times_printed(tab, "€19.22") == 1
   expect tab.is_visible("Each job’s Later price is for a visit of its own.")
 
   tab.click("Italiano")
   expect lines(tab, "work").last() == "Accensione e collaudo: 5"
-  expect tab.texts(css("#offers .saving > *")) == ["Risparmio", "18,31 €"]
+  expect tab.texts(css("#offers .saving > *")) == ["Risparmio", "19,22 €"]
   expect times_printed(tab, "Risparmio") == 1
 
   tab.click("Offer: Thermostat")
@@ -138,7 +142,7 @@ test "with nothing to suggest, the copy has no closing totals and no saving" {
   tab = open_with(["Drip tray"])
   show(tab, "Customer’s copy")
   expect tab.count(css("#offers, fieldset")) == 0
-  expect times_printed(tab, "€57.65") == 1 and times_printed(tab, "You save") == 0
+  expect times_printed(tab, "€78.69") == 1 and times_printed(tab, "You save") == 0
 }
 
 test "an offer goes from the copy once it's part of the job" {
@@ -207,7 +211,7 @@ test "the copy is addressed, can be in Italian, and prints without the controls"
   expect tab.texts(css("address > *")) == ["Officina Bassi", "Via Roma 4"]
   expect tab.texts(css(".detail")) == ["Cliente: Bar Centrale", "Macchina: Aurora 61"]
   expect lines(tab, "parts") == ["Doccetta: 8,00 €", "Guarnizione sottocoppa: 4,50 €"]
-  expect tab.texts(css(".sum")) == ["Totale", "30,81 €"]
+  expect tab.texts(css(".sum")) == ["Totale", "42,70 €"]
   expect not tab.is_visible("Print") and not tab.is_visible(css(".masthead"))
 }
 

@@ -2,7 +2,7 @@
 import ../book/issued { Quote }
 import ../calendar
 import ../figures { day_month_year, hours_and_minutes }
-import ../lines { Line, Lines }
+import ../lines { Line, Lines, top_up_lines }
 import ../parts { Part }
 import ../repairs { repair_of }
 import ../shop
@@ -74,7 +74,9 @@ fn work_lines(language: Language) -> List<Line> {
   }
 
   testing = Line { title: language.final_test_name(final_test), amount: "{final_test.minutes}" }
-  work.repairs.map(part => repair_line(part, language)) + [dismantling, testing]
+  work.repairs.map(part => repair_line(part, language))
+    + [dismantling, testing]
+    + top_up_lines(shop.quoted, language.say(:top_up))
 }
 
 fn repair_line(part: Part, language: Language) -> Line {
@@ -99,7 +101,7 @@ fn part_lines(language: Language) -> List<Line> {
 
 view Totals(language: Language) {
   estimate = shop.quoted
-  time = hours_and_minutes(estimate.work.minutes)
+  time = hours_and_minutes(estimate.minutes)
 
   <dl id="totals">
     <dt>"{language.say(:labor)}, {time} × {language.money(shop.tariff.hourly_rate)}/h"</dt>

@@ -26,6 +26,7 @@ pub table Phrase | english: Str                      | italian: Str {
   minutes        | "Minutes"                         | "Minuti"
   dismantling    | "Remove and refit, once each"     | "Smontaggio e rimontaggio, una sola volta"
   seized         | "Seized, so the boiler comes out" | "Grippata: va smontata la caldaia"
+  top_up         | "Up to the minimum charge"        | "Integrazione al minimo"
   parts          | "Parts and seals"                 | "Ricambi e guarnizioni"
   price          | "Price"                           | "Prezzo"
   labor          | "Labor"                           | "Manodopera"
