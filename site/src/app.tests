@@ -182,6 +182,7 @@ test "what's typed in any field is there next time, however the page is left" {
     ("Prices", "Workshop name", "Officina Bassi"),
     ("Prices", "Address, phone and VAT number", "Via Roma 4"),
     ("Prices", "Euros an hour, before VAT", "52.50"),
+    ("Prices", "Minimum labor, minutes", "45"),
     ("Prices", "VAT percent", "10"),
     ("Prices", "Your price: Cup tray", "41.20"),
   )

@@ -6,7 +6,7 @@ import ./figures { euros, read_amount, typed_amount }
 import ./parts { Part }
 import ./seals { Seal }
 import ./shop
-import ./tariff { HourlyRate, Item, Percent, Price }
+import ./tariff { HourlyRate, Item, MinimumMinutes, Percent, Price }
 
 pub view Prices() {
   <div class="prices">
@@ -31,6 +31,14 @@ view Settings() {
         inputmode="decimal"
         text={typed_amount(shop.workshop.tariff.hourly_rate)}
         on.enter={enter_rate(value)}
+      />
+    </label>
+    <label>
+      "Minimum labor, minutes"
+      <NumberField
+        inputmode="numeric"
+        text="{shop.workshop.tariff.minimum_minutes}"
+        on.enter={enter_minimum(value)}
       />
     </label>
     <label>
@@ -84,6 +92,14 @@ fn enter_vat(typed: Str) {
     shop.set_vat(percent)
   } else {
     toasts.show("The VAT wasn’t changed. Enter a whole number from 0 to 100.", kind: :error)
+  }
+}
+
+fn enter_minimum(typed: Str) {
+  if typed.trim().to_int() is some(number) and MinimumMinutes.of(number) is some(minutes) {
+    shop.set_minimum(minutes)
+  } else {
+    toasts.show("The minimum wasn’t changed. Enter a whole number from 0 to 240.", kind: :error)
   }
 }
 

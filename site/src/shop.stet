@@ -12,7 +12,7 @@ import ./estimate { estimate_for }
 import ./job { Job }
 import ./parts { Part }
 import ./suggestions { suggestions_for }
-import ./tariff { HourlyRate, Item, Percent, Price, Tariff }
+import ./tariff { HourlyRate, Item, MinimumMinutes, Percent, Price, Tariff }
 import ./ticket { Ticket }
 
 pub data Workshop {
@@ -148,6 +148,10 @@ pub fn set_workshop_name(name: Str) { change_workshop(it => it.name = name) }
 pub fn set_address(address: Str) { change_workshop(it => it.address = address) }
 
 pub fn set_hourly_rate(rate: HourlyRate) { change_workshop(it => it.tariff.hourly_rate = rate) }
+
+pub fn set_minimum(minutes: MinimumMinutes) {
+  change_workshop(it => it.tariff.minimum_minutes = minutes)
+}
 
 pub fn set_vat(percent: Percent) { change_workshop(it => it.tariff.vat_percent = percent) }
 

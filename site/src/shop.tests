@@ -34,6 +34,7 @@ test "no one setting ends the warning that the prices were lost, since the rest 
     ("Prices", "Workshop name", "Bassi"),
     ("Prices", "Address, phone and VAT number", "Roma"),
     ("Prices", "Euros an hour, before VAT", "60"),
+    ("Prices", "Minimum labor, minutes", "45"),
     ("Prices", "VAT percent", "10"),
     ("Prices", "Your price: Cup tray", "40"),
   )
@@ -66,7 +67,7 @@ test "each control changes its own part of what's saved, and keeps the rest" {
   var settings = Workshop {
     name: "Bassi",
     address: "Roma",
-    tariff: Tariff { hourly_rate: 6000, vat_percent: 10 },
+    tariff: Tariff { hourly_rate: 6000, minimum_minutes: 20, vat_percent: 10 },
     language: :italian,
     needs_checking: true,
   }
@@ -94,10 +95,12 @@ test "each control changes its own part of what's saved, and keeps the rest" {
   settings.name = "Neri"
   expect_saved(tab, open, settings)
 
+  tab.type("Minimum labor, minutes", "45")
   tab.type("Address, phone and VAT number", "Bari")
   show(tab, "Customer’s copy")
   tab.click("Offer: Gauge")
   tab.type("Customer", "Lido")
+  settings.tariff.minimum_minutes = 45
   settings.address = "Bari"
   open.offer_choices[:gauge] = true
   open.customer = "Lido"
