@@ -1,12 +1,15 @@
 // The minimum charge, worked through the page. The numbered cases are the owner's.
-import test_tabs { BrowserTab, css, open_tab }
-import ./reading { add, choose_backup, lines, listed, save_backup, show, total }
+import test_tabs { BrowserTab, css, open_tab, wait }
+import ./reading { add, agreed, choose_backup, issue, lines, listed, save_backup, show, total }
 
 with test_tabs
 
 const field = "Minimum labor, minutes"
 const copy_screen = "Customer’s copy"
 const top_up = "Up to the minimum charge"
+
+const about_the_sum: Text =
+  "Together, these can cost more than their sum, since the minimum covers only some of their time."
 
 fn set_minimum(tab: BrowserTab, typed: Str) {
   show(tab, "Prices")
@@ -58,6 +61,29 @@ test "case 2: several repairs share one minimum" {
   expect tab.is_visible("Labor, 41 min") and total(tab) == "€113.77"
 }
 
+test "case 3: a return visit has its own minimum" {
+  tab = open_job("Right panel")
+  expect total(tab) == "€106.75"
+  expect tab.texts(css("#suggestions :is(.title, .now, .later)"))
+    == ["Replace the thermostat", "+€10.98", "€38.43 later"]
+  show(tab, copy_screen)
+  expect lines(tab, "work").last() == "{top_up}: 10" and not tab.is_visible(about_the_sum)
+  expect tab.texts(css("#offers :is(.now, .later, .saving dd)")) == ["+€10.98", "€38.43", "€27.45"]
+  show(tab, "Bench")
+  tab.click("Add: Thermostat")
+  expect total(tab) == "€117.73"
+}
+
+test "case 4: a long job is priced as it was" {
+  tab = open_job("Heating element")
+  expect total(tab) == "€193.86"
+  expect_ending(tab, "Drain, refill and test: 20")
+  show(tab, copy_screen)
+  prices = tab.texts(css("#offers :is(.now, .later)"))
+  expect prices[..2] == ["+€12.81", "€38.43"] and prices[6..] == ["+€99.43", "€186.90"]
+  expect not tab.is_visible(about_the_sum)
+}
+
 test "case 5: a job that takes just the minimum has no line for it" {
   tab = open_job("Vacuum valve")
   set_minimum(tab, "35")
@@ -66,6 +92,57 @@ test "case 5: a job that takes just the minimum has no line for it" {
   set_minimum(tab, "36")
   expect_ending(tab, "{top_up}: 1")
   expect total(tab) == "€47.46"
+}
+
+fn open_valve_at_an_hour() -> BrowserTab {
+  tab = open_job("Vacuum valve")
+  set_minimum(tab, "60")
+  show(tab, copy_screen)
+  tab
+}
+
+fn accept(tab: BrowserTab, names: [Str]) {
+  for name in names { tab.click("Accept: {name}") }
+  tab.click("Accept")
+  wait(1s)
+}
+
+test "case 6: spare minutes are used once, and at the minimum that was issued" {
+  set_time_limit(120s)
+  tab = open_valve_at_an_hour()
+  expect tab.texts(css(".sum")) == ["Total", "€69.42"] and tab.is_visible(about_the_sum)
+  expect tab.texts(css("#offers :is(.title, .now)")) == [
+    "Replace the level probe", "+€20.01", "Replace the safety valve", "+€23.30",
+    "Replace the gauge", "+€40.62", "All of these together", "+€103.15",
+  ]
+  tab.type("Customer", "Lido")
+  issue(tab)
+  printed = tab.texts(css(".paper"))
+  set_minimum(tab, each("60", "0", "240"))
+  tab.reload()
+
+  show(tab, copy_screen)
+  accept(tab, ["Level probe", "Safety valve"])
+  expect agreed(tab) == "€112.73" and tab.texts(css(".paper")) == printed
+  expect bench_ending(tab) == "{top_up}: 3" and total(tab) == "€112.73"
+
+  show(tab, copy_screen)
+  tab.click("Take back the answer")
+  wait(1s)
+  accept(tab, ["Level probe", "Safety valve", "Gauge"])
+  expect tab.texts(css(".paper")) == printed and tab.is_visible(about_the_sum)
+  expect bench_ending(tab) == "Drain, refill and test: 20" and total(tab) == "€172.57"
+}
+
+test "the sentence about the offers' sum needs two of them, and is in Italian too" {
+  tab = open_valve_at_an_hour()
+  tab.click("Offer: Gauge")
+  expect tab.is_visible(about_the_sum)
+  tab.click("Italiano")
+  in_italian = "Insieme possono costare più della loro somma, perché il minimo copre solo parte del loro tempo."
+  expect tab.is_visible(in_italian)
+  tab.click("Offer: Safety valve")
+  expect not tab.is_visible(in_italian)
 }
 
 test "case 7: a minimum that's refused is put back, with the reason" {

@@ -4,7 +4,7 @@ import extra/data_table
 import ../lines { one_page }
 import ../shop
 import ../suggestions { Comparison, closing_for, compare }
-import ./wording { Language, what_later_means, why_not_the_sum, why_now }
+import ./wording { Language, what_later_means, why_more_than_the_sum, why_not_the_sum, why_now }
 
 data Row { title: Text, note: Text, now: Text, later: Text, has_box: Bool = false }
 Row is fields.Fields
@@ -23,6 +23,10 @@ pub view Offers(language: Language) {
     <h3>{language.say(:while_open)}</h3>
     <p>{why_now(language)}</p>
     <OfferTable rows={rows_for(@together, language)} language={language}/>
+    // Each offer's price may use the same spare minutes, which can only be used once.
+    if shop.quoted.top_up() > 0 and @offered.size > 1 {
+      <small>{why_more_than_the_sum(language)}</small>
+    }
     <small>{what_later_means(language)}</small>
     <dl>
       <div class="better">

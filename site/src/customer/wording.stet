@@ -60,6 +60,11 @@ pub table why_not_the_sum(language: Language) -> Str {
   :italian => "Un solo intervento, ora o più avanti: il lavoro comune si paga una volta."
 }
 
+pub table why_more_than_the_sum(language: Language) -> Text {
+  :english => "Together, these can cost more than their sum, " + "since the minimum covers only some of their time."
+  :italian => "Insieme possono costare più della loro somma, " + "perché il minimo copre solo parte del loro tempo."
+}
+
 pub fn Language.say(self, phrase: Phrase) -> Str {
   if self == :italian { phrase.italian } else { phrase.english }
 }
