@@ -1,6 +1,6 @@
 // Proves that the comparison on the customer's copy can't mislead: adding repairs never lowers the
 // total, and doing them now never costs more than coming back for them.
-import ./dismantling { is_on_route }
+import ./dismantling { is_on_route, removals_for }
 import ./estimate { estimate_for }
 import ./job { Job }
 import ./parts { Part }
@@ -16,6 +16,9 @@ pub proof fn now_is_never_dearer(job: Job, more: [Part], tariff: Tariff) {
     both = job.adding(more)
     later = Job { worn: more }
     work_is_shared(both, job, later)
+    total_follows_work(both, tariff)
+    total_follows_work(job, tariff)
+    total_follows_work(later, tariff)
     prices_follow_work(work_for(both), work_for(job), work_for(later), tariff)
   }
 }
@@ -25,6 +28,48 @@ pub proof fn saving_is_never_negative(job: Job, offered: [Part], tariff: Tariff)
   claim if closing_for(job, offered, tariff) returns closing { closing.saving >= 0 }
 
   now_is_never_dearer(job, offered, tariff)
+}
+
+// The removals, the repairs, the final test and the top-up in a list of work add up to the minutes
+// that are charged.
+pub proof fn listed_minutes_add_up(job: Job, tariff: Tariff) {
+  spec estimate = estimate_for(job, tariff)
+  claim estimate.top_up() >= 0
+  claim estimate.minutes
+    == estimate.work.removals.sum(part => part.minutes_off_and_on())
+      + estimate.work.repairs.sum(part => Int(repair_of(part).minutes))
+      + (if estimate.work.final_test is some(final_test) { Int(final_test.minutes) } else { 0 })
+      + estimate.top_up()
+
+  removals_add_up(job.wanted_out())
+  filter_sum(Part.all, part => job.worn.has(part), part => Int(repair_of(part).minutes))
+}
+
+proof fn removals_add_up(wanted: [Part]) {
+  claim removals_for(wanted).sum(part => part.minutes_off_and_on())
+    == each_removal_once(removals_for(wanted))
+
+  removals = removals_for(wanted)
+  filter_same(
+    Part.all,
+    part => wanted.any(target => is_on_route(part, target)),
+    part => removals.has(part),
+  )
+  prove removals == Part.all.filter(part => removals.has(part))
+  filter_sum(Part.all, part => removals.has(part), part => part.minutes_off_and_on())
+}
+
+// Nobody pays for the minimum unseen. If a job has no line for it, neither its total nor the price
+// of adding to it is any higher than with the minimum off.
+pub proof fn minimum_is_never_hidden(job: Job, more: [Part], tariff: Tariff) {
+  spec minimum_off = Tariff { ..tariff, minimum_minutes: 0 }
+  claim if not job.worn.is_empty() and estimate_for(job, tariff).top_up() == 0 {
+    estimate_for(job, tariff).total == estimate_for(job, minimum_off).total
+      and estimate_for(job.adding(more), tariff).total
+        == estimate_for(job.adding(more), minimum_off).total
+  }
+
+  work_is_shared(job.adding(more), job, Job { worn: more })
 }
 
 // The copy prices its offers together, but the mechanic adds them one at a time, in any order.
@@ -154,10 +199,20 @@ proof fn minutes_are_shared(both: [Part], first: [Part], second: [Part]) {
     <= each_repair_once(first) + each_repair_once(second)
 }
 
+spec fn minutes_charged(work: Work, tariff: Tariff) -> Int {
+  if is_nothing(work) { 0 } else { max(work.minutes, tariff.minimum_minutes) }
+}
+
 spec fn total_for(work: Work, tariff: Tariff) -> Int {
-  net = (work.minutes * tariff.hourly_rate + 30) / 60
+  net = (minutes_charged(work, tariff) * tariff.hourly_rate + 30) / 60
     + work.items.sum(item => tariff.price_of(item))
   net + (net * tariff.vat_percent + 50) / 100
+}
+
+proof fn total_follows_work(job: Job, tariff: Tariff) {
+  claim estimate_for(job, tariff).total == total_for(work_for(job), tariff)
+
+  prove is_nothing(work_for(job)) == job.worn.is_empty()
 }
 
 proof fn prices_follow_work(both: Work, first: Work, second: Work, tariff: Tariff) {

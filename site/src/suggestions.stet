@@ -101,7 +101,12 @@ pub fn suggestions_for(job: Job, tariff: Tariff) -> List<Suggestion> {
   claim result.all_distinct(suggestion => suggestion.part)
   claim is_best_first(result)
 
-  best_first(cheap_parts(job).map(part => suggestion_for(part, job, tariff)))
+  priced = cheap_parts(job).map(part => suggestion_for(part, job, tariff))
+  prove every suggestion in priced {
+    suggestion.price.later == estimate_for(Job { worn: [suggestion.part] }, tariff).total
+  }
+
+  best_first(priced)
 }
 
 fn suggestion_for(part: Part, job: Job, tariff: Tariff) -> Suggestion {

@@ -18,6 +18,12 @@ pub TermsV1 is Json
 
 // An issued copy never changes, so one that had no minimum mustn't be given the usual one.
 pub fn TermsV1.with_no_minimum(self) -> Terms {
+  claim result.tariff.minimum_minutes == 0
+  claim result.name == @name and result.address == @address
+  claim result.tariff.hourly_rate == @tariff.hourly_rate
+  claim result.tariff.vat_percent == @tariff.vat_percent
+  claim result.tariff.own_prices == @tariff.own_prices
+
   tariff = Tariff {
     hourly_rate: @tariff.hourly_rate,
     minimum_minutes: 0,
