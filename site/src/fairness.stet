@@ -16,6 +16,8 @@ pub proof fn now_is_never_dearer(job: Job, more: [Part], tariff: Tariff) {
     both = job.adding(more)
     later = Job { worn: more }
     work_is_shared(both, job, later)
+
+    // Each of the three visits is priced from its work alone, with a minimum of its own.
     total_follows_work(both, tariff)
     total_follows_work(job, tariff)
     total_follows_work(later, tariff)

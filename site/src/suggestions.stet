@@ -101,12 +101,20 @@ pub fn suggestions_for(job: Job, tariff: Tariff) -> List<Suggestion> {
   claim result.all_distinct(suggestion => suggestion.part)
   claim is_best_first(result)
 
-  priced = cheap_parts(job).map(part => suggestion_for(part, job, tariff))
-  prove every suggestion in priced {
-    suggestion.price.later == estimate_for(Job { worn: [suggestion.part] }, tariff).total
+  best_first(priced(cheap_parts(job), job, tariff))
+}
+
+// This is much quicker to prove of any list than of the cheap parts.
+fn priced(parts: [Part], job: Job, tariff: Tariff) -> List<Suggestion> {
+  proved require every part in parts { not job.worn.has(part) }
+  claim never panics
+  claim every suggestion in result {
+    estimate_for(job.toggling(suggestion.part), tariff).total
+        == estimate_for(job, tariff).total + suggestion.price.now
+      and suggestion.price.later == estimate_for(Job { worn: [suggestion.part] }, tariff).total
   }
 
-  best_first(priced)
+  parts.map(part => suggestion_for(part, job, tariff))
 }
 
 fn suggestion_for(part: Part, job: Job, tariff: Tariff) -> Suggestion {
