@@ -35,14 +35,18 @@ These are **proved** of the calculations, for every choice of parts and all pric
 | Every disturbed single-use seal is on the parts list, once, and no other seal is. | work.stet |
 | Where a seal joins two parts, one is in the other's way, except at the gauge's tube and the pump's outlet. | seals.stet |
 | A visit pays for one final test, or for none if nothing is picked. It pays for draining just when a seal other than the portafilter gasket is on its parts list. That's never so if all that comes off is among the trays, the tank, the side and back panels, the shower screen, the thermostat and the control box, and always so otherwise. | work.stet |
-| The total is those minutes and that list, plus VAT. Labor and VAT are each rounded once, to the nearest cent. | estimate.stet, tariff.stet |
+| A visit, including a return visit, is charged for the greater of its own minutes and the minimum, once. With nothing picked, the total is nothing. | estimate.stet |
+| The minutes of a job's removals, repairs and final test, and any that the minimum adds, come to just those that are charged. | fairness.stet |
+| If the minimum adds no minutes to a job, it adds nothing to its total either, whichever repairs are then added. | fairness.stet |
+| The total is the minutes charged and the parts list, plus VAT. Labor and VAT are each rounded once, to the nearest cent. | estimate.stet, tariff.stet |
 | An item's own price is used in place of the list's, and setting it changes no other price. | tariff.stet |
 | The extra price of a job, or of several together, is exactly what the total rises by when they're added, in any order. The price later is what they would be quoted alone. | suggestions.stet, fairness.stet |
 | Adding repairs to a job never lowers its total, and never costs more than returning for them. | fairness.stet |
 | The two closing totals are the estimate with the offers added, and the estimate plus one visit for the offers alone. The saving is exactly their difference, and is never negative. | suggestions.stet, fairness.stet |
 | The jobs suggested are just those that meet the rule below, once each, in the order given below. The first three are offered, unless the mechanic chooses otherwise, once each and in that order. | suggestions.stet, ticket.stet |
 | No two estimates in a book have the same number, and whatever book is saved has every copy that the one just read had, unchanged. That covers issuing, answering, revising and restoring. | book/book.stet, book/shelf.stet |
-| The book takes a draft just when it has a repair and a customer, hasn't been issued, and revises nothing or an estimate that's there and isn't Replaced. It gets that year's next number, the day's date, 30 days' validity, and the draft's repairs, names and offers, with the letterhead and the same prices. | book/book.stet, tariff.stet |
+| The book takes a draft just when it has a repair and a customer, hasn't been issued, and revises nothing or an estimate that's there and isn't Replaced. It gets that year's next number, the day's date, 30 days' validity, and the draft's repairs, names and offers, with the letterhead, the same prices and the same minimum. | book/book.stet, tariff.stet |
+| Terms from before there was a minimum are converted to the same letterhead and prices, with no minimum. That old books and backups are read that way is only tested. | book/before_minimum.stet |
 | Issuing a revision makes its original Replaced and names it, and touches no other estimate. A Replaced one can't be answered. | book/book.stet |
 | Only an unanswered estimate can be accepted or declined, and only with its own offers. An answer changes no other estimate. An unanswered one is Waiting through its last valid day, and then Expired. | book/book.stet, book/issued.stet |
 | Accepting one offer raises the total by exactly the extra price printed for it. Both come from the issued prices alone. | book/issued.stet |
@@ -64,7 +68,8 @@ The proofs stop in five places, and what's beyond them is only **tested**.
   so a version that changes them, or the rules of pricing, has to keep the old ones for it.
 - **The screens and the printed copy.** No claim says that a screen hands the calculations the open
   job and the workshop's own prices, or shows their answers in the right place. That includes showing
-  just one final test and just one saving. Tests read them back, at list prices and at a workshop's
+  just one final test and just one saving, when the minimum's line and its sentence appear, and that
+  the lines on show add up to the Labor line. Tests read them back, at list prices and at a workshop's
   own, against figures worked out by hand and against the plain model in model.tests.
 - **Picking in the drawing.** Tests cover clicks, taps, held keys, and zooming without changing the job.
 - **Typing and saving.** Tests cover reading a typed price, refusing a bad one, leaving the page in
@@ -74,9 +79,10 @@ The proofs stop in five places, and what's beyond them is only **tested**.
   2,000. A browser has no lock on its storage, so two tabs that saved within a few milliseconds could
   still lose one's change.
 
-These are **checked as the page runs**: that a rate, a price or a VAT rate is within its limits, when
-it's typed or loaded, and that a saved job has no seized element unless the element is worn. A saved book
-or a backup is refused if it has a number twice, or an acceptance of something that wasn't offered.
+These are **checked as the page runs**: that a rate, a minimum, a price or a VAT rate is within its
+limits, when it's typed or loaded, and that a saved job has no seized element unless the element is worn.
+A saved book or a backup is refused if it has a number twice, or an acceptance of something that wasn't
+offered.
 
 **Neither** can say that the data is true of a real machine. This one is an imagined one-group heat
 exchanger, and its times, list prices, joints and order of dismantling are examples. They're the
@@ -125,7 +131,8 @@ These always hold:
 And this is how it works:
 
 - **The minimum** is a whole number of minutes from 0 to 240, and 0 turns it off. It's 30 until it's
-  changed. It's one of the prices, so it's backed up with them, and issuing fixes it.
+  changed, and any other entry is refused as a bad VAT rate is. It's one of the prices, so it's backed
+  up with them, and issuing fixes it.
 - **A shorter job's list of work** ends with "Up to the minimum charge" and the minutes that this adds,
   at the bench and on the copy. If that copy has two or more offers, it also says that together they
   can cost more than their sum.
@@ -136,6 +143,8 @@ And this is how it works:
   has today's minimum.
 - **Prices that were saved or backed up before there was a minimum** get 30. So restoring such a backup
   sets the minimum to 30, and leaves its issued estimates with none.
+- **A tab that still has the page from before the minimum** can't read a book that this page has saved,
+  and says so. Reload it, and don't choose to go on without the book.
 
 ## Where the brief was silent
 
