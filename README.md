@@ -34,19 +34,22 @@ These are **proved** of the calculations, for every choice of parts and all pric
 | Adding or leaving out a repair changes no other. A seized element stays seized until it's left out or switched off. | job.stet |
 | Every disturbed single-use seal is on the parts list, once, and no other seal is. | work.stet |
 | Where a seal joins two parts, one is in the other's way, except at the gauge's tube and the pump's outlet. | seals.stet |
-| A visit pays for one final test, or for none if nothing is picked. It pays for draining just when a seal other than the portafilter gasket is on its parts list. That's never so if all that comes off is among the trays, the tank, the side and back panels, the shower screen, the thermostat and the control box, and always so otherwise. | work.stet |
+| A visit pays for one final test, or for none if nothing is picked. It pays for draining just when a seal other than the portafilter gasket is on its parts list. | work.stet |
+| These come off without draining: the trays, the tank, the side and back panels, the shower screen, the thermostat and the control box. Taking off any other part pays for draining. | work.stet |
 | A visit, including a return visit, is charged for the greater of its own minutes and the minimum, once. With nothing picked, the total is nothing. | estimate.stet |
-| The minutes of a job's removals, repairs and final test, and any that the minimum adds, come to just those that are charged. | fairness.stet |
-| If the minimum adds no minutes to a job, it adds nothing to its total either, whichever repairs are then added. | fairness.stet |
+| The minutes charged are exactly those of the removals, the repairs and the final test, plus any that the minimum adds. | fairness.stet |
+| Once a job takes at least the minimum, the minimum adds nothing to its total, whichever repairs are then added. | fairness.stet |
 | The total is the minutes charged and the parts list, plus VAT. Labor and VAT are each rounded once, to the nearest cent. | estimate.stet, tariff.stet |
 | An item's own price is used in place of the list's, and setting it changes no other price. | tariff.stet |
-| The extra price of a job, or of several together, is exactly what the total rises by when they're added, in any order. The price later is what they would be quoted alone. | suggestions.stet, fairness.stet |
+| The extra price of a job, or of several together, is exactly what the total rises by when they're added, in any order. The price later is what they would be quoted alone. For each offer on an issued copy, that price later is only tested. | suggestions.stet, fairness.stet |
 | Adding repairs to a job never lowers its total, and never costs more than returning for them. | fairness.stet |
 | The two closing totals are the estimate with the offers added, and the estimate plus one visit for the offers alone. The saving is exactly their difference, and is never negative. | suggestions.stet, fairness.stet |
-| The jobs suggested are just those that meet the rule below, once each, in the order given below. The first three are offered, unless the mechanic chooses otherwise, once each and in that order. | suggestions.stet, ticket.stet |
-| No two estimates in a book have the same number, and whatever book is saved has every copy that the one just read had, unchanged. That covers issuing, answering, revising and restoring. | book/book.stet, book/shelf.stet |
-| The book takes a draft just when it has a repair and a customer, hasn't been issued, and revises nothing or an estimate that's there and isn't Replaced. It gets that year's next number, the day's date, 30 days' validity, and the draft's repairs, names and offers, with the letterhead, the same prices and the same minimum. | book/book.stet, tariff.stet |
-| Terms from before there was a minimum are converted to the same letterhead and prices, with no minimum. That old books and backups are read that way is only tested. | book/before_minimum.stet |
+| The jobs suggested are just those that meet the rule under "Where the brief was silent", once each, in the order given there. The first three are offered, unless the mechanic chooses otherwise, once each and in that order. | suggestions.stet, ticket.stet |
+| No two estimates in a book have the same number. | book/book.stet |
+| Issuing, answering and restoring keep every issued estimate, with the same repairs, offers, names, dates and prices. A book that can't be read counts as empty, so this doesn't protect its estimates. | book/book.stet, book/shelf.stet |
+| A draft can be issued just when it has a repair and a customer, and hasn't been issued before. A revision also needs its original to be in the book, and not Replaced. | book/book.stet |
+| An issued estimate gets that year's next number, and is valid for 30 days. It has the draft's repairs, names and offers, and the same letterhead, prices and minimum. | book/book.stet, tariff.stet |
+| An estimate that was issued before there was a minimum keeps its letterhead and prices, and has no minimum. Converting them is proved, but reading an old book or backup is only tested. | book/before_minimum.stet |
 | Issuing a revision makes its original Replaced and names it, and touches no other estimate. A Replaced one can't be answered. | book/book.stet |
 | Only an unanswered estimate can be accepted or declined, and only with its own offers. An answer changes no other estimate. An unanswered one is Waiting through its last valid day, and then Expired. | book/book.stet, book/issued.stet |
 | Accepting one offer raises the total by exactly the extra price printed for it. Both come from the issued prices alone. | book/issued.stet |
@@ -54,10 +57,11 @@ These are **proved** of the calculations, for every choice of parts and all pric
 | The book lists every issued estimate, by year and number, highest first. Removing a draft removes no other. | book/book.stet, book/drafts.stet |
 | Changing a job, or working out an estimate, a comparison, the closing totals or the suggestions, never overflows or panics. | job.stet, estimate.stet, suggestions.stet |
 
-One thing is proved of the page itself, in app.stet: no handler calls the functions that delete a
-draft, issue one, restore a backup or set a damaged book aside until a dialog has been answered yes.
-That relies on Stet's experimental model of how a page runs. That no other control clears any of a
-draft, or writes the book without going through `save` in book/shelf.stet, is only tested.
+One thing is proved of the page itself, in app.stet: deleting a draft, issuing one, restoring a backup
+and setting a damaged book aside each wait for a yes in a dialog. The proof relies on Stet's
+experimental model of how a page runs, and covers just the four functions that do those things. It's
+only tested that no other control clears a draft, and that the book is always written by `save` in
+book/shelf.stet.
 
 The proofs stop in five places, and what's beyond them is only **tested**.
 
@@ -74,10 +78,12 @@ The proofs stop in five places, and what's beyond them is only **tested**.
 - **Picking in the drawing.** Tests cover clicks, taps, held keys, and zooming without changing the job.
 - **Typing and saving.** Tests cover reading a typed price, refusing a bad one, leaving the page in
   the middle of an entry, damaged data, two tabs, and the ticks in an estimate that was saved earlier.
-- **Keeping the book.** Tests cover the order of drafts, searching, what counts as a blank name,
-  starting a revision, a full browser, a damaged book or backup, a tab that's behind, and a book of
-  2,000. A browser has no lock on its storage, so two tabs that saved within a few milliseconds could
-  still lose one's change.
+- **Keeping the book.** No claim says that an estimate gets today's date, that it or its answer is
+  really saved and read back, or what a restore does to drafts and prices. Tests cover those, the order
+  of drafts, searching, what counts as a blank name, starting a revision, a full browser, a damaged book
+  or backup, a tab that's behind, and a book of 2,000. REVIEWS.md has two known ways to lose work:
+  - In a full browser, a restore that's refused can still replace the saved drafts or prices.
+  - If two tabs save within a fraction of a second, one's change can be lost, even an issued estimate.
 
 These are **checked as the page runs**: that a rate, a minimum, a price or a VAT rate is within its
 limits, when it's typed or loaded, and that a saved job has no seized element unless the element is worn.
