@@ -1,0 +1,127 @@
+// The owner's cases of work that mustn't be lost without a word, worked through the page.
+import test_tabs { BrowserTab, css, open_tab, wait }
+import ../reading { add, draft, issue, last_toast, listed, open_listed, show, total }
+
+with test_tabs
+
+const copy_screen = "Customer’s copy"
+const roma = "1/2027 | 01/03/2027 | Bar Roma"
+
+fn open_copy(tab: BrowserTab, name: Str) {
+  open_listed(tab, name)
+  show(tab, copy_screen)
+}
+
+fn open_with_roma() -> BrowserTab {
+  tab = open_tab("/")
+  draft(tab, "Heating element", "Bar Roma")
+  issue(tab)
+  tab
+}
+
+fn accept_first(tab: BrowserTab, names: [Str]) {
+  open_copy(tab, "1/2027")
+  for name in names { tab.click("Accept: {name}") }
+  tab.click("Accept")
+  wait(1s)
+}
+
+const lacking_words = "this revision lacks them"
+
+fn lacking(names: Str) -> Text {
+  "The customer accepted these on 1/2027, and this revision lacks them: {names}."
+}
+
+// Looks at the bench, beside the copy and in the question, and ends at the bench.
+fn expect_named(tab: BrowserTab, names: Str?) {
+  for place in ["main", ".controls", "dialog"] {
+    if place == ".controls" { show(tab, copy_screen) }
+    if place == "dialog" { tab.click("Issue") }
+    if names is some(named) {
+      expect tab.has_text(css(place), lacking(named))
+    } else {
+      expect not tab.has_text(css(place), lacking_words)
+    }
+  }
+
+  tab.click("Not yet")
+  show(tab, "Bench")
+}
+
+test "case 1: a revision that was begun before the answer names the accepted offers that it lacks" {
+  set_time_limit(120s)
+  tab = open_with_roma()
+  tab.click("Revise")
+  accept_first(tab, ["Fill valve", "Thermostat"])
+  expect listed(tab).last() == "{roma} | €257.60 | Accepted"
+
+  show(tab, copy_screen)
+  tab.click("Revise")
+  expect total(tab) == "€193.86"
+  expect_named(tab, "Thermostat, Fill valve")
+  add(tab, "Thermostat")
+  expect total(tab) == "€206.67"
+  expect_named(tab, "Fill valve")
+  add(tab, "Fill valve")
+  expect total(tab) == "€257.60"
+  expect_named(tab, none)
+}
+
+fn expect_only_on_screen(tab: BrowserTab) {
+  expect tab.screen().contains(lacking("Thermostat"))
+  tab.set_printing(true)
+  expect not tab.screen().contains(lacking_words)
+  tab.set_printing(false)
+}
+
+test "case 1: what a revision lacks is never printed, wherever it's on show" {
+  set_time_limit(120s)
+  tab = open_with_roma()
+  accept_first(tab, ["Thermostat"])
+  tab.click("Revise")
+  tab.click("Leave out: Thermostat")
+  expect_only_on_screen(tab)
+  show(tab, copy_screen)
+  expect_only_on_screen(tab)
+  tab.click("Issue")
+  expect_only_on_screen(tab)
+
+  // With no repair left, there's no copy for it to be beside.
+  tab.click("Not yet")
+  show(tab, "Bench")
+  tab.click("Leave out: Heating element")
+  show(tab, copy_screen)
+  expect_only_on_screen(tab)
+}
+
+test "case 2: an accepted offer can be dropped, but not one that the question didn't name" {
+  set_time_limit(120s)
+  tab = open_with_roma()
+  accept_first(tab, ["Thermostat"])
+  tab.click("Revise")
+  expect total(tab) == "€206.67"
+  expect_named(tab, none)
+  tab.click("Leave out: Thermostat")
+  expect total(tab) == "€193.86"
+  expect_named(tab, "Thermostat")
+
+  other = open_tab("/")
+  open_copy(other, "1/2027")
+  other.click("Take back the answer")
+  expect_named(tab, none)
+
+  show(tab, copy_screen)
+  tab.click("Issue")
+  accept_first(other, ["Thermostat"])
+  tab.click("Issue it")
+  expect last_toast(tab)
+    == "It wasn’t issued. The customer’s answer was changed in another tab, so look at it again."
+  expect listed(other) == ["Bar Roma | €193.86 | Draft", "{roma} | €206.67 | Accepted"]
+
+  tab.click("Issue")
+  expect tab.has_text(css("dialog"), lacking("Thermostat"))
+  tab.click("Issue it")
+  expect not tab.screen().contains(lacking_words)
+  expect listed(tab)
+    == ["2/2027 | 01/03/2027 | Bar Roma | €193.86 | Waiting", "{roma} | €193.86 | Replaced"]
+}
