@@ -148,7 +148,8 @@ pub proof fn alike_terms_charge_alike(job: Job, fixed: Terms, terms: Terms) {
   claim estimate_for(job, fixed.tariff) == estimate_for(job, terms.tariff)
 }
 
-pub fn Book.issue(edit self, id: Str, draft: Draft, terms: Terms, today: Date) {
+// `named` has the accepted offers that the mechanic was told the draft lacks.
+pub fn Book.issue(edit self, id: Str, draft: Draft, terms: Terms, today: Date, named: [Part] = []) {
   claim succeeds
     == (not (old @entries).has(id)
       and not draft.ticket.job.worn.is_empty()
@@ -200,6 +201,15 @@ pub fn Book.issue(edit self, id: Str, draft: Draft, terms: Terms, today: Date) {
         } else {
           none
         })
+  }
+
+  // Whatever any customer had accepted is still accepted, or is in the new estimate, or was named.
+  claim every other_id, other in old @entries {
+    every part in other.standing.accepted_offers() {
+      (@entries.get(other_id) is some(now) and now.standing == other.standing)
+        or (@entries.get(id) is some(entry) and entry.quote.ticket.job.worn.has(part))
+        or named.has(part)
+    }
   }
 
   if @reason_not_to_issue(id, draft) is some(refusal) { fail refusal }
