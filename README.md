@@ -47,7 +47,8 @@ These are **proved** of the calculations, for every choice of parts and all pric
 | The jobs suggested are just those that meet the rule under "Where the brief was silent", once each, in the order given there. The first three are offered, unless the mechanic chooses otherwise, once each and in that order. | suggestions.stet, ticket.stet |
 | No two estimates in a book have the same number. | book/book.stet |
 | Issuing, answering and restoring keep every issued estimate, with the same repairs, offers, names, dates and prices. A book that can't be read counts as empty, so this doesn't protect its estimates. | book/book.stet, book/shelf.stet |
-| A draft can be issued just when it has a repair and a customer, and hasn't been issued before. A revision also needs its original to be in the book, and not Replaced. | book/book.stet |
+| A draft can be issued just when it has a repair and a customer, and hasn't been issued before. A revision also needs its original to be in the book and not Replaced, and the list of accepted offers that it lacks to be the one that was named. | book/book.stet |
+| That list has just the offers that are accepted on the original and aren't among the revision's repairs. Issuing drops no other accepted offer, from any estimate. The list's order, and that the page shows it, are only tested. | book/book.stet |
 | An issued estimate gets that year's next number, and is valid for 30 days. It has the draft's repairs, names and offers, and the same letterhead, prices and minimum. | book/book.stet, tariff.stet |
 | An estimate that was issued before there was a minimum keeps its letterhead and prices, and has no minimum. Converting them is proved, but reading an old book or backup is only tested. | book/before_minimum.stet |
 | Issuing a revision makes its original Replaced and names it, and touches no other estimate. A Replaced one can't be answered. | book/book.stet |
@@ -104,6 +105,7 @@ These always hold:
 - Accepting one offer raises the total by exactly the extra price printed for it, whatever the
   workshop's prices have become.
 - An agreed job charges each removal once, and lists every disturbed seal.
+- A revision never drops an accepted offer without saying so.
 
 And this is how it works:
 
@@ -120,6 +122,9 @@ And this is how it works:
 - **Revising** starts a draft with the names, the choices of jobs to offer, and the repairs plus any
   accepted offers, or opens the one that's been started. The old estimate is Replaced once that draft
   is issued, and then can't be answered or revised.
+- **A revision that lacks accepted offers** names them, in the original's order of offers, at the bench,
+  beside the copy and in the question that "Issue" asks, but never in print. Nothing is added to it, and
+  it can still be issued.
 - **A backup** has the book, the prices and the letterhead. Restoring asks first, and replaces them. A
   file that can't be wholly read, or that lacks an estimate issued in this book, changes nothing.
 
@@ -178,7 +183,8 @@ And this is how it works:
 - A double click or tap that zooms the drawing leaves the job as it was.
 - A draft's copy has today's date by the workshop's clock, and not the date that it was begun.
 - Each tab has its own estimate open. A new tab begins with the one that was last opened in any.
-- If another tab changes the draft or the prices while "Issue" is asking, nothing is issued.
+- If another tab changes the draft, the prices or the list of accepted offers that a revision lacks
+  while "Issue" is asking, nothing is issued.
 - An answer has to be taken back before another is given. The copy's boxes stay empty either way.
 - A revision is for the estimate as it stood when "Revise" was first pressed. If that draft has been
   deleted or emptied, "Revise" starts afresh.

@@ -60,7 +60,8 @@ main > [role=tabpanel] { margin: 0; padding: 0; }
 @page { margin: 14mm; }
 
 @media print {
-  .masthead, main > .alert { display: none; }
+  /* Warnings are for the mechanic, and a question's detail can have one. */
+  .masthead, main .alert, #confirm-detail { display: none; }
   html, body { background: #fff; }
   /* A table's empty margin would otherwise reach past the edge of the sheet. */
   main { overflow-x: clip; }

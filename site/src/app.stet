@@ -15,7 +15,7 @@ claim before shop.restore(_) { dialog.confirm returned true }
 claim before shop.delete_draft(_) { dialog.confirm returned true }
 
 // Nor can an estimate be taken back once it's issued.
-claim before shelf.issue(_, _, _) { dialog.confirm returned true }
+claim before shelf.issue(_, _, _, _) { dialog.confirm returned true }
 claim before shelf.set_aside_unreadable() { dialog.confirm returned true }
 
 table Screen | label: Str {

@@ -48,6 +48,7 @@ pub live draft = @drafts.get(@open_id)
 pub live issued = shelf.book.get(@open_id)
 pub live is_draft = @issued is none
 pub live number_to_replace = if @is_draft { shelf.book.number_replaced_by(@draft) } else { none }
+pub live accepted_but_lacking = if @is_draft { shelf.book.accepted_but_lacking(@draft) } else { [] }
 pub live ticket = @issued?.quote.ticket else @draft.ticket
 
 // The bench's job takes in the offers that have been accepted. The copy's is always the ticket's.
@@ -91,13 +92,13 @@ pub fn delete_draft(id: Str) { remove_draft(id) }
 
 fn remove_draft(id: Str) { @saved_drafts.change(it => it.remove(id)) }
 
-// The draft and the terms are those that the mechanic was shown before saying yes.
-pub fn issue(shown: Draft, shown_terms: Terms) {
+// The arguments are what the mechanic was shown before saying yes.
+pub fn issue(shown: Draft, shown_terms: Terms, shown_lacking: [Part]) {
   catch_up()
   if not @is_draft { fail Refusal.already_issued }
   if @draft != shown or @terms != shown_terms { fail Refusal.changed }
 
-  shelf.issue(@open_id, shown, shown_terms)
+  shelf.issue(@open_id, shown, shown_terms, shown_lacking)
   remove_draft(@open_id)
 }
 

@@ -16,6 +16,7 @@ pub table Refusal  | reason: Str {
   no_customer      | "It needs a customer’s name."
   already_issued   | "It has been issued already."
   changed          | "It or your prices were changed in another tab, so look at it again."
+  answer_changed   | "The customer’s answer was changed in another tab, so look at it again."
   not_issued       | "It isn’t in the book."
   already_answered | "It has been answered already."
   not_offered      | "That job wasn’t offered."
@@ -121,6 +122,23 @@ pub fn Book.number_replaced_by(self, draft: Draft) -> Number? {
   @entries.get(try draft.revises)?.quote.number
 }
 
+// The offers that are accepted on a revision's original, and aren't among its own repairs.
+pub fn Book.accepted_but_lacking(self, draft: Draft) -> List<Part> {
+  claim every part: Part {
+    result.has(part)
+      == (draft.revises is some(original_id)
+        and @entries.get(original_id) is some(original)
+        and original.standing is :accepted(offers)
+        and offers.has(part)
+        and not draft.ticket.job.worn.has(part))
+  }
+
+  original_id = draft.revises else return []
+  original = @entries.get(original_id) else return []
+  accepted = original.standing.accepted_offers()
+  original.quote.offers.filter(part => accepted.has(part) and not draft.ticket.job.worn.has(part))
+}
+
 spec fn is_next_number(next: Number, year: Int, book: Book) -> Bool {
   next.year == year
     and (next.serial == 1 or any _, entry in book.entries {
@@ -154,6 +172,7 @@ pub fn Book.issue(edit self, id: Str, draft: Draft, terms: Terms, today: Date, n
     == (not (old @entries).has(id)
       and not draft.ticket.job.worn.is_empty()
       and draft.ticket.has_customer()
+      and named == (old self).accepted_but_lacking(draft)
       and if draft.revises is some(original_id) {
         (old @entries).get(original_id) is some(original) and original.standing != :replaced
       } else {
@@ -213,6 +232,7 @@ pub fn Book.issue(edit self, id: Str, draft: Draft, terms: Terms, today: Date, n
   }
 
   if @reason_not_to_issue(id, draft) is some(refusal) { fail refusal }
+  if named != @accepted_but_lacking(draft) { fail Refusal.answer_changed }
 
   ticket = draft.ticket
   quote = Quote {

@@ -115,11 +115,30 @@ test "an estimate is replaced once, and is then past answering" {
 
   book.issue("a", draft_of([:element]), list_terms, today)
   book.answer("a", each(Answer.accept([:thermostat]), :decline, :take_back))
-  book.issue("b", revision, list_terms, day("2028-01-01"))
+  named = book.at("a").standing.accepted_offers()
+  book.issue("b", revision, list_terms, day("2028-01-01"), named: named)
   expect book.at("b").quote.replaces?.label() == "1/2027" and book.numbers() == ["1/2028", "1/2027"]
   expect book.at("a").state_on(today) == :replaced and book.at("a").total() == 19386
   expect book.issue("c", revision, list_terms, today) fails Refusal.no_original
   for answer in [Answer.accept([]), :decline, :take_back] {
     expect book.answer("a", answer) fails Refusal.replaced
   }
+}
+
+test "a revision is issued only if just the accepted offers that it lacks were named" {
+  var book = Book()
+  today = day("2027-03-01")
+  book.issue("a", draft_of([:element]), list_terms, today)
+  book.answer("a", :accept([:fill_valve, :water_tap, :thermostat, :fill_valve]))
+  revision = Draft { ..draft_of([:water_tap]), revises: "a" }
+  expect book.accepted_but_lacking(revision) == [:thermostat, :fill_valve]
+  expect book.accepted_but_lacking(draft_of([:water_tap])).is_empty()
+
+  stale: List<List<Part>> = [[], [:thermostat], [:thermostat, :water_tap, :fill_valve]]
+  for named in stale {
+    expect book.issue("b", revision, list_terms, today, named: named) fails Refusal.answer_changed
+  }
+
+  book.issue("b", revision, list_terms, today, named: [:thermostat, :fill_valve])
+  expect book.at("b").quote.ticket.job.worn == [:water_tap]
 }

@@ -3,6 +3,7 @@
 import json
 import storage
 import ../calendar
+import ../parts { Part }
 import ./book { Answer, Book, Refusal, keeps_every_copy }
 import ./drafts { Draft }
 import ./issued { Terms }
@@ -46,10 +47,10 @@ fn save(was: Loaded, now: Book) {
   catch_up()
 }
 
-pub fn issue(id: Str, draft: Draft, terms: Terms) {
+pub fn issue(id: Str, draft: Draft, terms: Terms, named: [Part]) {
   was = load_readable()
   var now = copy was.book
-  now.issue(id, draft, terms, calendar.read_date())
+  now.issue(id, draft, terms, calendar.read_date(), named: named)
   save(was, now)
 }
 

@@ -1,4 +1,4 @@
-// The line that says which estimate the bench and the copy are showing.
+// Says which estimate the bench and the copy are showing, and what a revision would drop.
 import ../calendar
 import ../shop
 import ./issued { State }
@@ -16,6 +16,15 @@ pub view WhichIsOpen() {
     }
     if not names.is_empty() { <span>{names.join(" · ")}</span> }
   </p>
+  if warning_of_lacking() is some(warning) { <p class="alert warning" role="status">{warning}</p> }
+}
+
+pub fn warning_of_lacking() -> Text? {
+  if shop.accepted_but_lacking.is_empty() { return none }
+
+  number = try shop.number_to_replace
+  names = shop.accepted_but_lacking.map(part => part.label).join(", ")
+  "The customer accepted these on {number.label()}, and this revision lacks them: {names}."
 }
 
 pub view StateBadge(state: State) {

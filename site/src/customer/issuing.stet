@@ -2,6 +2,7 @@
 import widgets/dialog
 import widgets/toasts
 import ../book/shelf
+import ../book/which { warning_of_lacking }
 import ../figures { euros }
 import ../shop
 
@@ -15,18 +16,24 @@ pub view IssueButton() {
 action ask_to_issue() {
   skip if running
 
-  (draft, terms) = (copy shop.draft, copy shop.terms)
-  replacing = shop.number_to_replace.map(number => " It replaces {number.label()}.") else ""
+  (draft, terms, lacking) = (copy shop.draft, copy shop.terms, copy shop.accepted_but_lacking)
   if await dialog.confirm(
     "Issue this estimate to {draft.ticket.customer.trim()}, at {euros(shop.quoted.total)}?",
-    detail: "It gets a number and today’s date, and can never be changed or deleted.{replacing}",
+    detail: what_issuing_does(),
     accept: "Issue it",
     decline: "Not yet",
   ) {
-    shop.issue(draft, terms) catch refusal {
+    shop.issue(draft, terms, lacking) catch refusal {
       toasts.show("It wasn’t issued. {refusal.reason}", kind: :error)
     }
   }
+}
+
+fn what_issuing_does() -> Text {
+  var said = "It gets a number and today’s date, and can never be changed or deleted."
+  if shop.number_to_replace is some(number) { said.add(" It replaces {number.label()}.") }
+  if warning_of_lacking() is some(warning) { said.add(" {warning}") }
+  said
 }
 
 pub view ReviseButton(on.go_to_bench) {
