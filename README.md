@@ -11,13 +11,14 @@ dismantling once, and shows which other jobs have become cheap.
 - **Estimates.** Search the book and open any estimate, or save and restore a backup.
 - **Prices.** Enter your letterhead, hourly rate, minimum labor, VAT and the prices of spares and seals.
 
-There's no server. Your prices and the book are kept in one browser, so save a backup often. A browser
-that's killed can lose the last minute's changes to drafts and prices. It has room for about 10,000
-issued estimates, or about 2,500 if your prices or letterhead change before every one.
+There's no server. Your prices and the book are kept in one browser, so save a backup often. Work that
+has been saved for five seconds outlasts a killed browser. A browser has room for about 10,000 issued
+estimates, or about 2,500 if your prices or letterhead change before every one.
 
     stet run --watch    # serves the page, and prints its address
     stet release        # writes the site to site/dist
     stet prove --thorough && stet test --thorough --scripts
+    stet build && SITE=site/tmp/site slow/killed.mjs    # kills a browser after longer waits
 
 It needs Node 22.15 or later, and its tests need Chromium. It's written in Stet, whose pages are
 experimental, and has only been tried in Chromium.
@@ -64,7 +65,7 @@ experimental model of how a page runs, and covers just the four functions that d
 only tested that no other control clears a draft, and that the book is always written by `save` in
 book/shelf.stet.
 
-The proofs stop in five places, and what's beyond them is only **tested**.
+The proofs stop in six places, and what's beyond them is only **tested**.
 
 - **The machine's tables.** The proofs take the times, list prices, blockers, seals, which parts wear
   and the final tests' 20 and 5 minutes as given. repairs.tests has what comes off, the minutes and
@@ -85,6 +86,9 @@ The proofs stop in five places, and what's beyond them is only **tested**.
   or backup, a tab that's behind, and a book of 2,000. REVIEWS.md has two known ways to lose work:
   - In a full browser, a restore that's refused can still replace the saved drafts or prices.
   - If two tabs save within a fraction of a second, one's change can be lost, even an issued estimate.
+- **Outlasting a crash.** saved_work.tests takes the browser's storage back after each kind of change.
+  The scripts in test/ and slow/ kill a real Chromium, with books of up to 10,000. A power cut hasn't
+  been tried.
 
 These are **checked as the page runs**: that a rate, a minimum, a price or a VAT rate is within its
 limits, when it's typed or loaded, and that a saved job has no seized element unless the element is worn.
@@ -106,6 +110,8 @@ These always hold:
   workshop's prices have become.
 - An agreed job charges each removal once, and lists every disturbed seal.
 - A revision never drops an accepted offer without saying so.
+- Work that has been saved for five seconds outlasts a killed browser, however long the book. That
+  goes for drafts, deletions, prices and the letterhead too.
 
 And this is how it works:
 
@@ -194,6 +200,9 @@ And this is how it works:
 - If the saved prices can't be read, the list's are used, and the page says so until the mechanic
   presses "I’ve checked my prices". Drafts that can't be read are set aside, and the page says so
   until a draft is changed.
+- After a crash, the work comes back a moment after the page opens, though an older estimate may be
+  the one at the bench. If the browser refuses to keep or put back the copy of the drafts and prices
+  that this needs, the page says so.
 - If the issued estimates can't be read, the page says so, and issues nothing until a backup is
   restored or the mechanic chooses to go on without them. Going on can repeat a number.
 
@@ -205,4 +214,7 @@ tooltips, uploads and icons. It leaves out these:
 - **MultiSelect,** since the repairs are a list with a switch in it, and not chips.
 - **extra/tree_view,** since a part can be in the way of several others, and a tree would repeat it.
 - **extra/panes,** since the drawing already takes the room that's left, and stacks on a phone.
+- **The storage area `:unsent`,** for all but the book. It copies the whole book at each save, which
+  made a key take half as long again with 10,000 estimates. **storage.records** saves too late for a
+  restore to know that it has. So saved_work.stet keeps its own copy of the drafts and prices.
 - **extra/undo,** since a second click takes a part off the job, and deleting a draft asks first.

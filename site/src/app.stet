@@ -8,6 +8,7 @@ import ./book/estimates { Estimates }
 import ./book/shelf
 import ./customer/customer_copy { CustomerCopy }
 import ./prices { Prices }
+import ./saved_work
 import ./shop
 
 // Drafts that are deleted or restored over can't be brought back.
@@ -98,6 +99,11 @@ view Losses() {
   if shop.were_drafts_lost {
     <p class="alert warning" role="alert">
       "Your draft estimates couldn’t be read. Pick their repairs and enter their customers again."
+    </p>
+  }
+  if saved_work.is_at_risk {
+    <p class="alert warning" role="alert">
+      "This browser can’t keep your drafts and prices safe from a crash. Check them, and save a backup."
     </p>
   }
 }

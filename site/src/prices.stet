@@ -65,7 +65,8 @@ view NumberField(text: Str, on.enter: Text, ...input) {
   task finish_as_page_is_left {
     run while @typed is not none
 
-    await Window.wait_for(["pagehide", "visibilitychange"])
+    // The first of these comes soonest, which leaves time for the copy that outlasts a crash.
+    await Window.wait_for(["beforeunload", "pagehide", "visibilitychange"])
     finish()
   }
 

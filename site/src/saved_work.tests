@@ -1,5 +1,5 @@
-import test_tabs { BrowserTab, open_blank_tab, open_tab, wait }
-import ./reading { add, choose_backup, draft, issue, save_backup, show }
+import test_tabs { BrowserTab, css, open_blank_tab, open_tab, wait }
+import ./reading { add, choose_backup, draft, issue, listed, save_backup, show }
 
 with test_tabs
 
@@ -12,9 +12,10 @@ fn on_disk(tab: BrowserTab) -> OnDisk {
 // A killed browser's `:local` goes back to some earlier moment. Its files and `:unsent` don't.
 fn kill_and_start(tab: BrowserTab, earlier: OnDisk) -> BrowserTab {
   wait(5s)
+  saved_keys = tab.stored_keys(:local)
   tab.close()
   next = open_blank_tab()
-  for key in next.stored_keys(:local) { next.store(:local, key, none) }
+  for key in saved_keys { next.store(:local, key, none) }
   for key, text in earlier { next.store(:local, key, text) }
   next.visit("/")
   wait(1s)
@@ -76,4 +77,87 @@ test "any work outlasts a killed browser, however far back that takes it, and ho
   next = kill_and_start(tab, just_before)
   expect save_backup(next) == work
   expect save_backup(kill_and_start(next, at_first)) == work
+}
+
+const lido = "Lido | €134.51 | Draft"
+const verdi = `{"by_id":{"a":{"ticket":{"job":{"worn":["gauge"]},"customer":"Verdi"}}}}`
+
+fn warnings(tab: BrowserTab) -> Int { tab.count(css(".alert"), showing: "safe from a crash") }
+
+fn open_with_lido() -> BrowserTab {
+  tab = open_tab("/")
+  draft(tab, "Pump", "Lido")
+  wait(1s)
+  tab
+}
+
+// That's so of all that an earlier version saved, and of a save made just as a tab was closed.
+test "work that was saved but never copied is kept, and is copied as the page opens" {
+  tab = if each(true, false) { open_with_lido() } else { open_tab("/") }
+  earlier = on_disk(tab)
+  tab.store(:local, drafts_key, verdi, is_heard: false)
+  tab.store(:local, workshop_key, `{"tariff":{"hourly_rate":6000}}`, is_heard: false)
+  tab.reload()
+  wait(1s)
+  expect listed(tab) == ["Verdi | €101.63 | Draft"]
+  expect listed(kill_and_start(tab, earlier)) == ["Verdi | €101.63 | Draft"]
+}
+
+test "two tabs that work at the same time both have their work put back" {
+  set_time_limit(120s)
+  (first, second) = (open_with_lido(), open_tab("/"))
+  earlier = on_disk(first)
+  show(second, "Prices")
+  for typed in ["5", "6"] {
+    second.type("Euros an hour, before VAT", "{typed}0")
+    first.type("Machine", "Aurora {typed}")
+    second.press("enter")
+  }
+
+  second.close()
+  expect listed(kill_and_start(first, earlier)) == ["Lido | Aurora 6 | €164.09 | Draft"]
+}
+
+test "a damaged stamp or copy loses nothing, and later work is still kept" {
+  set_time_limit(120s)
+  tab = open_with_lido()
+  if each(true, false) {
+    tab.store(:local, stamp_key, each("damaged", "7", "9000000000000", "9223372036854775807"))
+  } else {
+    tab.store_file(file_key, "damaged")
+  }
+
+  tab.reload()
+  wait(1s)
+  earlier = on_disk(tab)
+  expect listed(tab) == [lido] and tab.count(css(".alert")) == 0
+  draft(tab, "Gauge", "Verdi")
+  expect listed(kill_and_start(tab, earlier)) == ["Verdi | €86.38 | Draft", lido]
+}
+
+test "if there's no room to put the work back, the page says so, and keeps it for the next visit" {
+  tab = open_with_lido()
+  for key in [drafts_key, stamp_key] { tab.store(:local, key, none, is_heard: false) }
+  tab.set_storage_full(true)
+  tab.reload()
+  wait(1s)
+  expect listed(tab).is_empty() and warnings(tab) == 1
+
+  tab.set_storage_full(false)
+  tab.reload()
+  wait(1s)
+  expect listed(tab) == [lido] and warnings(tab) == 0
+}
+
+test "if there's no room for the copy, the page says so until one is made" {
+  tab = open_tab("/")
+  tab.set_storage_full(true)
+  tab.store(:local, drafts_key, verdi)
+  wait(1s)
+  expect warnings(tab) == 1
+
+  tab.set_storage_full(false)
+  draft(tab, "Pump", "Lido")
+  wait(1s)
+  expect warnings(tab) == 0
 }

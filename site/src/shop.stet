@@ -11,6 +11,7 @@ import ./customer/wording { Language }
 import ./estimate { estimate_for }
 import ./job { Job }
 import ./parts { Part }
+import ./saved_work { drafts_key, workshop_key }
 import ./suggestions { suggestions_for }
 import ./tariff { HourlyRate, Item, MinimumMinutes, Percent, Price, Tariff }
 import ./ticket { Ticket }
@@ -28,11 +29,20 @@ pub Workshop is Json
 
 fn Workshop.terms(self) -> Terms { Terms { name: @name, address: @address, tariff: @tariff } }
 
-live saved_workshop = storage.slot("workshop", Workshop {})
+live saved_workshop = storage.slot(workshop_key, Workshop {})
 
 // The one estimate that was kept before there was a book. It stands in until a draft is saved.
 live old_ticket = storage.slot("ticket", Ticket {})
-live saved_drafts = storage.slot("drafts", Drafts.beginning_with(@old_ticket.value))
+live saved_drafts = storage.slot(drafts_key, Drafts.beginning_with(@old_ticket.value))
+
+task outlast_a_crash {
+  restart on @saved_drafts.found,
+    @saved_drafts.has_failed,
+    @saved_workshop.found,
+    @saved_workshop.has_failed
+
+  saved_work.keep_copy()
+}
 
 // Each tab has its own estimate open, and a new tab begins with the last one that was opened.
 pub var open_id = Storage.get(:session, "open") else Storage.get(:local, "open") else first_id

@@ -6,15 +6,17 @@ with test_tabs
 
 fn warnings(tab: BrowserTab) -> Int { tab.count(css(".alert"), showing: "couldn’t be read") }
 
-// This asks the browser what's saved, so it covers any slot that's added later too.
+// This asks the browser what's saved, so it covers any slot that's added later too. The stamp holds
+// no work, and saved_work.tests damages that.
 test "the page says so if anything that it has saved can't be read" {
   set_time_limit(120s)
   tab = open_with(["Pump"])
   show(tab, "Prices")
   tab.type("Workshop name", "Officina Bassi")
-  expect tab.stored_keys(:local).size >= 2
+  keys = tab.stored_keys(:local).filter(key => key != saved_work.stamp_key)
+  expect keys.size >= 2
 
-  for key in tab.stored_keys(:local) {
+  for key in keys {
     sound = tab.stored(:local, key) else panic("That key was just listed.")
     for damaged in [sound.first_bytes(sound.size / 2), "[]", "7"] {
       tab.store(:local, key, damaged)

@@ -102,7 +102,7 @@ export async function workAfterIssuing(browser, { size, afterIssuing, beforeKill
   assert.deepEqual(await browser.read(2), ["Verdi €101.63 Draft", "Lido €134.51 Waiting", "Bassi", "60.00"]);
 }
 
-// Case 4, and then a deletion and a second kill.
+// Case 4, and then a second kill, after a deletion and an entry that only counts as the page is left.
 export async function workFromBackup(browser) {
   await browser.restore(backup(1, 6000, { verdi: { ticket: ticket("gauge", "Verdi") } }));
   await browser.killAndStart(5);
@@ -111,6 +111,9 @@ export async function workFromBackup(browser) {
   await browser.show("Estimates");
   await browser.click("button", "Delete: draft for Verdi");
   await browser.click("button", "Delete it");
+  await browser.show("Prices");
+  await browser.type("Euros an hour", "70");
+  await browser.send("Page.navigate", { url: "about:blank" });
   await browser.killAndStart(5);
-  assert.deepEqual(await browser.read(2), ["Bar Roma €193.86 Declined", "", "60.00"]);
+  assert.deepEqual(await browser.read(2), ["Bar Roma €193.86 Declined", "", "70.00"]);
 }
