@@ -1,5 +1,5 @@
 // Ways for the page tests to work the page and read it back.
-import test_tabs { BrowserTab, css, open_tab, wait }
+import test_tabs { BrowserTab, css, open_blank_tab, open_tab, wait }
 
 // No time passes in a test unless it waits, so without the pause two picks would be a double click.
 pub fn pick(tab: BrowserTab, name: Str) {
@@ -115,4 +115,15 @@ pub fn search(tab: BrowserTab, typed: Str) -> List<Text> {
   tab.type("Search by number, customer or machine", "")
   wait(1s)
   found
+}
+
+// Uses up all but this many of the characters that Chromium lets a site store. Unlike
+// `set_storage_full`, that lets a text shrink. A blank tab is asked, since it lists every area's keys.
+pub fn leave_room(characters: Int) {
+  wait(1s)
+  blank = open_blank_tab()
+  blank.store(:local, "padding", "")
+  used = blank.stored_keys(:local).sum(key => key.size + (blank.stored(:local, key)?.utf16_size() else 0))
+  blank.store(:local, "padding", "x".repeat(5 * 1024 * 1024 - used - characters))
+  blank.close()
 }

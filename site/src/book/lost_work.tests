@@ -1,6 +1,9 @@
 // The owner's cases of work that mustn't be lost without a word, worked through the page.
 import test_tabs { BrowserTab, css, open_tab, wait }
-import ../reading { add, draft, issue, last_toast, listed, open_listed, show, total }
+import ../reading {
+  add, choose_backup, draft, issue, last_toast, leave_room, listed, open_listed, save_backup, show,
+  total,
+}
 
 with test_tabs
 
@@ -12,8 +15,8 @@ fn open_copy(tab: BrowserTab, name: Str) {
   show(tab, copy_screen)
 }
 
-fn open_with_roma() -> BrowserTab {
-  tab = open_tab("/")
+fn open_with_roma(browser: Str = "tab") -> BrowserTab {
+  tab = open_tab("/", browser: browser)
   draft(tab, "Heating element", "Bar Roma")
   issue(tab)
   tab
@@ -124,4 +127,47 @@ test "case 2: an accepted offer can be dropped, but not one that the question di
   expect not tab.screen().contains(lacking_words)
   expect listed(tab)
     == ["2/2027 | 01/03/2027 | Bar Roma | €193.86 | Waiting", "{roma} | €193.86 | Replaced"]
+}
+
+// Cases 3 and 4 kill a real browser, so they're in the project's test/ and slow/.
+
+const rate = "Euros an hour, before VAT"
+
+fn romas_backup() -> Text { save_backup(open_with_roma(browser: "laptop")) }
+
+fn open_as_bassi() -> BrowserTab {
+  tab = open_tab("/")
+  show(tab, "Prices")
+  tab.type(rate, "50")
+  tab.type("Workshop name", "Bassi")
+  tab
+}
+
+fn expect_refused_and_still_bassi(tab: BrowserTab) {
+  choose_backup(tab, romas_backup())
+  tab.click("Restore it")
+  expect last_toast(tab).starts_with("Nothing was restored. This browser couldn’t save it")
+  tab.reload()
+  show(tab, "Prices")
+  expect tab.value(rate) == "50.00" and tab.value("Workshop name") == "Bassi"
+}
+
+test "case 5: a restore that a full browser refuses leaves the saved drafts" {
+  set_time_limit(120s)
+  tab = open_as_bassi()
+  draft(tab, "Pump", "Lido")
+  draft(tab, "Gauge", "Verdi")
+  leave_room(0)
+  tab.type("Machine", "Faema")
+  expect_refused_and_still_bassi(tab)
+  expect listed(tab) == ["Verdi | €91.46 | Draft", "Lido | €144.36 | Draft"]
+}
+
+test "case 6: a restore that a full browser refuses leaves the saved prices and letterhead" {
+  set_time_limit(120s)
+  tab = open_as_bassi()
+  leave_room(0)
+  tab.type("Your price: Cup tray", "40")
+  expect_refused_and_still_bassi(tab)
+  expect tab.value("Your price: Cup tray") == ""
 }
