@@ -1,6 +1,7 @@
 import test_tabs { BrowserTab, css, open_tab }
 import ../reading {
-  all_saved, choose_backup, draft, issue, last_toast, listed, open_listed, save_backup, show,
+  all_saved, choose_backup, draft, issue, last_toast, leave_room, listed, open_listed, save_backup,
+  show,
 }
 
 // This is in the form that backups were first saved in. Its estimate has been handed to a customer,
@@ -133,6 +134,57 @@ test "a restore that there's no room for changes nothing" with test_tabs {
   tab.click("Restore it")
   expect last_toast(tab).starts_with("Nothing was restored. This browser couldn’t save it")
   expect all_saved(tab) == before and listed(tab) == ["Lido | €134.51 | Draft"]
+}
+
+type Trouble =
+  | unsaved_draft
+  | unsaved_name
+  | damaged_drafts
+  | damaged_prices
+  | damaged_book
+  | only_old_ticket
+
+fn open_full(trouble: Trouble, room: Int) -> BrowserTab {
+  tab = if trouble == :only_old_ticket { open_tab("/") } else { open_with_own_work() }
+  match trouble {
+    :damaged_drafts => tab.store(:local, "drafts", "damaged")
+    :damaged_prices => tab.store(:local, "workshop", "damaged")
+    :damaged_book => tab.store(:unsent, "book", "damaged")
+    :only_old_ticket => tab.store(:local, "ticket", `{"job":{"worn":["pump"]}}`)
+    :unsaved_draft => {}
+    :unsaved_name => show(tab, "Prices")
+  }
+
+  leave_room(room)
+  too_long = "x".repeat(room + 1)
+  if trouble == :unsaved_draft { tab.paste("Machine", too_long) }
+  if trouble == :unsaved_name { tab.paste("Workshop name", too_long) }
+  tab
+}
+
+// This asks the browser what's saved, so it covers any key that a restore writes later too.
+fn every_saved_text(tab: BrowserTab) -> List<(Text, Text?)> {
+  tab.stored_keys(:local).filter(key => key != "padding").map(key => (key, tab.stored(:local, key)))
+    + tab.stored_keys(:unsent).map(key => (key, tab.stored(:unsent, key)))
+}
+
+test "a refused restore leaves every saved text as it was, whatever else has gone wrong"
+    with test_tabs {
+  set_time_limit(120s)
+
+  // With no room a text can only shrink. With 300, the drafts and the prices fit, but not the book.
+  tab = open_full(each(Trouble.all), each(0, 300))
+  before = every_saved_text(tab)
+  choose_backup(tab, first_backup)
+  tab.click("Restore it")
+  expect last_toast(tab).starts_with("Nothing was restored. This browser couldn’t save it")
+  expect every_saved_text(tab) == before
+
+  // Nor is any of the file left on the page, to be saved when there's room.
+  tab.store(:local, "padding", none)
+  expect listed(tab).size == if tab.stored(:local, "drafts") == "damaged" { 0 } else { 1 }
+  show(tab, "Prices")
+  expect tab.value("VAT percent") == "22"
 }
 
 test "a file that isn't text is refused" with test_tabs {
