@@ -83,9 +83,8 @@ The proofs stop in six places, and what's beyond them is only **tested**.
 - **Keeping the book.** No claim says that an estimate gets today's date, that it or its answer is
   really saved and read back, or what a restore does to drafts and prices. Tests cover those, the order
   of drafts, searching, what counts as a blank name, starting a revision, a full browser, a damaged book
-  or backup, a tab that's behind, and a book of 2,000. REVIEWS.md has two known ways to lose work:
-  - In a full browser, a restore that's refused can still replace the saved drafts or prices.
-  - If two tabs save within a fraction of a second, one's change can be lost, even an issued estimate.
+  or backup, a tab that's behind, and a book of 2,000. They also check that a refused restore leaves
+  every saved text as it was, in a browser that's really full.
 - **Outlasting a crash.** saved_work.tests takes the browser's storage back after each kind of change.
   The scripts in test/ and slow/ kill a real Chromium, with books of up to 10,000. A power cut hasn't
   been tried.
@@ -112,6 +111,7 @@ These always hold:
 - A revision never drops an accepted offer without saying so.
 - Work that has been saved for five seconds outlasts a killed browser, however long the book. That
   goes for drafts, deletions, prices and the letterhead too.
+- A restore that's refused changes nothing that was saved. Only a change that hadn't been may be lost.
 
 And this is how it works:
 
@@ -134,8 +134,11 @@ And this is how it works:
 - **A backup** has the book, the prices and the letterhead. Restoring asks first, and replaces them. A
   file that can't be wholly read, or that lacks an estimate issued in this book, changes nothing.
 
-**Separate browsers, or a book restored from an old backup, can repeat a number.** Each book knows
-only the numbers that are in it.
+### Limits
+
+- **Separate browsers, or a book restored from an old backup, can repeat a number.** Each book knows
+  only the numbers that are in it.
+- **If two tabs save within a fraction of a second,** one's change can be lost, even an issued estimate.
 
 ## The minimum charge
 

@@ -182,29 +182,35 @@ pub fn backup() -> Backup {
   }
 }
 
-// The three saves can't be made as one, so if one fails, the others are put back. The book's is
-// last, since nothing is ever taken out of it.
+// The saves can't be made as one, so if one fails, the texts that were saved before are put back.
+// The book's is last, since nothing is ever taken out of it.
 pub fn restore(file: Backup) {
   catch_up()
-  old_drafts = copy @drafts
-  old_workshop = Workshop { ..@workshop, needs_checking: @were_prices_lost }
-  save_all(file) catch e {
-    @saved_workshop.set(old_workshop)
-    @saved_drafts.set(old_drafts)
-    fail e
-  }
-}
-
-fn save_all(file: Backup) {
-  @saved_drafts.set(file.drafts)
-  @saved_workshop.set(Workshop {
+  restored = Workshop {
     ..@workshop,
     name: file.terms.name,
     address: file.terms.address,
     tariff: file.terms.tariff,
     needs_checking: file.were_prices_lost,
-  })
+  }
 
-  if @saved_drafts.has_failed or @saved_workshop.has_failed { fail Refusal.not_saved }
-  shelf.restore(file.book)
+  slots = [(drafts_key, @saved_drafts.is_unreadable), (workshop_key, @saved_workshop.is_unreadable)]
+  was = saved_work.read()
+  var now = copy was
+  now.by_key[drafts_key] = json.encode(file.drafts)
+  now.by_key[workshop_key] = json.encode(restored)
+  if not saved_work.replace(now) { fail Refusal.not_saved }
+  shelf.restore(file.book) catch e {
+    _ = saved_work.replace(was)
+    fail e
+  }
+
+  // A slot goes on showing a change that it couldn't save, so these are only told once all is saved.
+  @saved_drafts.set(file.drafts)
+  @saved_workshop.set(restored)
+
+  // As with any save, what couldn't be read is set aside if there's room.
+  for (key, was_unreadable) in slots {
+    if was_unreadable { _ = Storage.set(:local, "{key}.unread", was.by_key.get(key)) }
+  }
 }

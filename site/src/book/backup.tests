@@ -182,9 +182,30 @@ test "a refused restore leaves every saved text as it was, whatever else has gon
 
   // Nor is any of the file left on the page, to be saved when there's room.
   tab.store(:local, "padding", none)
-  expect listed(tab).size == if tab.stored(:local, "drafts") == "damaged" { 0 } else { 1 }
+  expect listed(tab).size == 1
   show(tab, "Prices")
   expect tab.value("VAT percent") == "22"
+}
+
+test "a restore sets aside the drafts or prices that couldn't be read" with test_tabs {
+  key = each("drafts", "workshop")
+  tab = open_with_own_work()
+  tab.store(:local, key, "damaged")
+  choose_backup(tab, first_backup)
+  tab.click("Restore it")
+  expect tab.stored(:local, "{key}.unread") == "damaged" and tab.count(css(".alert")) == 0
+}
+
+test "a restore of just what's saved still replaces a change that couldn't be" with test_tabs {
+  tab = open_with_own_work()
+  own = save_backup(tab)
+  show(tab, "Customer’s copy")
+  tab.set_storage_full(true)
+  tab.type("Machine", "Faema")
+  tab.set_storage_full(false)
+  choose_backup(tab, own)
+  tab.click("Restore it")
+  expect listed(tab) == ["Lido | €134.51 | Draft"]
 }
 
 test "a file that isn't text is refused" with test_tabs {
