@@ -2,7 +2,7 @@
 import test_tabs { BrowserTab, css, open_tab, wait }
 import ../reading {
   add, choose_backup, draft, issue, last_toast, leave_room, listed, open_listed, save_backup, show,
-  total,
+  total, which_is_open,
 }
 
 with test_tabs
@@ -170,4 +170,48 @@ test "case 6: a restore that a full browser refuses leaves the saved prices and 
   tab.type("Your price: Cup tray", "40")
   expect_refused_and_still_bassi(tab)
   expect tab.value("Your price: Cup tray") == ""
+}
+
+const no_original = "The estimate that it revises has been replaced, or isn’t in the book."
+
+fn go_on_without_the_book(tab: BrowserTab) {
+  tab.store(:unsent, "book", tab.stored(:unsent, "book")?.first_bytes(200))
+  tab.reload()
+  tab.click("I have no backup")
+  tab.click("Go on without them")
+}
+
+fn issue_a_pump_to_lido(tab: BrowserTab) {
+  show(tab, "Bench")
+  add(tab, "Pump")
+  show(tab, copy_screen)
+  tab.type("Customer", "Lido")
+  issue(tab)
+}
+
+fn expect_no_original(tab: BrowserTab) {
+  open_copy(tab, "draft for Roma")
+  expect which_is_open(tab) == "Draft | Roma"
+  expect tab.is_disabled("Issue") and tab.is_visible(no_original)
+}
+
+test "case 7: a revision whose original was lost doesn't take the next estimate for it" {
+  set_time_limit(120s)
+  tab = open_tab("/")
+  for (part, customer) in [("Gauge", "Verdi"), ("Heating element", "Roma")] {
+    draft(tab, part, customer)
+    issue(tab)
+  }
+
+  tab.click("Revise")
+  open_listed(tab, "2/2027")
+  go_on_without_the_book(tab)
+  issue_a_pump_to_lido(tab)
+  expect which_is_open(tab) == "1/2027 | Waiting | Lido"
+  expect_no_original(tab)
+  expect listed(tab) == ["Roma | €193.86 | Draft", "1/2027 | 01/03/2027 | Lido | €134.51 | Waiting"]
+
+  open_copy(tab, "1/2027")
+  tab.click("Revise")
+  expect which_is_open(tab) == "Draft | Revises 1/2027 | Lido" and total(tab) == "€134.51"
 }
