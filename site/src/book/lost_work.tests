@@ -1,9 +1,11 @@
 // The owner's cases of work that mustn't be lost without a word, worked through the page.
+import json
 import test_tabs { BrowserTab, css, open_tab, wait }
 import ../reading {
   add, choose_backup, draft, issue, last_toast, leave_room, listed, open_listed, save_backup, show,
   total, which_is_open,
 }
+import ./drafts { Drafts, first_id }
 
 with test_tabs
 
@@ -214,4 +216,51 @@ test "case 7: a revision whose original was lost doesn't take the next estimate 
   open_copy(tab, "1/2027")
   tab.click("Revise")
   expect which_is_open(tab) == "Draft | Revises 1/2027 | Lido" and total(tab) == "€134.51"
+}
+
+fn saved_drafts(tab: BrowserTab) -> Drafts {
+  json.decode<Drafts>(tab.stored(:local, "drafts") else panic("A draft has been made."))
+}
+
+// Everywhere that a lost estimate can still be open, as an empty draft or as the one it came from.
+type Place = same_tab | other_tab | new_tab | old_draft | restored_elsewhere
+
+test "however an original is lost, nothing that's issued later stands in for it" {
+  set_time_limit(120s)
+  (place, is_damaged) = (each(Place.all), each(true, false))
+
+  // This is the draft that every browser begins on.
+  tab = open_tab("/")
+  add(tab, "Heating element")
+  show(tab, copy_screen)
+  tab.type("Customer", "Roma")
+  unissued = saved_drafts(tab).get(first_id)
+  issue(tab)
+  other = open_tab("/")
+  tab.click("Revise")
+  open_listed(tab, "1/2027")
+  if is_damaged { go_on_without_the_book(tab) } else { tab.store(:unsent, "book", none) }
+
+  next = match place {
+    :same_tab => tab
+    :other_tab => other
+    :new_tab => open_tab("/")
+    :old_draft => {
+      var drafts = saved_drafts(tab)
+      drafts.by_id[first_id] = unissued
+      tab.store(:local, "drafts", json.encode(drafts))
+      tab
+    }
+    :restored_elsewhere => {
+      laptop = open_tab("/", browser: "laptop")
+      choose_backup(laptop, save_backup(tab))
+      laptop.click("Restore it")
+      laptop
+    }
+  }
+
+  issue_a_pump_to_lido(next)
+  next.reload()
+  expect which_is_open(next) == "1/2027 | Waiting | Lido" and listed(next).size == 2
+  expect_no_original(next)
 }
