@@ -53,6 +53,7 @@ These are **proved** of the calculations, for every choice of parts and all pric
 | An issued estimate gets that year's next number, and is valid for 30 days. It has the draft's repairs, names and offers, and the same letterhead, prices and minimum. | book/book.stet, tariff.stet |
 | An estimate that was issued before there was a minimum keeps its letterhead and prices, and has no minimum. Converting them is proved, but reading an old book or backup is only tested. | book/before_minimum.stet |
 | Issuing a revision makes its original Replaced and names it, and touches no other estimate. A Replaced one can't be answered. | book/book.stet |
+| A draft is issued under its own id only if no revision names that id, so a revision can't take it for an original that was lost. That the page does this, with a new random id otherwise, is only tested. | book/drafts.stet |
 | Only an unanswered estimate can be accepted or declined, and only with its own offers. An answer changes no other estimate. An unanswered one is Waiting through its last valid day, and then Expired. | book/book.stet, book/issued.stet |
 | Accepting one offer raises the total by exactly the extra price printed for it. Both come from the issued prices alone. | book/issued.stet |
 | The agreed total is the price of one job, made of the repairs and the accepted offers, so the rules above on removals and seals hold of it. It's never less than the copy's total, nor more than that and one return visit. | book/issued.stet |
@@ -108,7 +109,8 @@ These always hold:
 - Accepting one offer raises the total by exactly the extra price printed for it, whatever the
   workshop's prices have become.
 - An agreed job charges each removal once, and lists every disturbed seal.
-- A revision never drops an accepted offer without saying so.
+- A revision replaces only the estimate that it was begun from, and never drops an accepted offer
+  without saying so.
 - Work that has been saved for five seconds outlasts a killed browser, however long the book. That
   goes for drafts, deletions, prices and the letterhead too.
 - A restore that's refused changes nothing that was saved. Only a change that hadn't been may be lost.
@@ -207,7 +209,8 @@ And this is how it works:
   the one at the bench. If the browser refuses to keep or put back the copy of the drafts and prices
   that this needs, the page says so.
 - If the issued estimates can't be read, the page says so, and issues nothing until a backup is
-  restored or the mechanic chooses to go on without them. Going on can repeat a number.
+  restored or the mechanic chooses to go on without them. Going on can repeat a number. A revision
+  of one of them stays a draft, and can't be issued.
 
 ## Stet's parts
 

@@ -108,8 +108,11 @@ pub fn issue(shown: Draft, shown_terms: Terms, shown_lacking: [Part]) {
   if not @is_draft { fail Refusal.already_issued }
   if @draft != shown or @terms != shown_terms { fail Refusal.changed }
 
-  shelf.issue(@open_id, shown, shown_terms, shown_lacking)
-  remove_draft(@open_id)
+  draft_id = copy @open_id
+  id = @drafts.id_to_issue(draft_id, page.uuid())
+  shelf.issue(id, shown, shown_terms, shown_lacking)
+  remove_draft(draft_id)
+  if id != draft_id { open(id) }
 }
 
 fn change_ticket(make_change: pure fn(edit Ticket)) {

@@ -1,4 +1,4 @@
-// The estimates that have been issued. Each keeps the id that it had as a draft.
+// The estimates that have been issued. Each has the id that `Drafts.id_to_issue` gave it.
 import json { Json }
 import time { Date }
 import ../estimate { estimate_for }

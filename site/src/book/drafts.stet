@@ -44,6 +44,14 @@ pub fn Drafts.revise(edit self, original_id: Str, original: Issued, new_id: Str)
   new_id
 }
 
+// An estimate keeps its draft's id, unless a revision names that. It's then the id of an estimate
+// that was lost from the book, and the revision would take this one for its original.
+pub fn Drafts.id_to_issue(self, draft_id: Str, new_id: Str) -> Text {
+  claim every _, draft in @by_id { draft.revises != result or result == new_id }
+
+  if @by_id.any((_, draft) => draft.revises == draft_id) { new_id } else { draft_id }
+}
+
 // A draft that has been issued can still be saved here, if the page was stopped before removing it.
 pub fn Drafts.listed(self, book: Book) -> Drafts {
   claim every id, draft in @by_id {
