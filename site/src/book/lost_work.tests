@@ -264,3 +264,28 @@ test "however an original is lost, nothing that's issued later stands in for it"
   expect which_is_open(next) == "1/2027 | Waiting | Lido" and listed(next).size == 2
   expect_no_original(next)
 }
+
+const empty_book: Text =
+  "This book is empty. If you have a backup, restore it first, since it can’t be "
+    + "restored once this is issued."
+
+fn is_warned_of_empty_book(tab: BrowserTab) -> Bool {
+  tab.click("Issue")
+  is_warned = tab.has_text(css("dialog"), empty_book)
+  tab.click("Not yet")
+  is_warned
+}
+
+test "case 8: the question says to restore a backup before the book's first estimate" {
+  set_time_limit(120s)
+  tab = open_tab("/")
+  draft(tab, "Pump", "Lido")
+  expect is_warned_of_empty_book(tab)
+
+  choose_backup(tab, romas_backup())
+  tab.click("Restore it")
+  draft(tab, "Pump", "Lido")
+  expect not is_warned_of_empty_book(tab)
+  issue(tab)
+  expect listed(tab)[0] == "2/2027 | 01/03/2027 | Lido | €134.51 | Waiting"
+}
