@@ -289,3 +289,37 @@ test "case 8: the question says to restore a backup before the book's first esti
   issue(tab)
   expect listed(tab)[0] == "2/2027 | 01/03/2027 | Lido | €134.51 | Waiting"
 }
+
+type History = other_drafts | backup_of_drafts | lost_book | one_issued | issued_last_year
+
+test "the question says that the book is empty just when it has no issued estimate" {
+  set_time_limit(120s)
+  history = each(History.all)
+  var tab = if history is :other_drafts | :backup_of_drafts {
+    open_tab("/")
+  } else {
+    open_with_roma()
+  }
+
+  draft(tab, "Gauge", "Verdi")
+  match history {
+    :other_drafts | :one_issued => {}
+    :backup_of_drafts => {
+      choose_backup(tab, save_backup(tab))
+      tab.click("Restore it")
+    }
+    :lost_book => go_on_without_the_book(tab)
+
+    // The next estimate is number 1 again, but the book isn't empty.
+    :issued_last_year => {
+      tab.close()
+      wait(24h * 365)
+      tab = open_tab("/")
+    }
+  }
+
+  draft(tab, "Pump", "Lido")
+  is_empty = listed(tab).all(row => row.ends_with("Draft"))
+  show(tab, copy_screen)
+  expect is_warned_of_empty_book(tab) == is_empty
+}
