@@ -123,7 +123,8 @@ And this is how it works:
   that was saved before there was a book is a draft.
 - **Issuing** needs a repair and a customer's name, and asks first. It gives today's date and that
   year's next number, and fixes the repairs, offers, names, letterhead and all prices. If that can't
-  be saved, it stays a draft. It's Waiting through the 30th day after, and then Expired.
+  be saved, it stays a draft. It's Waiting through the 30th day after, and then Expired. While the book
+  has no issued estimate, the question also says to restore any backup first.
 - **An answer** declines a Waiting or Expired estimate, or accepts it with any of its offers, and can
   be taken back. The agreed total is one job at the issued prices. While it's Accepted, the list has
   that total and the bench has that job.
@@ -138,6 +139,14 @@ And this is how it works:
 
 ### Limits
 
+- **A backup is refused once this book has issued an estimate that it lacks,** even the first one in an
+  emptied browser. The file is still good. To read or print from it, restore it in another browser or a
+  new browser profile, where the book is empty. To go on with it here:
+  1. Print the estimates that it lacks, and save a backup of this book under another name.
+  2. Close the page's tabs, and clear this site's data in the browser's settings. That erases this book,
+     with its drafts and prices.
+  3. Open the page, restore the older backup, and enter those estimates again. They get new numbers, so
+     tell their customers. Two books can't be merged.
 - **Separate browsers, or a book restored from an old backup, can repeat a number.** Each book knows
   only the numbers that are in it.
 - **If two tabs save within a fraction of a second,** one's change can be lost, even an issued estimate.

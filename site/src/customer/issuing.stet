@@ -33,6 +33,11 @@ fn what_issuing_does() -> Text {
   var said = "It gets a number and today’s date, and can never be changed or deleted."
   if shop.number_to_replace is some(number) { said.add(" It replaces {number.label()}.") }
   if warning_of_lacking() is some(warning) { said.add(" {warning}") }
+  if shelf.book.entries.is_empty() {
+    said.add(" This book is empty. If you have a backup, restore it first, ")
+    said.add("since it can’t be restored once this is issued.")
+  }
+
   said
 }
 
