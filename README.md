@@ -147,9 +147,15 @@ And this is how it works:
      with its drafts and prices.
   3. Open the page, restore the older backup, and enter those estimates again. They get new numbers, so
      tell their customers. Two books can't be merged.
-- **Separate browsers, or a book restored from an old backup, can repeat a number.** Each book knows
-  only the numbers that are in it.
+- **Separate browsers, or a book restored from an old backup, can repeat a number,** with no warning.
+  Each book knows only the numbers that are in it.
 - **If two tabs save within a fraction of a second,** one's change can be lost, even an issued estimate.
+- **A Replaced estimate prints as it was issued,** with "Valid until" and the line to sign. Only the
+  screen says that it's Replaced.
+- **A full browser warns only once.** After "Your changes couldn't be saved" is dismissed, later drafts
+  and prices show as usual, but are gone after a reload.
+- **Correcting a time, a blocker or a seal in the source reprices the issued copies,** unless that
+  version keeps the old tables for them.
 
 ## The minimum charge
 

@@ -1,5 +1,8 @@
 # Reviews
 
+These are as they were written. Their three bugs have been fixed, and so have points 1 and 3 of the first,
+while its point 2 now has a warning. README.md gives the rest under "Limits".
+
 ## 2027-01-08, of d385886
 
 One bug was found, and it needs a browser that's out of room. No price was wrong.
