@@ -153,7 +153,7 @@ And this is how it works:
 - **A Replaced estimate prints as it was issued,** with "Valid until" and the line to sign. Only the
   screen says that it's Replaced.
 - **A full browser warns only once.** After "Your changes couldn't be saved" is dismissed, later drafts
-  and prices show as usual, but are gone after a reload.
+  are listed as usual, but are gone after a reload.
 - **Correcting a time, a blocker or a seal in the source reprices the issued copies,** unless that
   version keeps the old tables for them.
 
