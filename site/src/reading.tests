@@ -118,12 +118,14 @@ pub fn search(tab: BrowserTab, typed: Str) -> List<Text> {
 }
 
 // Uses up all but this many of the characters that Chromium lets a site store. Unlike
-// `set_storage_full`, that lets a text shrink. A blank tab is asked, since it lists every area's keys.
+// `set_storage_full`, that lets a text shrink. A blank tab is asked, since it lists every area's
+// keys.
 pub fn leave_room(characters: Int) {
   wait(1s)
   blank = open_blank_tab()
   blank.store(:local, "padding", "")
-  used = blank.stored_keys(:local).sum(key => key.size + (blank.stored(:local, key)?.utf16_size() else 0))
+  used = blank.stored_keys(:local)
+    .sum(key => key.size + (blank.stored(:local, key)?.utf16_size() else 0))
   blank.store(:local, "padding", "x".repeat(5 * 1024 * 1024 - used - characters))
   blank.close()
 }

@@ -208,7 +208,8 @@ pub fn restore(file: Backup) {
     fail e
   }
 
-  // A slot goes on showing a change that it couldn't save, so these are only told once all is saved.
+  // A slot goes on showing a change that it couldn't save, so these are only told once all is
+  // saved.
   @saved_drafts.set(file.drafts)
   @saved_workshop.set(restored)
 
