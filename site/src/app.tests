@@ -1,6 +1,8 @@
 import test_tabs { css, open_tab }
 import ./parts { Part }
-import ./reading { draft, issue, open_listed, open_with, pick, show, store_draft, total }
+import ./testing/reading { total }
+import ./testing/stored { store_draft }
+import ./testing/working { draft, issue, open_listed, open_with, pick, show }
 
 with test_tabs
 

@@ -1,6 +1,7 @@
 // The minimum charge, worked through the page. The numbered cases are the owner's.
 import test_tabs { BrowserTab, css, open_tab, wait }
-import ./reading { add, agreed, choose_backup, issue, lines, listed, save_backup, show, total }
+import ./testing/reading { agreed, lines, listed, total }
+import ./testing/working { add, choose_backup, issue, save_backup, show }
 
 with test_tabs
 

@@ -10,12 +10,13 @@ import ./estimate { estimate_for }
 import ./figures { euros, hours_and_minutes }
 import ./job { Job }
 import ./parts { Part }
-import ./reading { lines, open_with, pick, show, total }
 import ./repairs { repair_of }
 import ./seals { Seal }
 import ./shop { Workshop }
 import ./suggestions { suggestions_for }
 import ./tariff { Item, Tariff }
+import ./testing/reading { lines, total }
+import ./testing/working { issue, open_with, pick, show }
 import ./ticket { Ticket }
 
 data Bill {

@@ -1,5 +1,6 @@
 import test_tabs { BrowserTab, becomes_true, css, in_row }
-import ./reading { lines, open_with, show, total }
+import ./testing/reading { lines, total }
+import ./testing/working { open_with, show }
 
 with test_tabs
 

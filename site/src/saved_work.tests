@@ -1,5 +1,6 @@
 import test_tabs { BrowserTab, css, open_blank_tab, open_tab, wait }
-import ./reading { add, choose_backup, draft, issue, listed, save_backup, show }
+import ./testing/reading { listed }
+import ./testing/working { add, choose_backup, draft, issue, save_backup, show }
 
 with test_tabs
 

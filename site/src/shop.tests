@@ -1,6 +1,7 @@
 import json
 import test_tabs { BrowserTab, css }
-import ./reading { open_with, pick, show, total }
+import ./testing/reading { total }
+import ./testing/working { open_with, pick, show }
 
 with test_tabs
 

@@ -1,6 +1,7 @@
 import test_tabs { css }
 import ../parts { Part }
-import ../reading { lines, open_with, pick, show, total }
+import ../testing/reading { lines, total }
+import ../testing/working { open_with, pick, show }
 
 with test_tabs
 

@@ -1,5 +1,6 @@
 import test_tabs { css }
-import ../reading { open_with, pick, total }
+import ../testing/reading { total }
+import ../testing/working { open_with, pick }
 
 with test_tabs
 

@@ -1,5 +1,6 @@
 import test_tabs
-import ../reading { open_with, total }
+import ../testing/reading { total }
+import ../testing/working { open_with }
 
 with test_tabs
 

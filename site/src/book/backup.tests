@@ -1,8 +1,7 @@
 import test_tabs { BrowserTab, css, open_tab }
-import ../reading {
-  all_saved, choose_backup, draft, issue, last_toast, leave_room, listed, open_listed, save_backup,
-  show,
-}
+import ../testing/reading { last_toast, listed }
+import ../testing/stored { all_saved, leave_room }
+import ../testing/working { choose_backup, draft, issue, open_listed, save_backup, show }
 
 // This is in the form that backups were first saved in. Its estimate has been handed to a customer,
 // so no change to the machine's tables or to the rules may change its figures.

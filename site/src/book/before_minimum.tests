@@ -1,7 +1,6 @@
 import test_tabs { BrowserTab, css, open_tab, wait }
-import ../reading {
-  agreed, choose_backup, draft, issue, lines, listed, open_listed, save_backup, show, total,
-}
+import ../testing/reading { agreed, lines, listed, total }
+import ../testing/working { choose_backup, draft, issue, open_listed, save_backup, show }
 
 with test_tabs
 

@@ -1,9 +1,8 @@
 // The owner's eight cases for the book, worked through the page.
 import test_tabs { BrowserTab, css, open_tab, wait }
-import ../reading {
-  agreed, all_saved, choose_backup, draft, heading, issue, last_toast, lines, listed, open_listed,
-  pick, save_backup, search, show, total,
-}
+import ../testing/reading { agreed, heading, last_toast, lines, listed, search, total }
+import ../testing/stored { all_saved }
+import ../testing/working { choose_backup, draft, issue, open_listed, pick, save_backup, show }
 
 with test_tabs
 

@@ -1,5 +1,6 @@
 import test_tabs { BrowserTab, css, open_tab, wait }
-import ../reading { add, draft, listed, open_listed, show, total, which_is_open }
+import ../testing/reading { listed, total, which_is_open }
+import ../testing/working { add, draft, open_listed, show }
 
 with test_tabs
 

@@ -2,8 +2,9 @@ import json
 import test_tabs { css, open_tab }
 import time { Date }
 import ../job { Job }
-import ../reading { draft, issue, listed, save_backup, choose_backup, search }
 import ../tariff { Tariff }
+import ../testing/reading { listed, search }
+import ../testing/working { choose_backup, draft, issue, save_backup }
 import ./book { Book }
 import ./drafts { Draft }
 import ./issued { Terms }

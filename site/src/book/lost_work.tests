@@ -1,10 +1,9 @@
 // The owner's cases of work that mustn't be lost without a word, worked through the page.
 import json
 import test_tabs { BrowserTab, css, open_tab, wait }
-import ../reading {
-  add, choose_backup, draft, issue, last_toast, leave_room, listed, open_listed, save_backup, show,
-  total, which_is_open,
-}
+import ../testing/reading { last_toast, listed, total, which_is_open }
+import ../testing/stored { leave_room }
+import ../testing/working { add, choose_backup, draft, issue, open_listed, save_backup, show }
 import ./drafts { Drafts, first_id }
 
 with test_tabs

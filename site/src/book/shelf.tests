@@ -1,12 +1,13 @@
 import test_tabs { BrowserTab, css, open_tab }
-import ../reading { choose_backup, draft, last_toast, listed, save_backup, show }
+import ../testing/reading { last_toast, listed }
+import ../testing/working { choose_backup, draft, save_backup }
 
 with test_tabs
 
 fn open_with_one_issued() -> BrowserTab {
   tab = open_tab("/")
   draft(tab, "Heating element", "Bar Roma")
-  reading.issue(tab)
+  working.issue(tab)
   tab
 }
 
@@ -21,7 +22,7 @@ test "a book that can't be read is left alone, and gives out no number until it'
   tab.store(:unsent, book_key, damaged)
   tab.reload()
   draft(tab, "Pump", "Lido")
-  reading.issue(tab)
+  working.issue(tab)
   expect last_toast(tab) == "It wasn’t issued. The book of issued estimates can’t be read."
   expect warnings(tab) == 1 and tab.stored(:unsent, book_key) == damaged
   expect listed(tab) == ["Lido | €134.51 | Draft"] and tab.is_disabled("Save a backup")
@@ -43,7 +44,7 @@ test "with no backup, the mechanic can choose to go on, and the damaged book is 
   tab.click("I have no backup")
   tab.click("Go on without them")
   draft(tab, "Pump", "Lido")
-  reading.issue(tab)
+  working.issue(tab)
   expect listed(tab) == ["1/2027 | 01/03/2027 | Lido | €134.51 | Waiting"]
   expect warnings(tab) == 0 and tab.stored(:unsent, "book.unread") == "damaged"
 }

@@ -1,5 +1,6 @@
 import test_tabs { BrowserTab, css, open_tab, wait }
-import ../reading { agreed, draft, issue, listed, show, total, which_is_open }
+import ../testing/reading { agreed, listed, total, which_is_open }
+import ../testing/working { draft, issue, show }
 
 with test_tabs
 

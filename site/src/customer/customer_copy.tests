@@ -1,6 +1,8 @@
 import test_tabs { BrowserTab, css, open_blank_tab, wait }
 import time
-import ../reading { enter_own_prices, lines, open_with, pick, show, store_draft, total }
+import ../testing/reading { lines, total }
+import ../testing/stored { store_draft }
+import ../testing/working { enter_own_prices, open_with, pick, show }
 
 with test_tabs
 

@@ -1,7 +1,6 @@
 import test_tabs { BrowserTab, css, open_blank_tab, open_tab, wait }
-import ../reading {
-  add, draft, heading, issue, listed, open_listed, pick, show, total, which_is_open,
-}
+import ../testing/reading { heading, listed, total, which_is_open }
+import ../testing/working { add, draft, issue, open_listed, pick, show }
 
 with test_tabs
 

@@ -1,7 +1,8 @@
 import json
 import test_tabs { BrowserTab, css, role, wait }
 import ../job { Job }
-import ../reading { enter_own_prices, open_with, pick, total }
+import ../testing/reading { total }
+import ../testing/working { enter_own_prices, open_with, pick }
 import ../ticket { Ticket }
 
 with test_tabs
