@@ -1,8 +1,8 @@
 import test_tabs { css, open_tab }
 import ./parts { Part }
-import ./testing/reading { total }
+import ./testing/reading { total, warnings }
 import ./testing/stored { store_draft }
-import ./testing/working { draft, issue, open_listed, open_with, pick, show }
+import ./testing/working { draft, issue, open_copy, open_with, pick, show }
 
 with test_tabs
 
@@ -85,7 +85,7 @@ test "a saved job that makes no sense is set aside, and the page says so" {
   if is_old { tab.store(:local, "ticket", ticket) } else { store_draft(tab, ticket) }
   tab.reload()
   expect total(tab) == "€0.00"
-  expect tab.count(css(".alert"), showing: "estimate") == 1
+  expect warnings(tab, "estimate") == 1
 
   pick(tab, "Pump")
   expect total(tab) == "€134.51" and tab.count(css(".alert")) == 0
@@ -168,8 +168,7 @@ test "random use leaves an issued copy as it was" {
   tab.run_random_steps(60)
 
   next = open_tab("/")
-  open_listed(next, "1/2027")
-  show(next, "Customer’s copy")
+  open_copy(next, "1/2027")
   next.click("English")
   expect next.texts(css(".paper")) == printed
 }

@@ -1,12 +1,11 @@
 // The minimum charge, worked through the page. The numbered cases are the owner's.
-import test_tabs { BrowserTab, css, open_tab, wait }
+import test_tabs { BrowserTab, css, open_tab }
 import ./testing/reading { agreed, lines, listed, total }
-import ./testing/working { add, choose_backup, issue, save_backup, show }
+import ./testing/working { accept, add, issue, restore, save_backup, show, take_back }
 
 with test_tabs
 
 const field = "Minimum labor, minutes"
-const copy_screen = "Customer’s copy"
 const top_up = "Up to the minimum charge"
 
 const about_the_sum: Text =
@@ -32,7 +31,7 @@ fn bench_ending(tab: BrowserTab) -> Text? {
 
 // The list of work ends with this line, on the copy and at the bench, which is left on show.
 fn expect_ending(tab: BrowserTab, line: Str) {
-  show(tab, copy_screen)
+  show(tab, "Customer’s copy")
   expect lines(tab, "work").last() == line and bench_ending(tab) == line
 }
 
@@ -43,7 +42,7 @@ test "case 1: a drip tray is charged for half an hour, until the minimum is turn
   expect_ending(tab, "{top_up}: 23")
   expect tab.texts(css(".total dl > *"))[..2] == ["Labor, 30 min", "€22.50"]
   expect total(tab) == "€78.69"
-  show(tab, copy_screen)
+  show(tab, "Customer’s copy")
   expect tab.texts(css("#totals dt"))[0] == "Labor, 30 min × €45.00/h"
   expect tab.texts(css("#totals dd")) == ["€22.50", "€42.00", "€64.50", "€14.19", "€78.69"]
 
@@ -67,7 +66,7 @@ test "case 3: a return visit has its own minimum" {
   expect total(tab) == "€106.75"
   expect tab.texts(css("#suggestions :is(.title, .now, .later)"))
     == ["Replace the thermostat", "+€10.98", "€38.43 later"]
-  show(tab, copy_screen)
+  show(tab, "Customer’s copy")
   expect lines(tab, "work").last() == "{top_up}: 10" and not tab.is_visible(about_the_sum)
   expect tab.texts(css("#offers :is(.now, .later, .saving dd)")) == ["+€10.98", "€38.43", "€27.45"]
   show(tab, "Bench")
@@ -79,7 +78,7 @@ test "case 4: a long job is priced as it was" {
   tab = open_job("Heating element")
   expect total(tab) == "€193.86"
   expect_ending(tab, "Drain, refill and test: 20")
-  show(tab, copy_screen)
+  show(tab, "Customer’s copy")
   prices = tab.texts(css("#offers :is(.now, .later)"))
   expect prices[..2] == ["+€12.81", "€38.43"] and prices[6..] == ["+€99.43", "€186.90"]
   expect not tab.is_visible(about_the_sum)
@@ -98,14 +97,8 @@ test "case 5: a job that takes just the minimum has no line for it" {
 fn open_valve_at_an_hour() -> BrowserTab {
   tab = open_job("Vacuum valve")
   set_minimum(tab, "60")
-  show(tab, copy_screen)
+  show(tab, "Customer’s copy")
   tab
-}
-
-fn accept(tab: BrowserTab, names: [Str]) {
-  for name in names { tab.click("Accept: {name}") }
-  tab.click("Accept")
-  wait(1s)
 }
 
 test "case 6: spare minutes are used once, and at the minimum that was issued" {
@@ -122,14 +115,13 @@ test "case 6: spare minutes are used once, and at the minimum that was issued" {
   set_minimum(tab, each("60", "0", "240"))
   tab.reload()
 
-  show(tab, copy_screen)
+  show(tab, "Customer’s copy")
   accept(tab, ["Level probe", "Safety valve"])
   expect agreed(tab) == "€112.73" and tab.texts(css(".paper")) == printed
   expect bench_ending(tab) == "{top_up}: 3" and total(tab) == "€112.73"
 
-  show(tab, copy_screen)
-  tab.click("Take back the answer")
-  wait(1s)
+  show(tab, "Customer’s copy")
+  take_back(tab)
   accept(tab, ["Level probe", "Safety valve", "Gauge"])
   expect tab.texts(css(".paper")) == printed and tab.is_visible(about_the_sum)
   expect bench_ending(tab) == "Drain, refill and test: 20" and total(tab) == "€172.57"
@@ -172,8 +164,7 @@ test "case 8: the minimum is saved and backed up with the prices" {
   expect total(tab) == "€96.99"
 
   other = open_tab("/", browser: "laptop")
-  choose_backup(other, save_backup(tab))
-  other.click("Restore it")
+  restore(other, save_backup(tab))
   expect listed(other) == ["€96.99 | Draft"]
   show(other, "Prices")
   expect other.value(field) == "45"

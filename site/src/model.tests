@@ -16,7 +16,7 @@ import ./shop { Workshop }
 import ./suggestions { suggestions_for }
 import ./tariff { Item, Tariff }
 import ./testing/reading { lines, total }
-import ./testing/working { issue, open_with, pick, show }
+import ./testing/working { open_with, pick, show }
 import ./ticket { Ticket }
 
 data Bill {

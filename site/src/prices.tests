@@ -1,5 +1,5 @@
 import test_tabs { BrowserTab, becomes_true, css, in_row }
-import ./testing/reading { lines, total }
+import ./testing/reading { lines, total, warnings }
 import ./testing/working { open_with, show }
 
 with test_tabs
@@ -152,5 +152,5 @@ test "choosing the copy's language doesn't end the warning that the prices were 
   tab.store(:local, "workshop", `{"tariff":{"hourly_rate":6000,"vat_percent":122}}`)
   show(tab, "Customer’s copy")
   tab.click("Italiano")
-  expect tab.count(css(".alert"), showing: "prices") == 1
+  expect warnings(tab, "prices") == 1
 }

@@ -1,6 +1,6 @@
 import test_tabs { BrowserTab, css, open_blank_tab, open_tab, wait }
-import ./testing/reading { listed }
-import ./testing/working { add, choose_backup, draft, issue, save_backup, show }
+import ./testing/reading { listed, warnings }
+import ./testing/working { add, draft, issue, restore, save_backup, show }
 
 with test_tabs
 
@@ -50,8 +50,7 @@ fn make(tab: BrowserTab, change: Change) {
       tab.type("Workshop name", "Bassi")
     }
     :restore => {
-      choose_backup(tab, save_backup(tab).replace("Lido", "Verdi").replace("4500", "6000"))
-      tab.click("Restore it")
+      restore(tab, save_backup(tab).replace("Lido", "Verdi").replace("4500", "6000"))
     }
     :in_other_tab => {
       other = open_tab("/")
@@ -82,8 +81,6 @@ test "any work outlasts a killed browser, however far back that takes it, and ho
 
 const lido = "Lido | €134.51 | Draft"
 const verdi = `{"by_id":{"a":{"ticket":{"job":{"worn":["gauge"]},"customer":"Verdi"}}}}`
-
-fn warnings(tab: BrowserTab) -> Int { tab.count(css(".alert"), showing: "safe from a crash") }
 
 fn open_with_lido() -> BrowserTab {
   tab = open_tab("/")
@@ -142,12 +139,12 @@ test "if there's no room to put the work back, the page says so, and keeps it fo
   tab.set_storage_full(true)
   tab.reload()
   wait(1s)
-  expect listed(tab).is_empty() and warnings(tab) == 1
+  expect listed(tab).is_empty() and warnings(tab, "safe from a crash") == 1
 
   tab.set_storage_full(false)
   tab.reload()
   wait(1s)
-  expect listed(tab) == [lido] and warnings(tab) == 0
+  expect listed(tab) == [lido] and warnings(tab, "safe from a crash") == 0
 }
 
 test "if there's no room for the copy, the page says so until one is made" {
@@ -155,10 +152,10 @@ test "if there's no room for the copy, the page says so until one is made" {
   tab.set_storage_full(true)
   tab.store(:local, drafts_key, verdi)
   wait(1s)
-  expect warnings(tab) == 1
+  expect warnings(tab, "safe from a crash") == 1
 
   tab.set_storage_full(false)
   draft(tab, "Pump", "Lido")
   wait(1s)
-  expect warnings(tab) == 0
+  expect warnings(tab, "safe from a crash") == 0
 }

@@ -1,11 +1,9 @@
 import json
 import test_tabs { BrowserTab, css }
-import ./testing/reading { total }
+import ./testing/reading { total, warnings }
 import ./testing/working { open_with, pick, show }
 
 with test_tabs
-
-fn warnings(tab: BrowserTab) -> Int { tab.count(css(".alert"), showing: "couldn’t be read") }
 
 // This asks the browser what's saved, so it covers any slot that's added later too. The stamp holds
 // no work, and saved_work.tests damages that.
@@ -22,11 +20,11 @@ test "the page says so if anything that it has saved can't be read" {
     for damaged in [sound.first_bytes(sound.size / 2), "[]", "7"] {
       tab.store(:local, key, damaged)
       tab.reload()
-      expect warnings(tab) == 1
+      expect warnings(tab, "couldn’t be read") == 1
     }
 
     tab.store(:local, key, sound)
-    expect warnings(tab) == 0 and total(tab) == "€134.51"
+    expect warnings(tab, "couldn’t be read") == 0 and total(tab) == "€134.51"
   }
 }
 
@@ -47,9 +45,9 @@ test "no one setting ends the warning that the prices were lost, since the rest 
   if typed.is_empty() { tab.click(control) } else { tab.type(control, typed) }
   show(tab, "Bench")
   expect tab.stored(:local, "workshop") != "damaged"
-  expect warnings(tab) == 1
+  expect warnings(tab, "couldn’t be read") == 1
   tab.reload()
-  expect warnings(tab) == 1
+  expect warnings(tab, "couldn’t be read") == 1
 }
 
 fn expect_saved(tab: BrowserTab, open: Ticket, settings: Workshop) {

@@ -1,7 +1,7 @@
 import test_tabs { BrowserTab, css, open_tab }
 import ../testing/reading { last_toast, listed }
 import ../testing/stored { all_saved, leave_room }
-import ../testing/working { choose_backup, draft, issue, open_listed, save_backup, show }
+import ../testing/working { choose_backup, draft, issue, open_copy, restore, save_backup, show }
 
 // This is in the form that backups were first saved in. Its estimate has been handed to a customer,
 // so no change to the machine's tables or to the rules may change its figures.
@@ -86,12 +86,10 @@ test "restoring asks first, and replaces the drafts, prices and letterhead, but 
   tab.click("Keep mine")
   expect all_saved(tab) == before
 
-  choose_backup(tab, first_backup)
-  tab.click("Restore it")
+  restore(tab, first_backup)
   tab.reload()
   expect listed(tab) == [restored] and save_backup(tab) == second_backup
-  open_listed(tab, "1/2027")
-  show(tab, "Customer’s copy")
+  open_copy(tab, "1/2027")
   expect tab.texts(css(".sum")) == ["Totale", "193,86 €"]
 }
 
@@ -174,8 +172,7 @@ test "a refused restore leaves every saved text as it was, whatever else has gon
   // With no room a text can only shrink. With 300, the drafts and the prices fit, but not the book.
   tab = open_full(each(Trouble.all), each(0, 300))
   before = every_saved_text(tab)
-  choose_backup(tab, first_backup)
-  tab.click("Restore it")
+  restore(tab, first_backup)
   expect last_toast(tab).starts_with("Nothing was restored. This browser couldn’t save it")
   expect every_saved_text(tab) == before
 
@@ -190,8 +187,7 @@ test "a restore sets aside the drafts or prices that couldn't be read" with test
   key = each("drafts", "workshop")
   tab = open_with_own_work()
   tab.store(:local, key, "damaged")
-  choose_backup(tab, first_backup)
-  tab.click("Restore it")
+  restore(tab, first_backup)
   expect tab.stored(:local, "{key}.unread") == "damaged" and tab.count(css(".alert")) == 0
 }
 
@@ -202,8 +198,7 @@ test "a restore of just what's saved still replaces a change that couldn't be" w
   tab.set_storage_full(true)
   tab.type("Machine", "Faema")
   tab.set_storage_full(false)
-  choose_backup(tab, own)
-  tab.click("Restore it")
+  restore(tab, own)
   expect listed(tab) == ["Lido | €134.51 | Draft"]
 }
 

@@ -1,11 +1,10 @@
-import test_tabs { BrowserTab, css, open_tab, wait }
+import test_tabs { BrowserTab, css, open_tab }
 import ../testing/reading { agreed, lines, listed, total }
-import ../testing/working { choose_backup, draft, issue, open_listed, save_backup, show }
+import ../testing/working { accept, draft, issue, open_copy, restore, save_backup, show }
 
 with test_tabs
 
 const minimum = "Minimum labor, minutes"
-const copy_screen = "Customer’s copy"
 
 // These are in the form that was saved before there was a minimum. A right panel takes 20 minutes.
 const old_terms: Text = `{"name":"Bassi","address":"",`
@@ -36,8 +35,7 @@ fn open_old_browser() -> BrowserTab {
 }
 
 fn expect_old_copy(tab: BrowserTab) {
-  open_listed(tab, "1/2027")
-  show(tab, copy_screen)
+  open_copy(tab, "1/2027")
   expect lines(tab, "work").last() == "Switch on and test: 5"
   expect tab.texts(css("#totals dt"))[0] == "Labor, 20 min × €45.00/h"
   expect tab.texts(css(".sum")) == ["Total", "€97.60"]
@@ -50,14 +48,12 @@ test "an old estimate keeps its copy and its offer's price, and its revision has
   tab = open_old_browser()
   expect listed(tab) == [old_row] and tab.count(css(".alert")) == 0
   expect_old_copy(tab)
-  tab.click("Accept: Thermostat")
-  tab.click("Accept")
-  wait(1s)
+  accept(tab, ["Thermostat"])
   expect agreed(tab) == "€116.82"
 
   tab.click("Revise")
   expect total(tab) == "€117.73"
-  show(tab, copy_screen)
+  show(tab, "Customer’s copy")
   issue(tab)
   tab.reload()
   expect listed(tab)[0] == "2/2027 | 01/03/2027 | Lido | €117.73 | Waiting"
@@ -73,8 +69,7 @@ test "old prices get a minimum of 30, and a backup keeps old and new estimates a
   issue(tab)
 
   other = open_tab("/", browser: "laptop")
-  choose_backup(other, save_backup(tab))
-  other.click("Restore it")
+  restore(other, save_backup(tab))
   expect listed(other) == ["2/2027 | 01/03/2027 | Roma | €106.75 | Waiting", old_row]
 }
 
@@ -83,8 +78,7 @@ test "an old backup gives the prices a minimum of 30, and its estimates none" {
   tab = if each(true, false) { open_old_browser() } else { open_tab("/") }
   show(tab, "Prices")
   tab.type(minimum, "60")
-  choose_backup(tab, old_backup)
-  tab.click("Restore it")
+  restore(tab, old_backup)
   tab.reload()
   expect_old_copy(tab)
   show(tab, "Prices")

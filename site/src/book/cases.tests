@@ -2,31 +2,15 @@
 import test_tabs { BrowserTab, css, open_tab, wait }
 import ../testing/reading { agreed, heading, last_toast, lines, listed, search, total }
 import ../testing/stored { all_saved }
-import ../testing/working { choose_backup, draft, issue, open_listed, pick, save_backup, show }
+import ../testing/working {
+  accept, choose_backup, draft, issue, open_copy, pick, restore, roma, save_backup, show, take_back,
+}
 
 with test_tabs
 
-const copy_screen = "Customer’s copy"
-const roma = "1/2027 | 01/03/2027 | Bar Roma"
 const tray = "Caffè Verdi | €81.74 | Draft"
 
-fn open_copy(tab: BrowserTab, name: Str) {
-  open_listed(tab, name)
-  show(tab, copy_screen)
-}
-
 fn offers(tab: BrowserTab) -> List<Text> { tab.texts(css("#offers .title, #offers .now")) }
-
-fn accept(tab: BrowserTab, names: [Str]) {
-  for name in names { tab.click("Accept: {name}") }
-  tab.click("Accept")
-  wait(1s)
-}
-
-fn take_back(tab: BrowserTab) {
-  tab.click("Take back the answer")
-  wait(1s)
-}
 
 const first_offers: List<Text> = [
   "Replace the thermostat", "+€12.81", "Rebuild the water tap", "+€35.68",
@@ -38,7 +22,7 @@ fn issue_the_element(tab: BrowserTab) {
   tab.type("Workshop name", "Officina Bassi")
   show(tab, "Bench")
   pick(tab, "Heating element")
-  show(tab, copy_screen)
+  show(tab, "Customer’s copy")
   expect heading(tab)[0] == "Draft"
   expect tab.texts(css("#totals > *"))[4..]
     == ["Subtotal", "€158.90", "VAT 22%", "€34.96", "Total", "€193.86"]
@@ -79,7 +63,7 @@ fn accept_two_offers(tab: BrowserTab) {
   take_back(tab)
   expect listed(tab) == [tray, "{roma} | €193.86 | Waiting"]
 
-  show(tab, copy_screen)
+  show(tab, "Customer’s copy")
   accept(tab, ["Thermostat", "Fill valve"])
   expect tab.texts(css(".sum")) == ["Total", "€193.86"] and offers(tab) == first_offers
   expect listed(tab) == [tray, "{roma} | €257.60 | Accepted"]
@@ -94,7 +78,7 @@ fn accept_two_offers(tab: BrowserTab) {
 }
 
 fn revise(tab: BrowserTab) {
-  show(tab, copy_screen)
+  show(tab, "Customer’s copy")
   tab.click("Revise")
   expect tab.texts(css("#repairs .title"))
     == ["Replace the thermostat", "Replace the fill valve", "Replace the heating element"]
@@ -107,7 +91,7 @@ fn revise(tab: BrowserTab) {
   expect total(tab) == "€386.34"
   expect listed(tab) == ["Bar Roma | €386.34 | Draft", tray, "{roma} | €257.60 | Accepted"]
 
-  show(tab, copy_screen)
+  show(tab, "Customer’s copy")
   issue(tab)
   expect heading(tab)[0] == "No. 2/2027" and heading(tab)[3] == "Replaces 1/2027"
   expect listed(tab)
@@ -129,8 +113,7 @@ fn copies(tab: BrowserTab) -> List<Text> {
 fn restore_elsewhere(tab: BrowserTab) {
   backup = save_backup(tab)
   other = open_tab("/", browser: "laptop")
-  choose_backup(other, backup)
-  other.click("Restore it")
+  restore(other, backup)
   expect listed(other) == listed(tab) and copies(other) == copies(tab)
   expect other.stored(:local, "workshop") == tab.stored(:local, "workshop")
 
@@ -165,7 +148,7 @@ test "case 6: accepted offers share their dismantling" {
   accept(tab, ["Water tap", "Heating element"])
   expect listed(tab) == ["1/2027 | 01/03/2027 | Lido | €296.64 | Accepted"]
 
-  show(tab, copy_screen)
+  show(tab, "Customer’s copy")
   take_back(tab)
   accept(tab, [])
   expect listed(tab) == ["1/2027 | 01/03/2027 | Lido | €134.51 | Accepted"]
@@ -215,7 +198,7 @@ test "case 8: the estimate from before the book is issued once, whichever tab it
   first.reload()
   expect total(first) == "€193.86" and listed(first) == ["Bar Sport | €193.86 | Draft"]
   second = open_tab("/")
-  for tab in [first, second] { show(tab, copy_screen) }
+  for tab in [first, second] { show(tab, "Customer’s copy") }
   expect second.texts(css("#offers .title"))[..3]
     == ["Replace the thermostat", "Rebuild the water tap", "Replace the control box"]
   expect second.is_visible("Issue") and second.count(css(".controls > label input")) == 2

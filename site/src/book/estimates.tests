@@ -4,7 +4,7 @@ import time { Date }
 import ../job { Job }
 import ../tariff { Tariff }
 import ../testing/reading { listed, search }
-import ../testing/working { choose_backup, draft, issue, save_backup }
+import ../testing/working { draft, issue, restore, save_backup }
 import ./book { Book }
 import ./drafts { Draft }
 import ./issued { Terms }
@@ -36,8 +36,7 @@ test "a book of 2,000 is listed, searched, added to and restored" with test_tabs
   draft(tab, "Pump", "Lido")
   issue(tab)
   other = open_tab("/", browser: "laptop")
-  choose_backup(other, save_backup(tab))
-  other.click("Restore it")
+  restore(other, save_backup(tab))
   expect listed(other)[0] == "501/2027 | 01/03/2027 | Lido | €134.51 | Waiting"
   expect other.stored(:unsent, "book") == tab.stored(:unsent, "book")
 }

@@ -3,32 +3,13 @@ import json
 import test_tabs { BrowserTab, css, open_tab, wait }
 import ../testing/reading { last_toast, listed, total, which_is_open }
 import ../testing/stored { leave_room }
-import ../testing/working { add, choose_backup, draft, issue, open_listed, save_backup, show }
+import ../testing/working {
+  accept, add, draft, issue, open_copy, open_listed, open_with_roma_issued, restore, roma,
+  save_backup, show,
+}
 import ./drafts { Drafts, first_id }
 
 with test_tabs
-
-const copy_screen = "Customer’s copy"
-const roma = "1/2027 | 01/03/2027 | Bar Roma"
-
-fn open_copy(tab: BrowserTab, name: Str) {
-  open_listed(tab, name)
-  show(tab, copy_screen)
-}
-
-fn open_with_roma(browser: Str = "tab") -> BrowserTab {
-  tab = open_tab("/", browser: browser)
-  draft(tab, "Heating element", "Bar Roma")
-  issue(tab)
-  tab
-}
-
-fn accept_first(tab: BrowserTab, names: [Str]) {
-  open_copy(tab, "1/2027")
-  for name in names { tab.click("Accept: {name}") }
-  tab.click("Accept")
-  wait(1s)
-}
 
 const lacking_words = "this revision lacks them"
 
@@ -39,7 +20,7 @@ fn lacking(names: Str) -> Text {
 // Looks at the bench, beside the copy and in the question, and ends at the bench.
 fn expect_named(tab: BrowserTab, names: Str?) {
   for place in ["main", ".controls", "dialog"] {
-    if place == ".controls" { show(tab, copy_screen) }
+    if place == ".controls" { show(tab, "Customer’s copy") }
     if place == "dialog" { tab.click("Issue") }
     if names is some(named) {
       expect tab.has_text(css(place), lacking(named))
@@ -54,12 +35,13 @@ fn expect_named(tab: BrowserTab, names: Str?) {
 
 test "case 1: a revision that was begun before the answer names the accepted offers that it lacks" {
   set_time_limit(120s)
-  tab = open_with_roma()
+  tab = open_with_roma_issued()
   tab.click("Revise")
-  accept_first(tab, ["Fill valve", "Thermostat"])
+  open_copy(tab, "1/2027")
+  accept(tab, ["Fill valve", "Thermostat"])
   expect listed(tab).last() == "{roma} | €257.60 | Accepted"
 
-  show(tab, copy_screen)
+  show(tab, "Customer’s copy")
   tab.click("Revise")
   expect total(tab) == "€193.86"
   expect_named(tab, "Thermostat, Fill valve")
@@ -80,12 +62,13 @@ fn expect_only_on_screen(tab: BrowserTab) {
 
 test "case 1: what a revision lacks is never printed, wherever it's on show" {
   set_time_limit(120s)
-  tab = open_with_roma()
-  accept_first(tab, ["Thermostat"])
+  tab = open_with_roma_issued()
+  open_copy(tab, "1/2027")
+  accept(tab, ["Thermostat"])
   tab.click("Revise")
   tab.click("Leave out: Thermostat")
   expect_only_on_screen(tab)
-  show(tab, copy_screen)
+  show(tab, "Customer’s copy")
   expect_only_on_screen(tab)
   tab.click("Issue")
   expect_only_on_screen(tab)
@@ -94,14 +77,15 @@ test "case 1: what a revision lacks is never printed, wherever it's on show" {
   tab.click("Not yet")
   show(tab, "Bench")
   tab.click("Leave out: Heating element")
-  show(tab, copy_screen)
+  show(tab, "Customer’s copy")
   expect_only_on_screen(tab)
 }
 
 test "case 2: an accepted offer can be dropped, but not one that the question didn't name" {
   set_time_limit(120s)
-  tab = open_with_roma()
-  accept_first(tab, ["Thermostat"])
+  tab = open_with_roma_issued()
+  open_copy(tab, "1/2027")
+  accept(tab, ["Thermostat"])
   tab.click("Revise")
   expect total(tab) == "€206.67"
   expect_named(tab, none)
@@ -114,9 +98,10 @@ test "case 2: an accepted offer can be dropped, but not one that the question di
   other.click("Take back the answer")
   expect_named(tab, none)
 
-  show(tab, copy_screen)
+  show(tab, "Customer’s copy")
   tab.click("Issue")
-  accept_first(other, ["Thermostat"])
+  open_copy(other, "1/2027")
+  accept(other, ["Thermostat"])
   tab.click("Issue it")
   expect last_toast(tab)
     == "It wasn’t issued. The customer’s answer was changed in another tab, so look at it again."
@@ -134,7 +119,7 @@ test "case 2: an accepted offer can be dropped, but not one that the question di
 
 const rate = "Euros an hour, before VAT"
 
-fn romas_backup() -> Text { save_backup(open_with_roma(browser: "laptop")) }
+fn romas_backup() -> Text { save_backup(open_with_roma_issued(browser: "laptop")) }
 
 fn open_as_bassi() -> BrowserTab {
   tab = open_tab("/")
@@ -145,8 +130,7 @@ fn open_as_bassi() -> BrowserTab {
 }
 
 fn expect_refused_and_still_bassi(tab: BrowserTab) {
-  choose_backup(tab, romas_backup())
-  tab.click("Restore it")
+  restore(tab, romas_backup())
   expect last_toast(tab).starts_with("Nothing was restored. This browser couldn’t save it")
   tab.reload()
   show(tab, "Prices")
@@ -185,7 +169,7 @@ fn go_on_without_the_book(tab: BrowserTab) {
 fn issue_a_pump_to_lido(tab: BrowserTab) {
   show(tab, "Bench")
   add(tab, "Pump")
-  show(tab, copy_screen)
+  show(tab, "Customer’s copy")
   tab.type("Customer", "Lido")
   issue(tab)
 }
@@ -231,7 +215,7 @@ test "however an original is lost, nothing that's issued later stands in for it"
   // This is the draft that every browser begins on.
   tab = open_tab("/")
   add(tab, "Heating element")
-  show(tab, copy_screen)
+  show(tab, "Customer’s copy")
   tab.type("Customer", "Roma")
   unissued = saved_drafts(tab).get(first_id)
   issue(tab)
@@ -252,8 +236,7 @@ test "however an original is lost, nothing that's issued later stands in for it"
     }
     :restored_elsewhere => {
       laptop = open_tab("/", browser: "laptop")
-      choose_backup(laptop, save_backup(tab))
-      laptop.click("Restore it")
+      restore(laptop, save_backup(tab))
       laptop
     }
   }
@@ -281,8 +264,7 @@ test "case 8: the question says to restore a backup before the book's first esti
   draft(tab, "Pump", "Lido")
   expect is_warned_of_empty_book(tab)
 
-  choose_backup(tab, romas_backup())
-  tab.click("Restore it")
+  restore(tab, romas_backup())
   draft(tab, "Pump", "Lido")
   expect not is_warned_of_empty_book(tab)
   issue(tab)
@@ -297,16 +279,13 @@ test "the question says that the book is empty just when it has no issued estima
   var tab = if history is :other_drafts | :backup_of_drafts {
     open_tab("/")
   } else {
-    open_with_roma()
+    open_with_roma_issued()
   }
 
   draft(tab, "Gauge", "Verdi")
   match history {
     :other_drafts | :one_issued => {}
-    :backup_of_drafts => {
-      choose_backup(tab, save_backup(tab))
-      tab.click("Restore it")
-    }
+    :backup_of_drafts => { restore(tab, save_backup(tab)) }
     :lost_book => go_on_without_the_book(tab)
 
     // The next estimate is number 1 again, but the book isn't empty.
@@ -319,6 +298,6 @@ test "the question says that the book is empty just when it has no issued estima
 
   draft(tab, "Pump", "Lido")
   is_empty = listed(tab).all(row => row.ends_with("Draft"))
-  show(tab, copy_screen)
+  show(tab, "Customer’s copy")
   expect is_warned_of_empty_book(tab) == is_empty
 }

@@ -1,18 +1,11 @@
-import test_tabs { BrowserTab, css, open_tab, wait }
+import test_tabs { css, wait }
 import ../testing/reading { agreed, listed, total, which_is_open }
-import ../testing/working { draft, issue, show }
+import ../testing/working { open_with_roma_issued, show }
 
 with test_tabs
 
-fn open_issued() -> BrowserTab {
-  tab = open_tab("/")
-  draft(tab, "Heating element", "Bar Roma")
-  issue(tab)
-  tab
-}
-
 test "ticks count only once they're accepted, and a declined estimate is as it was issued" {
-  tab = open_issued()
+  tab = open_with_roma_issued()
   for name in ["Thermostat", "Water tap", "Thermostat"] { tab.click("Accept: {name}") }
   expect agreed(tab) == "€229.54"
   tab.click("Decline")
@@ -27,7 +20,7 @@ test "ticks count only once they're accepted, and a declined estimate is as it w
 }
 
 test "an acceptance outlasts a reload, and changes the bench but not the copy" {
-  tab = open_issued()
+  tab = open_with_roma_issued()
   printed = tab.texts(css(".paper"))
   tab.click("Accept: Water tap")
   tab.click("Accept")
@@ -42,7 +35,7 @@ test "an acceptance outlasts a reload, and changes the bench but not the copy" {
 }
 
 test "an answer that can't be saved isn't shown as given, and the ticks are kept" {
-  tab = open_issued()
+  tab = open_with_roma_issued()
   tab.click("Accept: Thermostat")
   tab.set_storage_full(true)
   tab.click("Accept")
@@ -51,7 +44,7 @@ test "an answer that can't be saved isn't shown as given, and the ticks are kept
 }
 
 test "a tab that hasn't heard of an answer can't give another in its place" {
-  tab = open_issued()
+  tab = open_with_roma_issued()
   tab.click("Decline")
   declined = tab.stored(:unsent, "book")
   wait(1s)

@@ -1,21 +1,17 @@
 import test_tabs { BrowserTab, css, open_blank_tab, open_tab, wait }
 import ../testing/reading { heading, listed, total, which_is_open }
-import ../testing/working { add, draft, issue, open_listed, pick, show }
+import ../testing/working {
+  add, draft, issue, open_copy, open_with_roma_draft, open_with_roma_issued, pick, roma, show,
+}
 
 with test_tabs
 
-const roma = "1/2027 | 01/03/2027 | Bar Roma | €193.86 | Waiting"
-
-fn open_draft() -> BrowserTab {
-  tab = open_tab("/")
-  draft(tab, "Heating element", "Bar Roma")
-  tab
-}
+const roma_waiting = "{roma} | €193.86 | Waiting"
 
 fn is_told(tab: BrowserTab, reason: Str) -> Bool { tab.is_visible("It wasn’t issued. {reason}") }
 
 test "issuing asks first, and gives the copy a number, dates, boxes to tick and a line to sign" {
-  tab = open_draft()
+  tab = open_with_roma_draft()
   tab.click("Issue")
   tab.click("Not yet")
   expect heading(tab) == ["Draft", "01/03/2027", "Customer: Bar Roma"]
@@ -34,13 +30,12 @@ test "issuing asks first, and gives the copy a number, dates, boxes to tick and 
   // The row for all three together has no box.
   expect tab.count(css(".box")) == 3 and tab.is_visible("Customer’s signature")
   expect which_is_open(tab) == "1/2027 | Waiting | Bar Roma" and not tab.is_visible("Issue")
-  expect listed(tab) == [roma] and tab.count(css("[aria-label^=Delete]")) == 0
+  expect listed(tab) == [roma_waiting] and tab.count(css("[aria-label^=Delete]")) == 0
 }
 
 test "no price or letterhead changes an issued copy, and Prices still shows today's" {
   set_time_limit(120s)
-  tab = open_draft()
-  issue(tab)
+  tab = open_with_roma_issued()
   issued = tab.texts(css(".paper"))
   entries = [
     ("Workshop name", "Neri"),
@@ -62,7 +57,7 @@ test "no price or letterhead changes an issued copy, and Prices still shows toda
 }
 
 test "an estimate that can't be saved stays a draft, and uses up no number" {
-  tab = open_draft()
+  tab = open_with_roma_draft()
   tab.set_storage_full(true)
   issue(tab)
   expect is_told(tab, "This browser couldn’t save it, and may be out of room.")
@@ -71,23 +66,23 @@ test "an estimate that can't be saved stays a draft, and uses up no number" {
   tab.set_storage_full(false)
   show(tab, "Customer’s copy")
   issue(tab)
-  expect listed(tab) == [roma]
+  expect listed(tab) == [roma_waiting]
 }
 
 test "two tabs that are both asking issue one draft once, and two drafts with two numbers" {
   is_same = each(true, false)
-  (first, second) = (open_draft(), open_tab("/"))
+  (first, second) = (open_with_roma_draft(), open_tab("/"))
   if is_same { show(second, "Customer’s copy") } else { draft(second, "Pump", "Lido") }
   for tab in [first, second] { tab.click("Issue") }
   for tab in [first, second] { tab.click("Issue it") }
   expect is_told(second, "It has been issued already.") == is_same
   lido = "2/2027 | 01/03/2027 | Lido | €134.51 | Waiting"
-  expect listed(first).join(", ") == if is_same { roma } else { "{lido}, {roma}" }
+  expect listed(first).join(", ") == if is_same { roma_waiting } else { "{lido}, {roma_waiting}" }
 }
 
 test "what's changed in another tab while the question is open isn't issued unseen" {
   is_price = each(true, false)
-  (first, second) = (open_draft(), open_tab("/"))
+  (first, second) = (open_with_roma_draft(), open_tab("/"))
   first.click("Issue")
   if is_price {
     show(second, "Prices")
@@ -104,7 +99,7 @@ test "what's changed in another tab while the question is open isn't issued unse
 
 test "a tab that hasn't heard that its draft was issued can't change it or issue it again" {
   is_issuing = each(true, false)
-  tab = open_draft()
+  tab = open_with_roma_draft()
   drafts = tab.stored(:local, "drafts")
   issue(tab)
   book = tab.stored(:unsent, "book")
@@ -117,7 +112,7 @@ test "a tab that hasn't heard that its draft was issued can't change it or issue
 
   if is_issuing { issue(tab) } else { tab.click("Offer: Pump") }
   expect tab.stored(:unsent, "book") == book and tab.stored(:local, "drafts") == drafts
-  expect heading(tab)[0] == "No. 1/2027" and listed(tab) == [roma]
+  expect heading(tab)[0] == "No. 1/2027" and listed(tab) == [roma_waiting]
 }
 
 test "an estimate is dated by the workshop's clock, on the day that the mechanic says yes" {
@@ -132,14 +127,13 @@ test "an estimate is dated by the workshop's clock, on the day that the mechanic
   wait(61m)
   tab.click("Issue it")
   expect heading(tab)[1..3] == ["01/03/2027", "Valid until 31/03/2027"]
-  open_listed(tab, "1/2027")
-  show(tab, "Customer’s copy")
+  open_copy(tab, "1/2027")
   expect heading(tab)[1..3] == ["28/02/2027", "Valid until 30/03/2027"]
 }
 
 test "the bench shows an issued estimate with no suggestions and nothing to pick" {
   set_time_limit(120s)
-  tab = open_draft()
+  tab = open_with_roma_draft()
   tab.set_reduced_motion(true)
   show(tab, "Bench")
   choices = [
@@ -158,17 +152,16 @@ test "the bench shows an issued estimate with no suggestions and nothing to pick
   expect tab.is_disabled("It’s seized, so the boiler comes out too")
   expect tab.texts(css("#details [role=tab] span")) == ["Comes off", "9", "Parts", "6"]
   expect tab.is_visible("Drain, refill and test")
-  expect total(tab) == "€193.86" and listed(tab) == [roma]
+  expect total(tab) == "€193.86" and listed(tab) == [roma_waiting]
 }
 
 fn revise_first(tab: BrowserTab) {
-  open_listed(tab, "1/2027")
-  show(tab, "Customer’s copy")
+  open_copy(tab, "1/2027")
   tab.click("Revise")
 }
 
 test "a revision keeps the names, the seized element and the choices of jobs to offer" {
-  tab = open_draft()
+  tab = open_with_roma_draft()
   tab.type("Machine", "Aurora 61")
   show(tab, "Bench")
   tab.click("It’s seized, so the boiler comes out too")
@@ -189,8 +182,7 @@ test "a revision keeps the names, the seized element and the choices of jobs to 
 
 test "a revision that's deleted or emptied leaves the original, which can be revised afresh" {
   is_deleted = each(true, false)
-  tab = open_draft()
-  issue(tab)
+  tab = open_with_roma_issued()
   tab.click("Revise")
   if is_deleted {
     show(tab, "Estimates")
@@ -203,14 +195,13 @@ test "a revision that's deleted or emptied leaves the original, which can be rev
     tab.click("Leave out: Heating element")
   }
 
-  expect listed(tab) == [roma]
+  expect listed(tab) == [roma_waiting]
   revise_first(tab)
-  expect listed(tab) == ["Bar Roma | €193.86 | Draft", roma]
+  expect listed(tab) == ["Bar Roma | €193.86 | Draft", roma_waiting]
 }
 
 test "two tabs that revise one estimate get one draft, and a failed issue replaces nothing" {
-  first = open_draft()
-  issue(first)
+  first = open_with_roma_issued()
   second = open_tab("/")
   for tab in [first, second] { revise_first(tab) }
   add(second, "Pump")
@@ -219,5 +210,5 @@ test "two tabs that revise one estimate get one draft, and a failed issue replac
   show(first, "Customer’s copy")
   first.set_storage_full(true)
   issue(first)
-  expect listed(first) == ["Bar Roma | €260.96 | Draft", roma]
+  expect listed(first) == ["Bar Roma | €260.96 | Draft", roma_waiting]
 }

@@ -41,3 +41,6 @@ pub fn search(tab: BrowserTab, typed: Str) -> List<Text> {
 pub fn last_toast(tab: BrowserTab) -> Text {
   (tab.texts(css(".toast")).first() else "").replace(" ×", "")
 }
+
+// How many of the warnings on show have these words.
+pub fn warnings(tab: BrowserTab, words: Str) -> Int { tab.count(css(".alert"), showing: words) }

@@ -47,10 +47,44 @@ pub fn open_listed(tab: BrowserTab, name: Str) {
   tab.click("Open: {name}")
 }
 
+pub fn open_copy(tab: BrowserTab, name: Str) {
+  open_listed(tab, name)
+  show(tab, "Customer’s copy")
+}
+
 // Issues the draft whose copy is on show.
 pub fn issue(tab: BrowserTab) {
   tab.click("Issue")
   tab.click("Issue it")
+}
+
+// The browser has one draft, a heating element for Bar Roma, and its copy is on show.
+pub fn open_with_roma_draft(browser: Str = "tab") -> BrowserTab {
+  tab = open_tab("/", browser: browser)
+  draft(tab, "Heating element", "Bar Roma")
+  tab
+}
+
+pub fn open_with_roma_issued(browser: Str = "tab") -> BrowserTab {
+  tab = open_with_roma_draft(browser: browser)
+  issue(tab)
+  tab
+}
+
+// How that estimate's row in the list begins.
+pub const roma = "1/2027 | 01/03/2027 | Bar Roma"
+
+// Accepts the estimate whose copy is on show, with these offers. Another button then takes this
+// one's place, and without the pause a press on it would be ignored as a double click.
+pub fn accept(tab: BrowserTab, offers: [Str]) {
+  for name in offers { tab.click("Accept: {name}") }
+  tab.click("Accept")
+  wait(1s)
+}
+
+pub fn take_back(tab: BrowserTab) {
+  tab.click("Take back the answer")
+  wait(1s)
 }
 
 pub fn save_backup(tab: BrowserTab) -> Text {
@@ -65,4 +99,9 @@ pub fn choose_backup(tab: BrowserTab, contents: [u8]) {
   tab.add_file("backup.json", "application/json", contents)
   tab.type(css("input[type=file]"), "backup.json")
   wait(1s)
+}
+
+pub fn restore(tab: BrowserTab, contents: [u8]) {
+  choose_backup(tab, contents)
+  tab.click("Restore it")
 }
