@@ -1,7 +1,7 @@
 import test_tabs { css, open_tab }
 import ./parts { Part }
 import ./testing/reading { total, warnings }
-import ./testing/stored { store_draft }
+import ./testing/stored { store_draft_text }
 import ./testing/working { draft, issue, open_copy, open_with, pick, show }
 
 with test_tabs
@@ -82,7 +82,7 @@ test "a saved job that makes no sense is set aside, and the page says so" {
   tab = open_with([])
   if not is_old { pick(tab, "Pump") }
   ticket = `{"job":{"worn":["pump"],"is_element_seized":true}}`
-  if is_old { tab.store(:local, "ticket", ticket) } else { store_draft(tab, ticket) }
+  if is_old { tab.store(:local, "ticket", ticket) } else { store_draft_text(tab, ticket) }
   tab.reload()
   expect total(tab) == "€0.00"
   expect warnings(tab, "estimate") == 1

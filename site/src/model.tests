@@ -16,6 +16,7 @@ import ./shop { Workshop }
 import ./suggestions { suggestions_for }
 import ./tariff { Item, Tariff }
 import ./testing/reading { lines, total }
+import ./testing/stored { store_draft }
 import ./testing/working { open_with, pick, show }
 import ./ticket { Ticket }
 
@@ -173,7 +174,7 @@ test "the bench and the copy agree with the model, at prices that are all the wo
   prices = awkward_tariff()
   tab = open_with([])
   tab.store(:local, "workshop", json.encode(Workshop { tariff: prices }))
-  tab.store(:local, "ticket", json.encode(Ticket { job }))
+  store_draft(tab, Ticket { job })
   expect_bench(tab, job, prices)
 
   // The caption prices any part, even one that's never suggested.

@@ -1,5 +1,6 @@
 import test_tabs { BrowserTab, css, open_blank_tab, open_tab, wait }
 import ./testing/reading { listed, warnings }
+import ./testing/stored { allow_saves, refuse_every_save }
 import ./testing/working { add, draft, issue, restore, save_backup, show }
 
 with test_tabs
@@ -136,12 +137,14 @@ test "a damaged stamp or copy loses nothing, and later work is still kept" {
 test "if there's no room to put the work back, the page says so, and keeps it for the next visit" {
   tab = open_with_lido()
   for key in [drafts_key, stamp_key] { tab.store(:local, key, none, is_heard: false) }
-  tab.set_storage_full(true)
+
+  // Nothing is saved that could shrink, so this is as good as a real lack of room.
+  refuse_every_save(tab)
   tab.reload()
   wait(1s)
   expect listed(tab).is_empty() and warnings(tab, "safe from a crash") == 1
 
-  tab.set_storage_full(false)
+  allow_saves(tab)
   tab.reload()
   wait(1s)
   expect listed(tab) == [lido] and warnings(tab, "safe from a crash") == 0
@@ -149,12 +152,14 @@ test "if there's no room to put the work back, the page says so, and keeps it fo
 
 test "if there's no room for the copy, the page says so until one is made" {
   tab = open_tab("/")
-  tab.set_storage_full(true)
+
+  // This stops the page's own saves, but not the test's, which stands for another tab.
+  refuse_every_save(tab)
   tab.store(:local, drafts_key, verdi)
   wait(1s)
   expect warnings(tab, "safe from a crash") == 1
 
-  tab.set_storage_full(false)
+  allow_saves(tab)
   draft(tab, "Pump", "Lido")
   wait(1s)
   expect warnings(tab, "safe from a crash") == 0

@@ -1,6 +1,7 @@
 import json
 import test_tabs { BrowserTab, css }
 import ./testing/reading { total, warnings }
+import ./testing/stored { store_draft }
 import ./testing/working { open_with, pick, show }
 
 with test_tabs
@@ -75,7 +76,7 @@ test "each control changes its own part of what's saved, and keeps the rest" {
 
   settings.tariff.own_prices[:spare(:pump)] = 5000
   tab = open_with([])
-  tab.store(:local, "ticket", json.encode(open))
+  store_draft(tab, open)
   tab.store(:local, "workshop", json.encode(settings))
 
   pick(tab, "Gauge")

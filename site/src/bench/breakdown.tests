@@ -1,7 +1,10 @@
 import test_tabs { css }
+import ../job { Job }
 import ../parts { Part }
 import ../testing/reading { lines, total }
+import ../testing/stored { store_draft }
 import ../testing/working { open_with, pick, show }
+import ../ticket { Ticket }
 
 with test_tabs
 
@@ -71,8 +74,7 @@ test "the parts list has the spares, and the seals of pipes that were only in th
 
 test "no line is lost when everything is worn" {
   tab = open_with([])
-  names = Part.all.map(part => "\"{part.name}\"").join(",")
-  tab.store(:local, "ticket", `{"job":{"worn":[` + names + "]}}")
+  store_draft(tab, Ticket { job: Job { worn: Part.all } })
   show(tab, "Parts")
   expect lines(tab, "parts").size == 26 + 17 and tab.count(css("svg .seal")) == 17
 }

@@ -1,6 +1,6 @@
 import test_tabs { BrowserTab, css, open_tab }
 import ../testing/reading { last_toast, listed }
-import ../testing/stored { all_saved, leave_room }
+import ../testing/stored { all_saved, allow_saves, leave_room, refuse_every_save }
 import ../testing/working { choose_backup, draft, issue, open_copy, restore, save_backup, show }
 
 // This is in the form that backups were first saved in. Its estimate has been handed to a customer,
@@ -122,8 +122,8 @@ test "a restore that there's no room for changes nothing" with test_tabs {
   tab = open_with_own_work()
   before = all_saved(tab)
 
-  // In the second case the drafts and the prices fit, and then the book doesn't.
-  tab.set_storage_full(is_wholly_full)
+  // Either the first save fails, or the drafts and the prices fit and then a huge book doesn't.
+  if is_wholly_full { refuse_every_save(tab) }
   choose_backup(
     tab,
     first_backup.replace("Bassi", "B".repeat(if is_wholly_full { 1 } else { 6_000_000 })),
@@ -152,6 +152,7 @@ fn open_full(trouble: Trouble, room: Int) -> BrowserTab {
     :unsaved_name => show(tab, "Prices")
   }
 
+  // Refusing every save would also refuse the writes that this is looking for.
   leave_room(room)
   too_long = "x".repeat(room + 1)
   if trouble == :unsaved_draft { tab.paste("Machine", too_long) }
@@ -195,9 +196,11 @@ test "a restore of just what's saved still replaces a change that couldn't be" w
   tab = open_with_own_work()
   own = save_backup(tab)
   show(tab, "Customer’s copy")
-  tab.set_storage_full(true)
+
+  // Only the typing has to fail, and the restore has room.
+  refuse_every_save(tab)
   tab.type("Machine", "Faema")
-  tab.set_storage_full(false)
+  allow_saves(tab)
   restore(tab, own)
   expect listed(tab) == ["Lido | €134.51 | Draft"]
 }

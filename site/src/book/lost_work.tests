@@ -142,6 +142,8 @@ test "case 5: a restore that a full browser refuses leaves the saved drafts" {
   tab = open_as_bassi()
   draft(tab, "Pump", "Lido")
   draft(tab, "Gauge", "Verdi")
+
+  // The backup has no drafts, so its shorter text does fit, and has to be undone.
   leave_room(0)
   tab.type("Machine", "Faema")
   expect_refused_and_still_bassi(tab)
@@ -151,6 +153,8 @@ test "case 5: a restore that a full browser refuses leaves the saved drafts" {
 test "case 6: a restore that a full browser refuses leaves the saved prices and letterhead" {
   set_time_limit(120s)
   tab = open_as_bassi()
+
+  // The backup has no workshop name, so its shorter text may fit, and would have to be undone.
   leave_room(0)
   tab.type("Your price: Cup tray", "40")
   expect_refused_and_still_bassi(tab)

@@ -1,5 +1,6 @@
 import test_tabs { css, wait }
 import ../testing/reading { agreed, listed, total, which_is_open }
+import ../testing/stored { refuse_every_save }
 import ../testing/working { open_with_roma_issued, show }
 
 with test_tabs
@@ -37,7 +38,9 @@ test "an acceptance outlasts a reload, and changes the bench but not the copy" {
 test "an answer that can't be saved isn't shown as given, and the ticks are kept" {
   tab = open_with_roma_issued()
   tab.click("Accept: Thermostat")
-  tab.set_storage_full(true)
+
+  // An answer is saved in one write, so there's no undoing to test.
+  refuse_every_save(tab)
   tab.click("Accept")
   expect tab.count(css(".toast"), showing: "The answer wasn’t changed. This browser couldn’t") == 1
   expect which_is_open(tab) == "1/2027 | Waiting | Bar Roma" and agreed(tab) == "€206.67"

@@ -1,7 +1,7 @@
 import test_tabs { BrowserTab, css, open_blank_tab, wait }
 import time
 import ../testing/reading { lines, total }
-import ../testing/stored { store_draft }
+import ../testing/stored { store_draft_text }
 import ../testing/working { enter_own_prices, open_with, pick, show }
 
 with test_tabs
@@ -295,7 +295,7 @@ test "a copy that has been left open prints just what a new one would" {
   if is_hidden { tab.hide() }
 
   // Meanwhile another tab changes the estimate and the prices.
-  store_draft(tab, `{"job":{"worn":["pump"]},"customer":"Bar Sport"}`)
+  store_draft_text(tab, `{"job":{"worn":["pump"]},"customer":"Bar Sport"}`)
   tab.store(:local, "workshop", `{"name":"Bassi","tariff":{"hourly_rate":6000}}`)
   wait(time_away)
   if is_hidden { tab.show() }

@@ -1,5 +1,6 @@
 import test_tabs { BrowserTab, css, open_blank_tab, open_tab, wait }
 import ../testing/reading { heading, listed, total, which_is_open }
+import ../testing/stored { allow_saves, refuse_every_save }
 import ../testing/working {
   add, draft, issue, open_copy, open_with_roma_draft, open_with_roma_issued, pick, roma, show,
 }
@@ -58,12 +59,14 @@ test "no price or letterhead changes an issued copy, and Prices still shows toda
 
 test "an estimate that can't be saved stays a draft, and uses up no number" {
   tab = open_with_roma_draft()
-  tab.set_storage_full(true)
+
+  // The book is saved in one write, so there's no undoing to test.
+  refuse_every_save(tab)
   issue(tab)
   expect is_told(tab, "This browser couldn’t save it, and may be out of room.")
   expect heading(tab)[0] == "Draft" and listed(tab) == ["Bar Roma | €193.86 | Draft"]
 
-  tab.set_storage_full(false)
+  allow_saves(tab)
   show(tab, "Customer’s copy")
   issue(tab)
   expect listed(tab) == [roma_waiting]
@@ -208,7 +211,9 @@ test "two tabs that revise one estimate get one draft, and a failed issue replac
   expect total(first) == "€260.96"
 
   show(first, "Customer’s copy")
-  first.set_storage_full(true)
+
+  // One write both issues and replaces, so there's no undoing to test.
+  refuse_every_save(first)
   issue(first)
   expect listed(first) == ["Bar Roma | €260.96 | Draft", roma_waiting]
 }

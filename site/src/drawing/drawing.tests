@@ -1,7 +1,7 @@
-import json
 import test_tabs { BrowserTab, css, role, wait }
 import ../job { Job }
 import ../testing/reading { total }
+import ../testing/stored { store_draft }
 import ../testing/working { enter_own_prices, open_with, pick }
 import ../ticket { Ticket }
 
@@ -125,7 +125,7 @@ test "zooming in on any name, tag or ring, by mouse or finger, changes no estima
   )
 
   tab = open_with([])
-  tab.store(:local, "ticket", json.encode(Ticket { job }))
+  store_draft(tab, Ticket { job })
   estimate = css("#total, #repairs .title")
   before = tab.texts(estimate)
   for place in places {
