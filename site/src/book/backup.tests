@@ -1,7 +1,9 @@
 import test_tabs { BrowserTab, css, open_tab }
 import ../testing/reading { last_toast, listed }
 import ../testing/stored { all_saved, allow_saves, leave_room, refuse_every_save }
-import ../testing/working { choose_backup, draft, issue, open_copy, restore, save_backup, show }
+import ../testing/working {
+  accept, choose_backup, draft, issue, open_copy, raise_prices, restore, save_backup, show,
+}
 
 // This is in the form that backups were first saved in. Its estimate has been handed to a customer,
 // so no change to the machine's tables or to the rules may change its figures.
@@ -209,4 +211,62 @@ test "a file that isn't text is refused" with test_tabs {
   tab = open_tab("/")
   choose_backup(tab, [0xff, 0xd8, 0xff])
   expect last_toast(tab).contains("can’t be wholly read as a backup (it isn’t text)")
+}
+
+// 1/2027 has been accepted, and replaced by 2/2027 at higher prices. There's a draft too.
+fn open_with_a_history() -> BrowserTab {
+  tab = open_tab("/")
+  show(tab, "Prices")
+  tab.type("Workshop name", "Officina Bassi")
+  draft(tab, "Heating element", "Bar Roma")
+  issue(tab)
+  accept(tab, ["Thermostat", "Fill valve"])
+  draft(tab, "Drip tray", "Caffè Verdi")
+  raise_prices(tab)
+  open_copy(tab, "1/2027")
+  tab.click("Revise")
+  tab.click("It’s seized, so the boiler comes out too")
+  show(tab, "Customer’s copy")
+  issue(tab)
+  tab
+}
+
+fn copies(tab: BrowserTab) -> List<Text> {
+  var found = List<Text>()
+  for name in ["1/2027", "2/2027", "draft for Caffè Verdi"] {
+    open_copy(tab, name)
+    found.append(tab.texts(css(".paper")))
+  }
+
+  found
+}
+
+test "a backup gives another browser the same list, copies and prices, and the next number"
+    with test_tabs {
+  set_time_limit(120s)
+  tab = open_with_a_history()
+  other = open_tab("/", browser: "laptop")
+  restore(other, save_backup(tab))
+  expect listed(other) == listed(tab) and copies(other) == copies(tab)
+  expect other.stored(:local, "workshop") == tab.stored(:local, "workshop")
+
+  open_copy(other, "draft for Caffè Verdi")
+  issue(other)
+  expect listed(other)[0] == "3/2027 | 01/03/2027 | Caffè Verdi | €81.74 | Waiting"
+}
+
+test "a file that lacks a later estimate, or is cut short, is refused and changes nothing"
+    with test_tabs {
+  set_time_limit(120s)
+  tab = open_with_a_history()
+  backup = save_backup(tab)
+  open_copy(tab, "draft for Caffè Verdi")
+  issue(tab)
+  before = all_saved(tab)
+  choose_backup(tab, backup)
+  expect last_toast(tab).starts_with("Nothing was restored. That file lacks 3/2027")
+  tab.reload()
+  choose_backup(tab, backup.first_bytes(backup.size / 2))
+  expect last_toast(tab).starts_with("Nothing was restored. That file can’t be wholly read")
+  expect all_saved(tab) == before
 }

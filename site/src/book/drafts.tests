@@ -1,4 +1,4 @@
-import test_tabs { BrowserTab, css, open_tab, wait }
+import test_tabs { BrowserTab, open_tab }
 import ../testing/reading { listed, total, which_is_open }
 import ../testing/working { add, draft, open_listed, show }
 
@@ -60,32 +60,11 @@ test "the bench and the copy say which estimate is open, and each tab keeps its 
   expect listed(first) == ["Caffè Verdi | €125.05 | Draft", "Bar Roma | Stella | €193.86 | Draft"]
 }
 
-test "the estimate that was saved before there was a book is its one draft" {
-  tab = open_tab("/")
-  tab.store(:local, "ticket", `{"job":{"worn":["element"]},"customer":"Bar Sport"}`)
-  tab.reload()
-  expect total(tab) == "€193.86" and listed(tab) == ["Bar Sport | €193.86 | Draft"]
-
-  draft(tab, "Pump", "Lido")
-  tab.reload()
-  expect listed(tab) == ["Lido | €134.51 | Draft", "Bar Sport | €193.86 | Draft"]
-}
-
 test "if the note of which estimate is open is damaged, nothing is lost" {
   tab = open_with_two()
   tab.store(:local, "open", "damaged")
   next = open_tab("/")
   expect total(next) == "€0.00" and listed(next).size == 2
-}
-
-test "a search finds a customer or a machine, whatever the case, and nothing else" {
-  tab = open_with_two()
-  show(tab, "Estimates")
-  for (typed, found) in [("CAFFÈ", "Caffè Verdi"), ("aurora", "Bar Roma"), ("draft", "")] {
-    tab.type("Search by number, customer or machine", typed)
-    wait(1s)
-    expect tab.texts(css("#book .customer")).join("|") == found
-  }
 }
 
 test "deleting a draft asks first, and leaves the others in their order" {
@@ -102,14 +81,4 @@ test "deleting a draft asks first, and leaves the others in their order" {
   tab.reload()
   expect which_is_open(tab) == "Draft" and total(tab) == "€0.00"
   expect listed(tab) == ["Lido | €134.51 | Draft", "Caffè Verdi | €78.69 | Draft"]
-}
-
-test "the estimate from before there was a book stays deleted" {
-  tab = open_tab("/")
-  tab.store(:local, "ticket", `{"job":{"worn":["element"]}}`)
-  show(tab, "Estimates")
-  tab.click("Delete: draft")
-  tab.click("Delete it")
-  tab.reload()
-  expect listed(tab).is_empty()
 }

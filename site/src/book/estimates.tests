@@ -1,13 +1,38 @@
 import json
-import test_tabs { css, open_tab }
+import test_tabs { css, open_tab, wait }
 import time { Date }
 import ../job { Job }
 import ../tariff { Tariff }
 import ../testing/reading { listed, search }
-import ../testing/working { draft, issue, restore, save_backup }
+import ../testing/working {
+  draft, issue, open_with_roma_draft, open_with_roma_issued, raise_prices, restore, roma_waiting,
+  save_backup, show,
+}
 import ./book { Book }
 import ./drafts { Draft }
 import ./issued { Terms }
+
+with test_tabs
+
+test "a search finds a customer or a machine, whatever the case, and nothing else" {
+  tab = open_with_roma_draft()
+  tab.type("Machine", "Aurora 61")
+  draft(tab, "Drip tray", "Caffè Verdi")
+  show(tab, "Estimates")
+  for (typed, found) in [("CAFFÈ", "Caffè Verdi"), ("aurora", "Bar Roma"), ("draft", "")] {
+    tab.type("Search by number, customer or machine", typed)
+    wait(1s)
+    expect tab.texts(css("#book .customer")).join("|") == found
+  }
+}
+
+test "a search finds an issued estimate by its customer or its number" {
+  tab = open_with_roma_issued()
+  draft(tab, "Drip tray", "Caffè Verdi")
+  raise_prices(tab)
+  for typed in ["ROMA", "1/2027"] { expect search(tab, typed) == [roma_waiting] }
+  expect search(tab, "CAFFÈ") == ["Caffè Verdi | €81.74 | Draft"]
+}
 
 // It has 500 pumps a year from 2024 to 2027, and the rate goes up by a cent after every tenth.
 fn long_book() -> Book {
@@ -22,7 +47,7 @@ fn long_book() -> Book {
   long
 }
 
-test "a book of 2,000 is listed, searched, added to and restored" with test_tabs {
+test "a book of 2,000 is listed, searched, added to and restored" {
   set_time_limit(300s)
   tab = open_tab("/")
   tab.store(:unsent, "book", json.encode(long_book()))

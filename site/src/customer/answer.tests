@@ -1,7 +1,10 @@
-import test_tabs { css, wait }
-import ../testing/reading { agreed, listed, total, which_is_open }
+import test_tabs { css, open_tab, wait }
+import ../testing/reading { agreed, lines, listed, printed_offers, total, which_is_open }
 import ../testing/stored { refuse_every_save }
-import ../testing/working { open_with_roma_issued, show }
+import ../testing/working {
+  accept, draft, issue, open_copy, open_with_roma_issued, raise_prices, roma, romas_offers, show,
+  take_back,
+}
 
 with test_tabs
 
@@ -57,4 +60,44 @@ test "a tab that hasn't heard of an answer can't give another in its place" {
   tab.click("Accept")
   expect tab.is_visible("The answer wasn’t changed. It has been answered already.")
   expect which_is_open(tab) == "1/2027 | Declined | Bar Roma"
+}
+
+test "offers are accepted at the issued prices, and the bench then has the agreed job" {
+  tab = open_with_roma_issued()
+  draft(tab, "Drip tray", "Caffè Verdi")
+  raise_prices(tab)
+  tray = "Caffè Verdi | €81.74 | Draft"
+  open_copy(tab, "1/2027")
+  accept(tab, ["Thermostat"])
+  expect agreed(tab) == "€206.67"
+  take_back(tab)
+  expect listed(tab) == [tray, "{roma} | €193.86 | Waiting"]
+
+  show(tab, "Customer’s copy")
+  accept(tab, ["Thermostat", "Fill valve"])
+  expect tab.texts(css(".sum")) == ["Total", "€193.86"] and printed_offers(tab) == romas_offers
+  expect listed(tab) == [tray, "{roma} | €257.60 | Accepted"]
+
+  show(tab, "Bench")
+  expect tab.is_visible("Labor, 2 h 19 min") and total(tab) == "€257.60"
+  expect tab.texts(css("#details [role=tab] span")) == ["Comes off", "10", "Parts", "9"]
+  show(tab, "Parts")
+  parts = lines(tab, "parts")
+  expect parts.size == 9 and parts.has("Pump outlet O-ring: €1.50")
+  expect parts.has("Safety thermostat: €9.00")
+}
+
+test "accepted offers share their dismantling" {
+  tab = open_tab("/")
+  draft(tab, "Pump", "Lido")
+  for name in ["Water tap", "Heating element"] { tab.click("Offer: {name}") }
+  issue(tab)
+  expect printed_offers(tab).has("+€49.34") and printed_offers(tab).has("+€126.45")
+  accept(tab, ["Water tap", "Heating element"])
+  expect listed(tab) == ["1/2027 | 01/03/2027 | Lido | €296.64 | Accepted"]
+
+  show(tab, "Customer’s copy")
+  take_back(tab)
+  accept(tab, [])
+  expect listed(tab) == ["1/2027 | 01/03/2027 | Lido | €134.51 | Accepted"]
 }

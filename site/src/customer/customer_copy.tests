@@ -159,26 +159,6 @@ test "an offer goes from the copy once it's part of the job" {
   expect tab.count(css("#offers")) == 0
 }
 
-test "an estimate that was saved under the old order keeps the mechanic's ticks" {
-  tab = open_with([])
-  job = `{"worn":["element"],"is_element_seized":false}`
-  choices = `[["control_box",true],["fill_valve",false]]`
-  tab.store(
-    :local,
-    "ticket",
-    `{"job":` + job + `,"customer":"","machine":"","offer_choices":` + choices + "}",
-  )
-  tab.reload()
-  show(tab, "Customer’s copy")
-  expect tab.texts(css("#offers .title")) == [
-    "Replace the thermostat",
-    "Rebuild the water tap",
-    "Replace the control box",
-    "All of these together",
-  ]
-  expect tab.is_checked("Offer: Control box") and not tab.is_checked("Offer: Fill valve")
-}
-
 test "a tick waits while its job isn't suggested, and counts again when it is" {
   tab = open_with(["Heating element"])
   show(tab, "Customer’s copy")

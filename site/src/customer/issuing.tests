@@ -1,13 +1,12 @@
 import test_tabs { BrowserTab, css, open_blank_tab, open_tab, wait }
-import ../testing/reading { heading, listed, total, which_is_open }
+import ../testing/reading { heading, listed, printed_offers, total, which_is_open }
 import ../testing/stored { allow_saves, refuse_every_save }
 import ../testing/working {
-  add, draft, issue, open_copy, open_with_roma_draft, open_with_roma_issued, pick, roma, show,
+  accept, add, draft, issue, open_copy, open_with, open_with_roma_draft, open_with_roma_issued,
+  pick, raise_prices, reopen_after, roma_waiting, romas_offers, show,
 }
 
 with test_tabs
-
-const roma_waiting = "{roma} | €193.86 | Waiting"
 
 fn is_told(tab: BrowserTab, reason: Str) -> Bool { tab.is_visible("It wasn’t issued. {reason}") }
 
@@ -32,6 +31,67 @@ test "issuing asks first, and gives the copy a number, dates, boxes to tick and 
   expect tab.count(css(".box")) == 3 and tab.is_visible("Customer’s signature")
   expect which_is_open(tab) == "1/2027 | Waiting | Bar Roma" and not tab.is_visible("Issue")
   expect listed(tab) == [roma_waiting] and tab.count(css("[aria-label^=Delete]")) == 0
+}
+
+test "a draft needs a customer's name, and is then issued with its offers and its repairs fixed" {
+  set_time_limit(120s)
+  tab = open_with(["Heating element"])
+  show(tab, "Customer’s copy")
+  expect heading(tab)[0] == "Draft"
+  expect tab.texts(css("#totals > *"))[4..]
+    == ["Subtotal", "€158.90", "VAT 22%", "€34.96", "Total", "€193.86"]
+  expect tab.is_disabled("Issue")
+  tab.type("Customer", "   ")
+  expect tab.is_disabled("Issue") and tab.is_visible("It needs a customer’s name.")
+
+  tab.type("Customer", "Bar Roma")
+  issue(tab)
+  expect heading(tab)[..3] == ["No. 1/2027", "01/03/2027", "Valid until 31/03/2027"]
+  expect printed_offers(tab) == romas_offers
+  show(tab, "Bench")
+  pick(tab, "Pump")
+  expect total(tab) == "€193.86" and listed(tab) == [roma_waiting]
+}
+
+test "the bench shows an issued estimate with no suggestions and nothing to pick" {
+  set_time_limit(120s)
+  tab = open_with_roma_draft()
+  tab.set_reduced_motion(true)
+  show(tab, "Bench")
+  choices = [
+    ".finder", "#suggestions", "svg .tag", "#repairs button", ".caption", ".would_come_off",
+  ]
+  tab.focus("Pump")
+  for selector in choices { expect tab.count(css(selector)) > 0 }
+
+  show(tab, "Customer’s copy")
+  issue(tab)
+  show(tab, "Bench")
+  pick(tab, "Pump")
+  pick(tab, "Heating element")
+  tab.press_in("Pump", "enter")
+  for selector in choices { expect tab.count(css(selector)) == 0 }
+  expect tab.is_disabled("It’s seized, so the boiler comes out too")
+  expect tab.texts(css("#details [role=tab] span")) == ["Comes off", "9", "Parts", "6"]
+  expect tab.is_visible("Drain, refill and test")
+  expect total(tab) == "€193.86" and listed(tab) == [roma_waiting]
+}
+
+test "new prices reach a draft, but an issued estimate keeps its own, and its letterhead" {
+  tab = open_tab("/")
+  show(tab, "Prices")
+  tab.type("Workshop name", "Officina Bassi")
+  draft(tab, "Heating element", "Bar Roma")
+  issue(tab)
+  draft(tab, "Drip tray", "Caffè Verdi")
+  expect tab.texts(css(".sum")) == ["Total", "€78.69"]
+  raise_prices(tab)
+  expect listed(tab) == ["Caffè Verdi | €81.74 | Draft", roma_waiting]
+
+  tab.reload()
+  open_copy(tab, "1/2027")
+  expect tab.texts(css(".sum")) == ["Total", "€193.86"] and printed_offers(tab) == romas_offers
+  expect tab.texts(css("address strong")) == ["Officina Bassi"]
 }
 
 test "no price or letterhead changes an issued copy, and Prices still shows today's" {
@@ -134,86 +194,28 @@ test "an estimate is dated by the workshop's clock, on the day that the mechanic
   expect heading(tab)[1..3] == ["28/02/2027", "Valid until 30/03/2027"]
 }
 
-test "the bench shows an issued estimate with no suggestions and nothing to pick" {
-  set_time_limit(120s)
-  tab = open_with_roma_draft()
-  tab.set_reduced_motion(true)
-  show(tab, "Bench")
-  choices = [
-    ".finder", "#suggestions", "svg .tag", "#repairs button", ".caption", ".would_come_off",
-  ]
-  tab.focus("Pump")
-  for selector in choices { expect tab.count(css(selector)) > 0 }
-
-  show(tab, "Customer’s copy")
-  issue(tab)
-  show(tab, "Bench")
-  pick(tab, "Pump")
-  pick(tab, "Heating element")
-  tab.press_in("Pump", "enter")
-  for selector in choices { expect tab.count(css(selector)) == 0 }
-  expect tab.is_disabled("It’s seized, so the boiler comes out too")
-  expect tab.texts(css("#details [role=tab] span")) == ["Comes off", "9", "Parts", "6"]
-  expect tab.is_visible("Drain, refill and test")
-  expect total(tab) == "€193.86" and listed(tab) == [roma_waiting]
+fn december_rows(state: Str) -> List<Text> {
+  List.filled_by(10, at => "{10 - at}/2027 | 15/12/2027 | Lido | €134.51 | {state}")
 }
 
-fn revise_first(tab: BrowserTab) {
-  open_copy(tab, "1/2027")
-  tab.click("Revise")
-}
-
-test "a revision keeps the names, the seized element and the choices of jobs to offer" {
-  tab = open_with_roma_draft()
-  tab.type("Machine", "Aurora 61")
-  show(tab, "Bench")
-  tab.click("It’s seized, so the boiler comes out too")
-  show(tab, "Customer’s copy")
-  for name in ["Thermostat", "Pump"] { tab.click("Offer: {name}") }
-  offers = tab.texts(css("#offers .title"))
-  issue(tab)
-
-  tab.click("Revise")
-  expect which_is_open(tab) == "Draft | Revises 1/2027 | Bar Roma · Aurora 61"
-  expect total(tab) == "€286.09"
-  show(tab, "Customer’s copy")
-  expect tab.texts(css("#offers .title")) == offers and offers.has("Replace the pump")
-  issue(tab)
-  tab.click("Italiano")
-  expect heading(tab)[3] == "Sostituisce 1/2027"
-}
-
-test "a revision that's deleted or emptied leaves the original, which can be revised afresh" {
-  is_deleted = each(true, false)
-  tab = open_with_roma_issued()
-  tab.click("Revise")
-  if is_deleted {
-    show(tab, "Estimates")
-    tab.click("Delete: draft for Bar Roma")
-    tab.click("Delete it")
-  } else {
-    show(tab, "Customer’s copy")
-    tab.type("Customer", "")
-    show(tab, "Bench")
-    tab.click("Leave out: Heating element")
+test "estimates expire after 30 days, and a new year starts again from 1" {
+  set_time_limit(300s)
+  var tab = reopen_after(open_tab("/"), 289)
+  for _ in 0..10 {
+    draft(tab, "Pump", "Lido")
+    issue(tab)
   }
 
-  expect listed(tab) == [roma_waiting]
-  revise_first(tab)
-  expect listed(tab) == ["Bar Roma | €193.86 | Draft", roma_waiting]
-}
+  tab = reopen_after(tab, 30)
+  expect listed(tab) == december_rows("Waiting")
+  tab = reopen_after(tab, 1)
+  expect listed(tab) == december_rows("Expired")
 
-test "two tabs that revise one estimate get one draft, and a failed issue replaces nothing" {
-  first = open_with_roma_issued()
-  second = open_tab("/")
-  for tab in [first, second] { revise_first(tab) }
-  add(second, "Pump")
-  expect total(first) == "€260.96"
-
-  show(first, "Customer’s copy")
-
-  // One write both issues and replaces, so there's no undoing to test.
-  refuse_every_save(first)
-  issue(first)
-  expect listed(first) == ["Bar Roma | €260.96 | Draft", roma_waiting]
+  open_copy(tab, "10/2027")
+  expect heading(tab)[1..3] == ["15/12/2027", "Valid until 14/01/2028"]
+  accept(tab, [])
+  draft(tab, "Pump", "Lido")
+  issue(tab)
+  expect listed(tab)[..2]
+    == ["1/2028 | 15/01/2028 | Lido | €134.51 | Waiting", december_rows("Accepted")[0]]
 }

@@ -44,3 +44,8 @@ pub fn last_toast(tab: BrowserTab) -> Text {
 
 // How many of the warnings on show have these words.
 pub fn warnings(tab: BrowserTab, words: Str) -> Int { tab.count(css(".alert"), showing: words) }
+
+// The offers on the copy, each followed by its extra price.
+pub fn printed_offers(tab: BrowserTab) -> List<Text> {
+  tab.texts(css("#offers .title, #offers .now"))
+}

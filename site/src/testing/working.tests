@@ -34,6 +34,15 @@ pub fn enter_own_prices(tab: BrowserTab) {
   show(tab, "Bench")
 }
 
+// Enters 50.00 an hour, a thermostat at 20.00 and a new name, none of which may reach an estimate
+// that has been issued.
+pub fn raise_prices(tab: BrowserTab) {
+  show(tab, "Prices")
+  tab.type("Euros an hour, before VAT", "50")
+  tab.type("Your price: Safety thermostat", "20")
+  tab.type("Workshop name", "Officina Neri")
+}
+
 // Starts a new estimate of one repair, and leaves its copy on show.
 pub fn draft(tab: BrowserTab, part: Str, customer: Str) {
   tab.click("New estimate")
@@ -71,8 +80,15 @@ pub fn open_with_roma_issued(browser: Str = "tab") -> BrowserTab {
   tab
 }
 
-// How that estimate's row in the list begins.
+// How that estimate's row in the list begins, and all of the row until it's answered.
 pub const roma = "1/2027 | 01/03/2027 | Bar Roma"
+pub const roma_waiting = "{roma} | €193.86 | Waiting"
+
+// And the offers on its copy.
+pub const romas_offers: List<Text> = [
+  "Replace the thermostat", "+€12.81", "Rebuild the water tap", "+€35.68",
+  "Replace the fill valve", "+€50.93", "All of these together", "+€99.43",
+]
 
 // Accepts the estimate whose copy is on show, with these offers. Another button then takes this
 // one's place, and without the pause a press on it would be ignored as a double click.
@@ -104,4 +120,11 @@ pub fn choose_backup(tab: BrowserTab, contents: [u8]) {
 pub fn restore(tab: BrowserTab, contents: [u8]) {
   choose_backup(tab, contents)
   tab.click("Restore it")
+}
+
+// The page is closed meanwhile, or the test would have to run every second of its calendar.
+pub fn reopen_after(tab: BrowserTab, days: Int) -> BrowserTab {
+  tab.close()
+  wait(24h * days)
+  open_tab("/")
 }
