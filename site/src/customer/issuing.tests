@@ -2,8 +2,9 @@ import test_tabs { BrowserTab, css, open_blank_tab, open_tab, wait }
 import ../testing/reading { heading, listed, printed_offers, total, which_is_open }
 import ../testing/stored { allow_saves, refuse_every_save }
 import ../testing/working {
-  accept, add, draft, issue, open_copy, open_with, open_with_roma_draft, open_with_roma_issued,
-  pick, raise_prices, reopen_after, roma_waiting, romas_offers, show,
+  accept, add, draft, go_on_without_the_book, issue, open_copy, open_with, open_with_roma_draft,
+  open_with_roma_issued, pick, raise_prices, reopen_after, restore, roma_waiting, romas_backup,
+  romas_offers, save_backup, show,
 }
 
 with test_tabs
@@ -218,4 +219,55 @@ test "estimates expire after 30 days, and a new year starts again from 1" {
   issue(tab)
   expect listed(tab)[..2]
     == ["1/2028 | 15/01/2028 | Lido | €134.51 | Waiting", december_rows("Accepted")[0]]
+}
+
+const empty_book: Text =
+  "This book is empty. If you have a backup, restore it first, since it can’t be "
+    + "restored once this is issued."
+
+fn is_warned_of_empty_book(tab: BrowserTab) -> Bool {
+  tab.click("Issue")
+  is_warned = tab.has_text(css("dialog"), empty_book)
+  tab.click("Not yet")
+  is_warned
+}
+
+test "the question says to restore a backup before the book's first estimate" {
+  set_time_limit(120s)
+  tab = open_tab("/")
+  draft(tab, "Pump", "Lido")
+  expect is_warned_of_empty_book(tab)
+
+  restore(tab, romas_backup())
+  draft(tab, "Pump", "Lido")
+  expect not is_warned_of_empty_book(tab)
+  issue(tab)
+  expect listed(tab)[0] == "2/2027 | 01/03/2027 | Lido | €134.51 | Waiting"
+}
+
+type History = other_drafts | backup_of_drafts | lost_book | one_issued | issued_last_year
+
+test "the question says that the book is empty just when it has no issued estimate" {
+  set_time_limit(120s)
+  history = each(History.all)
+  var tab = if history is :other_drafts | :backup_of_drafts {
+    open_tab("/")
+  } else {
+    open_with_roma_issued()
+  }
+
+  draft(tab, "Gauge", "Verdi")
+  match history {
+    :other_drafts | :one_issued => {}
+    :backup_of_drafts => { restore(tab, save_backup(tab)) }
+    :lost_book => go_on_without_the_book(tab)
+
+    // The next estimate is number 1 again, but the book isn't empty.
+    :issued_last_year => tab = reopen_after(tab, 365)
+  }
+
+  draft(tab, "Pump", "Lido")
+  is_empty = listed(tab).all(row => row.ends_with("Draft"))
+  show(tab, "Customer’s copy")
+  expect is_warned_of_empty_book(tab) == is_empty
 }

@@ -128,3 +128,13 @@ pub fn reopen_after(tab: BrowserTab, days: Int) -> BrowserTab {
   wait(24h * days)
   open_tab("/")
 }
+
+// Cuts the saved book short, and answers the page's warning.
+pub fn go_on_without_the_book(tab: BrowserTab) {
+  tab.store(:unsent, "book", tab.stored(:unsent, "book")?.first_bytes(200))
+  tab.reload()
+  tab.click("I have no backup")
+  tab.click("Go on without them")
+}
+
+pub fn romas_backup() -> Text { save_backup(open_with_roma_issued(browser: "laptop")) }
