@@ -1,10 +1,12 @@
 #!/usr/bin/env node
-// The owner's case 3 in full, which takes five minutes: stet build && SITE=site/tmp/site slow/killed.mjs
-import { inNewBrowser, workAfterIssuing } from "../test/helpers/kill_cases.mjs";
+// As test/killed_with_long_book.mjs, but with longer waits, and with a shorter book too.
+// It takes five minutes: stet build && SITE=site/tmp/site slow/killed.mjs
+import { expectWorkToOutlastKill } from "../test/helpers/long_book.mjs";
+import { inNewBrowser } from "../test/helpers/workshop.mjs";
 
 const cases = [2_000, 10_000].flatMap((size) => [5, 180].map((beforeKill) => ({ size, beforeKill })));
 const results = await Promise.allSettled(cases.map((it) =>
-  inNewBrowser((browser) => workAfterIssuing(browser, { ...it, afterIssuing: 70 }))));
+  inNewBrowser((browser) => expectWorkToOutlastKill(browser, { ...it, afterIssuing: 70 }))));
 
 for (const [at, { reason }] of results.entries()) {
   console.log(cases[at], reason?.message ?? "passed");

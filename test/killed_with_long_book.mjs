@@ -1,5 +1,6 @@
 #!/usr/bin/env node
-// Kills a real browser five seconds after a change. slow/killed.mjs has the owner's longer waits.
-import { inNewBrowser, workAfterIssuing } from "./helpers/kill_cases.mjs";
+// A draft, the prices and the letterhead outlast a browser that's killed five seconds later, with a book of 10,000.
+import { expectWorkToOutlastKill } from "./helpers/long_book.mjs";
+import { inNewBrowser } from "./helpers/workshop.mjs";
 
-await inNewBrowser((browser) => workAfterIssuing(browser, { size: 10_000, afterIssuing: 0, beforeKill: 5 }));
+await inNewBrowser((browser) => expectWorkToOutlastKill(browser, { size: 10_000, afterIssuing: 0, beforeKill: 5 }));

@@ -1,4 +1,4 @@
-// The minimum charge, worked through the page. The numbered cases are the owner's.
+// The minimum charge, worked through the page.
 import test_tabs { BrowserTab, css, open_tab }
 import ./testing/reading { agreed, lines, listed, total }
 import ./testing/working { accept, add, issue, restore, save_backup, show, take_back }
@@ -35,7 +35,7 @@ fn expect_ending(tab: BrowserTab, line: Str) {
   expect lines(tab, "work").last() == line and bench_ending(tab) == line
 }
 
-test "case 1: a drip tray is charged for half an hour, until the minimum is turned off" {
+test "a drip tray is charged for half an hour, until the minimum is turned off" {
   tab = open_tab("/")
   expect total(tab) == "€0.00" and tab.is_visible("Labor, 0 min")
   add(tab, "Drip tray")
@@ -51,7 +51,7 @@ test "case 1: a drip tray is charged for half an hour, until the minimum is turn
   expect total(tab) == "€57.65"
 }
 
-test "case 2: several repairs share one minimum" {
+test "several repairs share one minimum" {
   tab = open_job("Drip tray")
   add(tab, "Shower screen")
   expect_ending(tab, "{top_up}: 13")
@@ -61,7 +61,7 @@ test "case 2: several repairs share one minimum" {
   expect tab.is_visible("Labor, 41 min") and total(tab) == "€113.77"
 }
 
-test "case 3: a return visit has its own minimum" {
+test "a return visit has its own minimum" {
   tab = open_job("Right panel")
   expect total(tab) == "€106.75"
   expect tab.texts(css("#suggestions :is(.title, .now, .later)"))
@@ -74,7 +74,7 @@ test "case 3: a return visit has its own minimum" {
   expect total(tab) == "€117.73"
 }
 
-test "case 4: a long job is priced as it was" {
+test "the minimum adds nothing to a long job, or to its offers' prices now" {
   tab = open_job("Heating element")
   expect total(tab) == "€193.86"
   expect_ending(tab, "Drain, refill and test: 20")
@@ -84,7 +84,7 @@ test "case 4: a long job is priced as it was" {
   expect not tab.is_visible(about_the_sum)
 }
 
-test "case 5: a job that takes just the minimum has no line for it" {
+test "a job that takes just the minimum has no line for it" {
   tab = open_job("Vacuum valve")
   set_minimum(tab, "35")
   expect_ending(tab, "Drain, refill and test: 20")
@@ -101,7 +101,7 @@ fn open_valve_at_an_hour() -> BrowserTab {
   tab
 }
 
-test "case 6: spare minutes are used once, and at the minimum that was issued" {
+test "spare minutes are used once, and at the minimum that was issued" {
   set_time_limit(120s)
   tab = open_valve_at_an_hour()
   expect tab.texts(css(".sum")) == ["Total", "€69.42"] and tab.is_visible(about_the_sum)
@@ -138,7 +138,7 @@ test "the sentence about the offers' sum needs two of them, and is in Italian to
   expect not tab.is_visible(in_italian)
 }
 
-test "case 7: a minimum that's refused is put back, with the reason" {
+test "a minimum that's refused is put back, with the reason" {
   set_time_limit(120s)
   typed = each("241", "-1", "7.5", "half", "")
   tab = open_job("Drip tray")
@@ -154,7 +154,7 @@ test "case 7: a minimum that's refused is put back, with the reason" {
   expect total(tab) == "€270.84"
 }
 
-test "case 8: the minimum is saved and backed up with the prices" {
+test "the minimum is saved and backed up with the prices" {
   tab = open_job("Drip tray")
   show(tab, "Prices")
   tab.type("Euros an hour, before VAT", "50")

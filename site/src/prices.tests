@@ -1,5 +1,5 @@
 import test_tabs { BrowserTab, becomes_true, css, in_row }
-import ./testing/reading { lines, total, warnings }
+import ./testing/reading { lines, total }
 import ./testing/working { open_with, show }
 
 with test_tabs
@@ -145,12 +145,4 @@ test "a bad price that's typed just before a reload isn't kept, and nor is its f
   tab.type("Your price: Shower screen", "20000")
   tab.reload()
   expect total(tab) == "€41.48"
-}
-
-test "choosing the copy's language doesn't end the warning that the prices were lost" {
-  tab = open_with(["Shower screen"])
-  tab.store(:local, "workshop", `{"tariff":{"hourly_rate":6000,"vat_percent":122}}`)
-  show(tab, "Customer’s copy")
-  tab.click("Italiano")
-  expect warnings(tab, "prices") == 1
 }

@@ -1,12 +1,11 @@
-// The owner's cases of a killed browser. Each has a profile of its own, and uses the site in SITE.
-import assert from "node:assert/strict";
+// Works the site in SITE as the mechanic would, in a browser that has a profile of its own.
 import { mkdtemp, rm, writeFile } from "node:fs/promises";
 import { tmpdir } from "node:os";
 import { join } from "node:path";
 import { setTimeout as sleep } from "node:timers/promises";
 import { Chromium, serve } from "./chromium.mjs";
 
-function ticket(part, customer) {
+export function ticket(part, customer) {
   return { job: { worn: [part], is_element_seized: false }, customer, machine: "", offer_choices: [] };
 }
 
@@ -16,7 +15,7 @@ function terms(hourly_rate) {
 }
 
 // Each of its estimates is a heating element for Bar Roma, which has been declined and so can't expire.
-function backup(size, rate, drafts) {
+export function backup(size, rate, drafts) {
   const book = { entries: {}, ids: [], terms: [terms(4500)] };
   for (let serial = 1; serial <= size; serial++) {
     const [id, number] = [crypto.randomUUID(), { year: 2027, serial }];
@@ -82,38 +81,4 @@ export async function inNewBrowser(steps) {
     await browser.kill();
     await rm(profile, { recursive: true, maxRetries: 5 });
   }
-}
-
-// Case 3, with a letterhead too. The waits are in seconds.
-export async function workAfterIssuing(browser, { size, afterIssuing, beforeKill }) {
-  await browser.restore(backup(size, 4500, {}));
-  await browser.quit();
-  await browser.start();
-  await browser.draft("Pump", "Lido");
-  await browser.click("button", "Issue");
-  await browser.click("dialog button", "Issue it");
-  await sleep(afterIssuing * 1000);
-
-  await browser.show("Prices");
-  await browser.type("Euros an hour", "60");
-  await browser.type("Workshop name", "Bassi");
-  await browser.draft("Gauge", "Verdi");
-  await browser.killAndStart(beforeKill);
-  assert.deepEqual(await browser.read(2), ["Verdi €101.63 Draft", "Lido €134.51 Waiting", "Bassi", "60.00"]);
-}
-
-// Case 4, and then a second kill, after a deletion and an entry that only counts as the page is left.
-export async function workFromBackup(browser) {
-  await browser.restore(backup(1, 6000, { verdi: { ticket: ticket("gauge", "Verdi") } }));
-  await browser.killAndStart(5);
-  assert.deepEqual(await browser.read(2), ["Verdi €101.63 Draft", "Bar Roma €193.86 Declined", "", "60.00"]);
-
-  await browser.show("Estimates");
-  await browser.click("button", "Delete: draft for Verdi");
-  await browser.click("button", "Delete it");
-  await browser.show("Prices");
-  await browser.type("Euros an hour", "70");
-  await browser.send("Page.navigate", { url: "about:blank" });
-  await browser.killAndStart(5);
-  assert.deepEqual(await browser.read(2), ["Bar Roma €193.86 Declined", "", "70.00"]);
 }
