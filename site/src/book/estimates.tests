@@ -34,6 +34,18 @@ test "a search finds an issued estimate by its customer or its number" {
   expect search(tab, "CAFFÈ") == ["Caffè Verdi | €81.74 | Draft"]
 }
 
+test "a search ignores accents, and finds drafts and then issued estimates" {
+  tab = open_tab("/")
+  draft(tab, "Pump", "Caffè Verdi")
+  issue(tab)
+  draft(tab, "Gauge", "Caffe Nero")
+  draft(tab, "Drip tray", "Lido")
+  for typed in ["caffe", "CAFFÈ"] {
+    expect search(tab, typed)
+      == ["Caffe Nero | €86.38 | Draft", "1/2027 | 01/03/2027 | Caffè Verdi | €134.51 | Waiting"]
+  }
+}
+
 // It has 500 pumps a year from 2024 to 2027, and the rate goes up by a cent after every tenth.
 fn long_book() -> Book {
   var long = Book()

@@ -1,10 +1,10 @@
 import test_tabs { BrowserTab, css, open_tab }
-import ../testing/reading { last_toast, listed }
+import ../testing/reading { last_toast, listed, total, warnings, which_is_open }
 import ../testing/sample_backups { first_backup, second_backup }
 import ../testing/stored { all_saved, allow_saves, leave_room, refuse_every_save }
 import ../testing/working {
-  accept, choose_backup, draft, issue, open_copy, raise_prices, restore, romas_backup, save_backup,
-  show,
+  accept, choose_backup, draft, issue, open_copy, open_with_roma_issued, raise_prices, restore,
+  roma, roma_waiting, romas_backup, save_backup, set_rate, show,
 }
 
 with test_tabs
@@ -71,6 +71,42 @@ test "a backup gives another browser the same list, copies and prices, and the n
   open_copy(other, "draft for Caffè Verdi")
   issue(other)
   expect listed(other)[0] == "3/2027 | 01/03/2027 | Caffè Verdi | €81.74 | Waiting"
+}
+
+test "a backup is named for its day, and restoring it takes back a later answer and revision" {
+  tab = open_with_roma_issued()
+  backup = save_backup(tab)
+  expect tab.downloads().map(file => copy file.name) == ["estimates-2027-03-01.json"]
+  open_copy(tab, "1/2027")
+  accept(tab, ["Thermostat"])
+  tab.click("Revise")
+  expect listed(tab) == ["Bar Roma | €206.67 | Draft", "{roma} | €206.67 | Accepted"]
+
+  restore(tab, backup)
+  expect listed(tab) == [roma_waiting]
+  show(tab, "Bench")
+  expect which_is_open(tab) == "Draft" and total(tab) == "€0.00"
+}
+
+test "the warning that the prices were lost goes with a backup, and a sound backup ends it" {
+  set_time_limit(120s)
+  lost = "Your saved prices couldn’t be read"
+  tab = open_tab("/")
+  set_rate(tab, "60")
+  draft(tab, "Pump", "Lido")
+  sound_backup = save_backup(tab)
+  tab.store(:local, "workshop", tab.stored(:local, "workshop")?.first_bytes(20))
+  tab.reload()
+  expect warnings(tab, lost) == 1 and listed(tab) == ["Lido | €134.51 | Draft"]
+
+  other = open_tab("/", browser: "laptop")
+  restore(other, save_backup(tab))
+  other.reload()
+  expect warnings(other, lost) == 1 and listed(other) == ["Lido | €134.51 | Draft"]
+
+  restore(other, sound_backup)
+  other.reload()
+  expect warnings(other, lost) == 0 and listed(other) == ["Lido | €164.09 | Draft"]
 }
 
 test "a restore sets aside the drafts or prices that couldn't be read" {

@@ -1,8 +1,8 @@
-import test_tabs { BrowserTab, css, open_blank_tab, wait }
+import test_tabs { BrowserTab, css, open_blank_tab, open_tab, wait }
 import time
 import ../testing/reading { lines, total }
 import ../testing/stored { store_draft_text }
-import ../testing/working { enter_own_prices, open_with, pick, show }
+import ../testing/working { draft, enter_own_prices, open_with, pick, set_rate, show }
 
 with test_tabs
 
@@ -233,6 +233,17 @@ test "the Italian copy makes the same promises, in Italian" {
     "67,41 €",
   ]
   expect tab.is_visible("Il prezzo «Più avanti» di ogni lavoro si riferisce a un intervento a sé.")
+}
+
+test "thousands are marked in each language's own way" {
+  tab = open_tab("/")
+  set_rate(tab, "1000")
+  draft(tab, "Heating element", "")
+  expect tab.texts(css("#totals dd"))
+    == ["€2,033.33", "€67.40", "€2,100.73", "€462.16", "€2,562.89"]
+  tab.click("Italiano")
+  expect tab.texts(css("#totals dd"))
+    == ["2.033,33 €", "67,40 €", "2.100,73 €", "462,16 €", "2.562,89 €"]
 }
 
 fn open_copy_in(zone: Str) -> BrowserTab {

@@ -6,7 +6,7 @@ import ../testing/reading { heading, last_toast, listed, total, which_is_open }
 import ../testing/stored { refuse_every_save }
 import ../testing/working {
   accept, add, draft, go_on_without_the_book, issue, open_copy, open_listed, open_with_roma_draft,
-  open_with_roma_issued, raise_prices, restore, roma, roma_waiting, save_backup, show,
+  open_with_roma_issued, raise_prices, restore, roma, roma_waiting, save_backup, set_rate, show,
 }
 
 with test_tabs
@@ -37,6 +37,38 @@ test "a revision has the agreed job at today's prices, and replaces its original
     == [tray, "2/2027 | 01/03/2027 | Bar Roma | €386.34 | Waiting", "{roma} | €193.86 | Replaced"]
   open_copy(tab, "1/2027")
   expect tab.texts(css(".controls button")) == ["English", "Italiano", "Print"]
+}
+
+test "a revision can be revised, and only the last of the chain can be answered or revised" {
+  set_time_limit(120s)
+  tab = open_tab("/")
+  draft(tab, "Pump", "Lido")
+  issue(tab)
+  tab.click("Decline")
+  tab.click("Revise")
+  add(tab, "Fill valve")
+  show(tab, "Customer’s copy")
+  issue(tab)
+  set_rate(tab, "50")
+  open_copy(tab, "2/2027")
+  tab.click("Revise")
+  show(tab, "Customer’s copy")
+  issue(tab)
+  expect listed(tab) == [
+    "3/2027 | 01/03/2027 | Lido | €194.99 | Waiting",
+    "2/2027 | 01/03/2027 | Lido | €183.61 | Replaced",
+    "1/2027 | 01/03/2027 | Lido | €134.51 | Replaced",
+  ]
+
+  buttons = css(".controls button")
+  open_copy(tab, "3/2027")
+  expect tab.texts(css("#replaces")) == ["Replaces 2/2027"]
+  expect tab.texts(buttons) == ["English", "Italiano", "Print", "Revise", "Accept", "Decline"]
+  open_copy(tab, "2/2027")
+  expect tab.texts(css("#replaces")) == ["Replaces 1/2027"]
+  expect tab.texts(buttons) == ["English", "Italiano", "Print"]
+  open_copy(tab, "1/2027")
+  expect tab.texts(buttons) == ["English", "Italiano", "Print"]
 }
 
 fn revise_first(tab: BrowserTab) {
@@ -200,6 +232,24 @@ test "an accepted offer can be dropped, but not one that the question didn't nam
   tab.click("Issue it")
   expect not tab.screen().contains(lacking_words)
   expect listed(tab)
+    == ["2/2027 | 01/03/2027 | Bar Roma | €193.86 | Waiting", "{roma} | €193.86 | Replaced"]
+}
+
+test "a revision that's restored in another browser still names what it lacks, and is issued" {
+  set_time_limit(120s)
+  tab = open_with_roma_issued()
+  accept(tab, ["Thermostat"])
+  tab.click("Revise")
+  tab.click("Leave out: Thermostat")
+
+  other = open_tab("/", browser: "laptop")
+  restore(other, save_backup(tab))
+  open_listed(other, "draft for Bar Roma")
+  expect which_is_open(other) == "Draft | Revises 1/2027 | Bar Roma" and total(other) == "€193.86"
+  expect_named(other, "Thermostat")
+  show(other, "Customer’s copy")
+  issue(other)
+  expect listed(other)
     == ["2/2027 | 01/03/2027 | Bar Roma | €193.86 | Waiting", "{roma} | €193.86 | Replaced"]
 }
 

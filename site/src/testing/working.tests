@@ -24,6 +24,12 @@ pub fn add(tab: BrowserTab, name: Str) {
   tab.press("enter")
 }
 
+pub fn set_rate(tab: BrowserTab, euros: Str) {
+  show(tab, "Prices")
+  tab.type("Euros an hour, before VAT", euros)
+  tab.press("enter")
+}
+
 // Enters 60.00 an hour, 10% VAT and a pump at 50.00, so that a figure from the list prices stands
 // out.
 pub fn enter_own_prices(tab: BrowserTab) {
