@@ -1,8 +1,8 @@
 import json
-import test_tabs { BrowserTab, css }
+import test_tabs { BrowserTab, css, open_tab }
 import ./testing/reading { total, warnings }
 import ./testing/stored { store_draft }
-import ./testing/working { open_with, pick, show }
+import ./testing/working { open_with, pick, set_rate, show }
 
 with test_tabs
 
@@ -49,6 +49,17 @@ test "no one setting ends the warning that the prices were lost, since the rest 
   expect warnings(tab, "couldn’t be read") == 1
   tab.reload()
   expect warnings(tab, "couldn’t be read") == 1
+}
+
+test "the workshop's settings are read and saved in the form that browsers already have" {
+  saved = `{"name":"Bassi","address":"Roma","tariff":{"hourly_rate":6000,"minimum_minutes":45,`
+    + `"vat_percent":10,"own_prices":[[{"spare":"pump"},5000]]},"language":"italian",`
+    + `"needs_checking":true}`
+  tab = open_tab("/")
+  tab.store(:local, "workshop", saved)
+  expect warnings(tab, "couldn’t be read") == 1
+  set_rate(tab, "70")
+  expect tab.stored(:local, "workshop") == saved.replace("6000", "7000")
 }
 
 fn expect_saved(tab: BrowserTab, open: Ticket, settings: Workshop) {

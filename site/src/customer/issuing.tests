@@ -4,7 +4,7 @@ import ../testing/stored { allow_saves, refuse_every_save }
 import ../testing/working {
   accept, add, draft, go_on_without_the_book, issue, open_copy, open_with, open_with_roma_draft,
   open_with_roma_issued, pick, raise_prices, reopen_after, restore, roma_waiting, romas_backup,
-  romas_offers, save_backup, show,
+  romas_offers, save_backup, set_rate, show,
 }
 
 with test_tabs
@@ -177,6 +177,33 @@ test "a tab that hasn't heard that its draft was issued can't change it or issue
   if is_issuing { issue(tab) } else { tab.click("Offer: Pump") }
   expect tab.stored(:unsent, "book") == book and tab.stored(:local, "drafts") == drafts
   expect heading(tab)[0] == "No. 1/2027" and listed(tab) == [roma_waiting]
+}
+
+test "of several reasons to refuse, a change comes first, and then a book that can't be read" {
+  is_changed = each(true, false)
+  first = open_with_roma_issued()
+  first.click("Revise")
+  show(first, "Customer’s copy")
+  first.click("Issue")
+  if is_changed { set_rate(open_tab("/"), "50") }
+
+  // With the book goes the revision's original, which is a third reason.
+  first.store(:unsent, "book", "damaged")
+  first.click("Issue it")
+  expect is_told(first, "It or your prices were changed in another tab, so look at it again.")
+    == is_changed
+  expect is_told(first, "The book of issued estimates can’t be read.") == not is_changed
+}
+
+test "a draft that another tab has issued and begun to revise isn't issued again" {
+  (first, second) = (open_with_roma_draft(), open_tab("/"))
+  first.click("Issue")
+  show(second, "Customer’s copy")
+  issue(second)
+  second.click("Revise")
+  first.click("Issue it")
+  expect is_told(first, "It has been issued already.")
+  expect listed(first) == ["Bar Roma | €193.86 | Draft", roma_waiting]
 }
 
 test "an estimate is dated by the workshop's clock, on the day that the mechanic says yes" {
