@@ -79,7 +79,7 @@ action ask_to_go_on() {
     accept: "Go on without them",
     is_destructive: true,
   ) {
-    shelf.set_aside_unreadable() catch refusal { toasts.show(refusal.reason, kind: :error) }
+    shelf.set_aside_unreadable() catch failure { toasts.show(failure.reason, kind: :error) }
   }
 }
 

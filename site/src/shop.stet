@@ -3,15 +3,16 @@ import json { Json }
 import page
 import storage
 import ./book/backup { Backup }
-import ./book/book { Refusal }
 import ./book/drafts { Draft, Drafts, first_id }
 import ./book/issued { Terms }
+import ./book/refusal { Refusal }
 import ./book/shelf
 import ./customer/wording { Language }
 import ./estimate { estimate_for }
 import ./job { Job }
 import ./parts { Part }
 import ./saved_work { drafts_key, workshop_key }
+import ./storage_failure { StorageFailure }
 import ./suggestions { suggestions_for }
 import ./tariff { HourlyRate, Item, MinimumMinutes, Percent, Price, Tariff }
 import ./ticket { Ticket }
@@ -179,7 +180,7 @@ pub fn backup() -> Backup {
   catch_up()
   Backup {
     book: shelf.book,
-    drafts: @drafts.listed(shelf.book),
+    drafts: shelf.book.drafts_to_list(@drafts),
     terms: @workshop.terms(),
     were_prices_lost: @were_prices_lost,
   }
@@ -202,7 +203,7 @@ pub fn restore(file: Backup) {
   var now = copy was
   now.by_key[drafts_key] = json.encode(file.drafts)
   now.by_key[workshop_key] = json.encode(restored)
-  if not saved_work.replace(now) { fail Refusal.not_saved }
+  if not saved_work.replace(now) { fail StorageFailure.not_saved }
   shelf.restore(file.book) catch e {
     _ = saved_work.replace(was)
     fail e

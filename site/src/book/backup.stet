@@ -1,10 +1,10 @@
 // The one file that holds the book, the prices and the letterhead.
 import json { Json }
 import ../tariff { usual_minimum }
-import ./before_minimum { BackupV1 }
-import ./book { Book }
+import ./before_minimum { TermsV1 }
+import ./book { Book, Entry }
 import ./drafts { Drafts }
-import ./issued { Terms }
+import ./issued { Number, Terms }
 
 pub data Backup { book: Book, drafts: Drafts, terms: Terms, were_prices_lost: Bool }
 pub Backup is Json { is_saved = true }
@@ -34,3 +34,11 @@ fn members_of(text: Str) -> json.Tree? {
   tree.sort()
   tree
 }
+
+// A file from before the minimum is read as a Backup. These two only serve to show that nothing is
+// missing from it.
+data BackupV1 { book: BookV1, drafts: Drafts, terms: TermsV1, were_prices_lost: Bool }
+BackupV1 is Json
+
+data BookV1 { entries: Map<Text, Entry>, ids: Map<Number, Text>, terms: List<TermsV1> }
+BookV1 is Json

@@ -6,8 +6,9 @@ import widgets/dialog
 import widgets/toasts
 import ../calendar
 import ../shop
+import ../storage_failure { StorageFailure }
 import ./backup { Unreadable, read_backup }
-import ./book { Lacking, Refusal }
+import ./book { Lacking }
 import ./shelf
 
 pub view BackupButtons() {
@@ -35,7 +36,7 @@ action ask_to_restore(file: File) {
     reason: Text = match e {
       Unreadable(unreadable) => "That file can’t be wholly read as a backup ({unreadable.detail})."
       Lacking(lacking) => "That file lacks {lacking.number.label()}, as it was issued in this book."
-      Refusal(refusal) => refusal.reason
+      StorageFailure(failure) => failure.reason
     }
 
     toasts.show("Nothing was restored. {reason}", kind: :error)

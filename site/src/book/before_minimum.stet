@@ -1,9 +1,7 @@
-// The terms and the backup as they were saved before there was a minimum charge.
+// The terms as they were saved before there was a minimum charge.
 import json { Json }
 import ../tariff { HourlyRate, Item, Percent, Price, Tariff }
-import ./book { Entry }
-import ./drafts { Drafts }
-import ./issued { Number, Terms }
+import ./issued { Terms }
 
 pub data TariffV1 {
   hourly_rate: HourlyRate = 4500,
@@ -33,10 +31,3 @@ pub fn TermsV1.with_no_minimum(self) -> Terms {
 
   Terms { name: @name, address: @address, tariff }
 }
-
-// An old file is read as a Backup. These two only serve to show that nothing is missing from it.
-pub data BackupV1 { book: BookV1, drafts: Drafts, terms: TermsV1, were_prices_lost: Bool }
-pub BackupV1 is Json
-
-pub data BookV1 { entries: Map<Text, Entry>, ids: Map<Number, Text>, terms: List<TermsV1> }
-pub BookV1 is Json

@@ -6,25 +6,11 @@ import ../job { Job }
 import ../parts { Part }
 import ../suggestions { suggestions_for }
 import ../tariff { Item }
-import ./drafts { Draft }
+import ./drafts { Draft, Drafts }
 import ./issued { Issued, Number, Quote, Standing, Terms }
+import ./refusal { Refusal }
 
 const days_valid = 30
-
-pub table Refusal  | reason: Str {
-  no_repair        | "It needs a repair."
-  no_customer      | "It needs a customer’s name."
-  already_issued   | "It has been issued already."
-  changed          | "It or your prices were changed in another tab, so look at it again."
-  answer_changed   | "The customer’s answer was changed in another tab, so look at it again."
-  not_issued       | "It isn’t in the book."
-  already_answered | "It has been answered already."
-  not_offered      | "That job wasn’t offered."
-  replaced         | "It has been replaced by a later estimate."
-  no_original      | "The estimate that it revises has been replaced, or isn’t in the book."
-  unreadable       | "The book of issued estimates can’t be read."
-  not_saved        | "This browser couldn’t save it, and may be out of room."
-}
 
 pub data Entry { quote: Quote, terms_at: Size, standing: Standing }
   where standing.accepted_offers().all(part => quote.offers.has(part))
@@ -91,6 +77,17 @@ pub fn Book.highest_first(self) -> List<(Text, Entry)> {
     .map((id, entry) => (id, entry))
     .sorted_by(((_, entry)) => (entry.quote.number.year, entry.quote.number.serial))
     .reversed()
+}
+
+// A draft that has been issued can still be saved, if the page was stopped before removing it.
+pub fn Book.drafts_to_list(self, drafts: Drafts) -> Drafts {
+  claim every id, draft in drafts.by_id {
+    (result.by_id.get(id) == draft) == (not draft.ticket.is_empty() and not @entries.has(id))
+  }
+
+  var by_id = copy drafts.by_id
+  by_id.retain((id, draft) => not draft.ticket.is_empty() and not @entries.has(id))
+  Drafts { by_id }
 }
 
 fn Book.next_number(self, year: Int) -> Number {

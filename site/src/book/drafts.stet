@@ -1,8 +1,8 @@
 // The estimates that are still being worked on. They hold no prices, so they follow today's.
 import json { Json }
 import ../ticket { Ticket }
-import ./book { Book, Refusal }
 import ./issued { Issued }
+import ./refusal { Refusal }
 
 // A browser begins on this one, so tabs that are opened before anything is saved share a draft.
 pub const first_id = "first"
@@ -50,15 +50,4 @@ pub fn Drafts.id_to_issue(self, draft_id: Str, new_id: Str) -> Text {
   claim every _, draft in @by_id { draft.revises != result or result == new_id }
 
   if @by_id.any((_, draft) => draft.revises == draft_id) { new_id } else { draft_id }
-}
-
-// A draft that has been issued can still be saved here, if the page was stopped before removing it.
-pub fn Drafts.listed(self, book: Book) -> Drafts {
-  claim every id, draft in @by_id {
-    (result.by_id.get(id) == draft) == (not draft.ticket.is_empty() and not book.entries.has(id))
-  }
-
-  var by_id = copy @by_id
-  by_id.retain((id, draft) => not draft.ticket.is_empty() and not book.entries.has(id))
-  Drafts { by_id }
 }

@@ -40,7 +40,8 @@ fn issued_row(id: Str, entry: Entry) -> Row {
 }
 
 fn all_rows() -> List<Row> {
-  shop.drafts.listed(shelf.book).by_id.map((id, draft) => draft_row(id, draft.ticket)).reversed()
+  drafts = shelf.book.drafts_to_list(shop.drafts)
+  drafts.by_id.map((id, draft) => draft_row(id, draft.ticket)).reversed()
     + shelf.book.highest_first().map(((id, entry)) => issued_row(id, entry))
 }
 

@@ -4,7 +4,8 @@ import json
 import storage
 import ../calendar
 import ../parts { Part }
-import ./book { Answer, Book, Refusal, keeps_every_copy }
+import ../storage_failure { StorageFailure }
+import ./book { Answer, Book, keeps_every_copy }
 import ./drafts { Draft }
 import ./issued { Terms }
 
@@ -30,7 +31,7 @@ fn load() -> Loaded {
 // An empty book mustn't take a damaged one's place unasked, and give out its numbers again.
 fn load_readable() -> Loaded {
   loaded = load()
-  if @is_unreadable { fail Refusal.unreadable }
+  if @is_unreadable { fail StorageFailure.unreadable_book }
   loaded
 }
 
@@ -39,7 +40,7 @@ fn save(was: Loaded, now: Book) {
   proved require keeps_every_copy(was.book, now)
 
   if not Storage.set_if_unchanged(:unsent, book_key, was.text, json.encode(now)) {
-    fail Refusal.not_saved
+    fail StorageFailure.not_saved
   }
 
   // As with a slot, what couldn't be read is set aside if there's room.

@@ -62,7 +62,7 @@ view TakeBack() {
 }
 
 fn record(answer: Answer) {
-  shelf.answer(shop.open_id, answer) catch refusal {
-    toasts.show("The answer wasn’t changed. {refusal.reason}", kind: :error)
+  shelf.answer(shop.open_id, answer) catch reason {
+    toasts.show("The answer wasn’t changed. {reason}", kind: :error)
   }
 }

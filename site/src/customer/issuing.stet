@@ -23,8 +23,8 @@ action ask_to_issue() {
     accept: "Issue it",
     decline: "Not yet",
   ) {
-    shop.issue(draft, terms, lacking) catch refusal {
-      toasts.show("It wasn’t issued. {refusal.reason}", kind: :error)
+    shop.issue(draft, terms, lacking) catch reason {
+      toasts.show("It wasn’t issued. {reason}", kind: :error)
     }
   }
 }
