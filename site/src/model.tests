@@ -231,7 +231,7 @@ fn expect_book(kept: Book, pages: [Page], today: Date) {
       == page.offers
 
     agreed = bill(page.job, page.tariff, more: page.accepted)
-    work = estimate_for(found.job(), found.terms.tariff).work
+    work = estimate_for(found.agreed_job(), found.terms.tariff).work
     expect found.total() == agreed.total and work.removals == agreed.removed
     expect work.items.map(item => "{item.label()}") == agreed.parts.map(line => copy line.0)
   }
@@ -251,7 +251,13 @@ test "the book agrees with the model, whatever is done to it" (steps: Steps) {
     match step {
       :issue(part, is_seized) => {
         job = Job { worn: [part] }.with_element_seized(is_seized)
-        kept.issue("{pages.size}", Draft { ticket: Ticket { job, customer: "Lido" } }, terms, today)
+        kept.issue(
+          "{pages.size}",
+          Draft { ticket: Ticket { job, customer: "Lido" } },
+          terms,
+          today,
+          [],
+        )
         pages.push(new_page(pages, job, prices, today))
       }
       :revise(which) => {
@@ -263,6 +269,7 @@ test "the book agrees with the model, whatever is done to it" (steps: Steps) {
           Draft { ticket: original.to_revise(), revises: "{at}" },
           terms,
           today,
+          [],
         )
         job = Job { ..pages[at].job, worn: pages[at].job.worn + pages[at].accepted }
         (pages[at].state, pages[at].accepted) = ("Replaced", [])

@@ -6,7 +6,7 @@ pub var part: Part? = none
 
 // All that would come off if that part were added to the job.
 pub live removals: List<Part> = if shop.is_draft and @part is some(part) {
-  shop.job.adding([part]).removals()
+  shop.agreed_job.adding([part]).removals()
 } else {
   []
 }

@@ -59,11 +59,8 @@ pub live draft = @drafts.get(@open_id)
 pub live issued = shelf.book.get(@open_id)
 pub live is_draft = @issued is none
 pub live number_to_replace = if @is_draft { shelf.book.number_replaced_by(@draft) } else { none }
-pub live accepted_but_lacking = if @is_draft { shelf.book.accepted_but_lacking(@draft) } else { [] }
+pub live dropped_offers = if @is_draft { shelf.book.offers_dropped_by(@draft) } else { [] }
 pub live ticket = @issued?.quote.ticket else @draft.ticket
-
-// The bench's job takes in the offers that have been accepted. The copy's is always the ticket's.
-pub live job = @issued?.job() else @ticket.job
 pub live workshop = @saved_workshop.value
 
 pub live were_drafts_lost =
@@ -74,9 +71,16 @@ pub live were_prices_lost = @saved_workshop.is_unreadable or @workshop.needs_che
 // An issued estimate has its own letterhead and prices, and a draft has today's.
 pub live terms = @issued?.terms else @workshop.terms()
 pub live tariff = @terms.tariff
-pub live estimate = estimate_for(@job, @tariff)
-pub live quoted = estimate_for(@ticket.job, @tariff)
-pub live suggestions = if @is_draft { suggestions_for(@job, @tariff) } else { [] }
+
+// What the customer's copy is for. Once that's issued, no answer changes it.
+pub live printed_job = @ticket.job
+pub live printed_estimate = estimate_for(@printed_job, @tariff)
+
+// What the bench is to do: the printed job, and any offers that the customer has accepted.
+pub live agreed_job = @issued?.agreed_job() else @printed_job
+pub live agreed_estimate = estimate_for(@agreed_job, @tariff)
+
+pub live suggestions = if @is_draft { suggestions_for(@agreed_job, @tariff) } else { [] }
 pub live offers = @issued?.offers() else @ticket.offers(@suggestions)
 
 fn catch_up() {
@@ -104,14 +108,14 @@ pub fn delete_draft(id: Str) { remove_draft(id) }
 fn remove_draft(id: Str) { @saved_drafts.change(it => it.remove(id)) }
 
 // The arguments are what the mechanic was shown before saying yes.
-pub fn issue(shown: Draft, shown_terms: Terms, shown_lacking: [Part]) {
+pub fn issue(shown: Draft, shown_terms: Terms, shown_dropped_offers: [Part]) {
   catch_up()
   if not @is_draft { fail Refusal.already_issued }
   if @draft != shown or @terms != shown_terms { fail Refusal.changed }
 
   draft_id = copy @open_id
   id = @drafts.id_to_issue(draft_id, page.uuid())
-  shelf.issue(id, shown, shown_terms, shown_lacking)
+  shelf.issue(id, shown, shown_terms, shown_dropped_offers)
   remove_draft(draft_id)
   if id != draft_id { open(id) }
 }

@@ -16,7 +16,7 @@ pub view Bench() {
       <WhichIsOpen/>
       <Total/>
       if shop.is_draft { <div class="finder"><Finder/></div> }
-      if shop.job.worn.is_empty() {
+      if shop.agreed_job.worn.is_empty() {
         <Welcome/>
       } else {
         <Repairs/>
@@ -35,8 +35,8 @@ table Detail | label: Str {
 fn count_for(detail: Detail) -> Int {
   match detail {
     :cheap => shop.suggestions.size
-    :labor => shop.estimate.work.removals.size
-    :parts => shop.estimate.work.items.size
+    :labor => shop.agreed_estimate.work.removals.size
+    :parts => shop.agreed_estimate.work.items.size
   }
 }
 

@@ -8,21 +8,21 @@ import ../shop
 import ../tariff { Item }
 
 pub view Labor() {
-  work = shop.estimate.work
+  work = shop.agreed_estimate.work
   repairs = work.repairs.filter(part => repair_of(part).minutes > 0)
   final_test = work.final_test else return
   testing = Line { title: final_test.label, amount: "{final_test.minutes}" }
   lines = work.removals.map(part => removal_line(part))
     + repairs.map(repair_line)
     + [testing]
-    + top_up_lines(shop.estimate, Phrase.top_up.english)
+    + top_up_lines(shop.agreed_estimate, Phrase.top_up.english)
 
   <p class="muted">"Take these off from the top down, and refit them in reverse."</p>
   <Lines id="labor" label="Work" amount_label="Minutes" lines={lines}/>
 }
 
 fn removal_line(part: Part) -> Line {
-  sharers = shop.job.repairs_needing(part).size
+  sharers = shop.agreed_job.repairs_needing(part).size
   sharing = if sharers > 1 { ", once for {sharers} repairs" } else { "" }
   Line {
     title: part.label,
@@ -42,7 +42,7 @@ pub view PartsList() {
     id="parts"
     label="Part"
     amount_label="Price"
-    lines={shop.estimate.work.items.map(item => item_line(item))}
+    lines={shop.agreed_estimate.work.items.map(item => item_line(item))}
   />
 }
 

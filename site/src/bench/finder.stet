@@ -12,7 +12,7 @@ fn is_match(part: Part, typed: Str) -> Bool {
 pub view Finder() {
   var typed = ""
   live matches = Part.all
-    .filter(part => not shop.job.worn.has(part) and is_match(part, @typed))
+    .filter(part => not shop.agreed_job.worn.has(part) and is_match(part, @typed))
     .sorted_by(part => part.label)
 
   fn pick(part: Part) {

@@ -5,7 +5,7 @@ import ../repairs { repair_of }
 import ../shop
 
 pub view Total() {
-  estimate = shop.estimate
+  estimate = shop.agreed_estimate
   is_agreed = shop.issued?.standing is some(:accepted(_))
 
   <section class="total" aria-label="Estimate">
@@ -30,7 +30,7 @@ pub view Repairs() {
   <section class="panel" id="repairs">
     <h2>"Repairs"</h2>
     <ul>
-      for part in shop.estimate.work.repairs {
+      for part in shop.agreed_estimate.work.repairs {
         <li>
           <span class="title">{repair_of(part).title}</span>
           if shop.is_draft {
@@ -55,7 +55,7 @@ view SeizedSwitch() {
       type="checkbox"
       role="switch"
       disabled={not shop.is_draft}
-      checked={shop.job.is_element_seized}
+      checked={shop.agreed_job.is_element_seized}
       on.change={shop.set_element_seized(checked)}
     />
     "It’s seized, so the boiler comes out too"

@@ -8,7 +8,7 @@ import ../calendar
 import ../shop
 import ../storage_failure { StorageFailure }
 import ./backup { Unreadable, read_backup }
-import ./book { Lacking }
+import ./book { NotInBackup }
 import ./shelf
 
 pub view BackupButtons() {
@@ -35,7 +35,7 @@ action ask_to_restore(file: File) {
   await restore_from(file) catch e {
     reason: Text = match e {
       Unreadable(unreadable) => "That file can’t be wholly read as a backup ({unreadable.detail})."
-      Lacking(lacking) => "That file lacks {lacking.number.label()}, as it was issued in this book."
+      NotInBackup(lost) => "That file lacks {lost.number.label()}, as it was issued in this book."
       StorageFailure(failure) => failure.reason
     }
 

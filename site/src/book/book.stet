@@ -120,7 +120,7 @@ pub fn Book.number_replaced_by(self, draft: Draft) -> Number? {
 }
 
 // The offers that are accepted on a revision's original, and aren't among its own repairs.
-pub fn Book.accepted_but_lacking(self, draft: Draft) -> List<Part> {
+pub fn Book.offers_dropped_by(self, draft: Draft) -> List<Part> {
   claim every part: Part {
     result.has(part)
       == (draft.revises is some(original_id)
@@ -163,13 +163,20 @@ pub proof fn alike_terms_charge_alike(job: Job, fixed: Terms, terms: Terms) {
   claim estimate_for(job, fixed.tariff) == estimate_for(job, terms.tariff)
 }
 
-// `named` has the accepted offers that the mechanic was told the draft lacks.
-pub fn Book.issue(edit self, id: Str, draft: Draft, terms: Terms, today: Date, named: [Part] = []) {
+// `dropped_offers` are the accepted offers that the mechanic was told this draft lacks.
+pub fn Book.issue(
+  edit self,
+  id: Str,
+  draft: Draft,
+  terms: Terms,
+  today: Date,
+  dropped_offers: [Part],
+) {
   claim succeeds
     == (not (old @entries).has(id)
       and not draft.ticket.job.worn.is_empty()
       and draft.ticket.has_customer()
-      and named == (old self).accepted_but_lacking(draft)
+      and dropped_offers == (old self).offers_dropped_by(draft)
       and if draft.revises is some(original_id) {
         (old @entries).get(original_id) is some(original) and original.standing != :replaced
       } else {
@@ -224,12 +231,12 @@ pub fn Book.issue(edit self, id: Str, draft: Draft, terms: Terms, today: Date, n
     every part in other.standing.accepted_offers() {
       (@entries.get(other_id) is some(now) and now.standing == other.standing)
         or (@entries.get(id) is some(entry) and entry.quote.ticket.job.worn.has(part))
-        or named.has(part)
+        or dropped_offers.has(part)
     }
   }
 
   if @reason_not_to_issue(id, draft) is some(refusal) { fail refusal }
-  if named != @accepted_but_lacking(draft) { fail Refusal.answer_changed }
+  if dropped_offers != @offers_dropped_by(draft) { fail Refusal.answer_changed }
 
   ticket = draft.ticket
   quote = Quote {
@@ -285,7 +292,8 @@ pub fn Book.answer(edit self, id: Str, answer: Answer) {
   }
 }
 
-pub data Lacking { number: Number }
+// An issued estimate that would be lost if a backup were restored.
+pub data NotInBackup { number: Number }
 
 // Another browser may have given the same number to a different estimate, so all of it is compared.
 pub fn Book.check_is_within(self, other: Book) {
@@ -295,6 +303,6 @@ pub fn Book.check_is_within(self, other: Book) {
     is_there = other.entries.get(id) is some(theirs)
       and theirs.quote == entry.quote
       and other.terms[theirs.terms_at] == @terms[entry.terms_at]
-    if not is_there { fail Lacking { number: entry.quote.number } }
+    if not is_there { fail NotInBackup { number: entry.quote.number } }
   }
 }

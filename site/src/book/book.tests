@@ -20,22 +20,22 @@ fn Book.numbers(self) -> List<Text> {
 test "issuing needs a repair and a customer, and happens once" {
   var book = Book()
   today = day("2027-03-01")
-  expect book.issue("a", draft_of([]), list_terms, today) fails Refusal.no_repair
+  expect book.issue("a", draft_of([]), list_terms, today, []) fails Refusal.no_repair
   blank = draft_of([:pump], customer: each("", "  ", "\u{a0}"))
-  expect book.issue("a", blank, list_terms, today) fails Refusal.no_customer
-  book.issue("a", draft_of([:pump]), list_terms, today)
-  expect book.issue("a", draft_of([:gauge]), list_terms, today) fails Refusal.already_issued
+  expect book.issue("a", blank, list_terms, today, []) fails Refusal.no_customer
+  book.issue("a", draft_of([:pump]), list_terms, today, [])
+  expect book.issue("a", draft_of([:gauge]), list_terms, today, []) fails Refusal.already_issued
   expect book.numbers() == ["1/2027"] and book.at("a").quote.ticket.job.worn == [:pump]
 }
 
 test "each year has its own numbers, even if the clock is put back" {
   var book = Book()
   for id in 1..=10 {
-    book.issue("{id}", draft_of([:pump]), list_terms, day("2027-12-15"))
+    book.issue("{id}", draft_of([:pump]), list_terms, day("2027-12-15"), [])
   }
 
-  book.issue("new year", draft_of([:pump]), list_terms, day("2028-01-15"))
-  book.issue("put back", draft_of([:pump]), list_terms, day("2027-01-01"))
+  book.issue("new year", draft_of([:pump]), list_terms, day("2028-01-15"), [])
+  book.issue("put back", draft_of([:pump]), list_terms, day("2027-01-01"), [])
   expect book.numbers()[..4] == ["1/2028", "11/2027", "10/2027", "9/2027"]
 }
 
@@ -46,7 +46,7 @@ test "an estimate is Waiting through the 30th day after its date" {
     ("2028-02-01", "2028-03-02", "2028-03-03"),
   )
   var book = Book()
-  book.issue("a", draft_of([:pump]), list_terms, day(issued))
+  book.issue("a", draft_of([:pump]), list_terms, day(issued), [])
   estimate = book.at("a")
   expect estimate.quote.valid_until == day(last)
   expect [issued, last, next].map(it => estimate.state_on(day(it)))
@@ -57,7 +57,7 @@ test "each estimate keeps the terms of its own day, and the list's prices are sa
   var book = Book()
   dearer = Terms { ..list_terms, tariff: Tariff { hourly_rate: 5000 } }
   for id, terms in [list_terms, list_terms, dearer, list_terms] {
-    book.issue("{id}", draft_of([:element]), terms, day("2027-03-01"))
+    book.issue("{id}", draft_of([:element]), terms, day("2027-03-01"), [])
   }
 
   // At 50.00 an hour, the thermostat takes the total from 206.27 to 219.27.
@@ -70,7 +70,7 @@ test "a saved book keeps each estimate's own minimum" {
   var book = Book()
   for minimum_minutes in [30, 0, 45] {
     terms = Terms { ..list_terms, tariff: Tariff { minimum_minutes } }
-    book.issue("{minimum_minutes}", draft_of([:drip_tray]), terms, day("2027-03-01"))
+    book.issue("{minimum_minutes}", draft_of([:drip_tray]), terms, day("2027-03-01"), [])
   }
 
   saved = json.decode_saved<Book>(json.encode(book))
@@ -80,7 +80,7 @@ test "a saved book keeps each estimate's own minimum" {
 test "a saved book can't be read if a number is in it twice, or an estimate has no terms" {
   var book = Book()
   for id in ["a", "b"] {
-    book.issue(id, draft_of([:pump]), list_terms, day("2027-03-01"))
+    book.issue(id, draft_of([:pump]), list_terms, day("2027-03-01"), [])
   }
 
   saved = json.encode(book)
@@ -93,7 +93,7 @@ test "an estimate takes one answer at a time, and only with its own offers" {
   var book = Book()
   today = day("2027-03-01")
   expect book.answer("a", :decline) fails Refusal.not_issued
-  book.issue("a", draft_of([:element]), list_terms, today)
+  book.issue("a", draft_of([:element]), list_terms, today, [])
   expect book.answer("a", :accept([:thermostat, :pump])) fails Refusal.not_offered
 
   book.answer("a", :accept([:thermostat]))
@@ -111,15 +111,15 @@ test "an estimate is replaced once, and is then past answering" {
   var book = Book()
   today = day("2027-03-01")
   revision = Draft { ..draft_of([:pump]), revises: "a" }
-  expect book.issue("b", revision, list_terms, today) fails Refusal.no_original
+  expect book.issue("b", revision, list_terms, today, []) fails Refusal.no_original
 
-  book.issue("a", draft_of([:element]), list_terms, today)
+  book.issue("a", draft_of([:element]), list_terms, today, [])
   book.answer("a", each(Answer.accept([:thermostat]), :decline, :take_back))
-  named = book.at("a").standing.accepted_offers()
-  book.issue("b", revision, list_terms, day("2028-01-01"), named: named)
+  dropped = book.at("a").standing.accepted_offers()
+  book.issue("b", revision, list_terms, day("2028-01-01"), dropped)
   expect book.at("b").quote.replaces?.label() == "1/2027" and book.numbers() == ["1/2028", "1/2027"]
   expect book.at("a").state_on(today) == :replaced and book.at("a").total() == 19386
-  expect book.issue("c", revision, list_terms, today) fails Refusal.no_original
+  expect book.issue("c", revision, list_terms, today, []) fails Refusal.no_original
   for answer in [Answer.accept([]), :decline, :take_back] {
     expect book.answer("a", answer) fails Refusal.replaced
   }
@@ -128,17 +128,17 @@ test "an estimate is replaced once, and is then past answering" {
 test "a revision is issued only if just the accepted offers that it lacks were named" {
   var book = Book()
   today = day("2027-03-01")
-  book.issue("a", draft_of([:element]), list_terms, today)
+  book.issue("a", draft_of([:element]), list_terms, today, [])
   book.answer("a", :accept([:fill_valve, :water_tap, :thermostat, :fill_valve]))
   revision = Draft { ..draft_of([:water_tap]), revises: "a" }
-  expect book.accepted_but_lacking(revision) == [:thermostat, :fill_valve]
-  expect book.accepted_but_lacking(draft_of([:water_tap])).is_empty()
+  expect book.offers_dropped_by(revision) == [:thermostat, :fill_valve]
+  expect book.offers_dropped_by(draft_of([:water_tap])).is_empty()
 
   stale: List<List<Part>> = [[], [:thermostat], [:thermostat, :water_tap, :fill_valve]]
-  for named in stale {
-    expect book.issue("b", revision, list_terms, today, named: named) fails Refusal.answer_changed
+  for dropped in stale {
+    expect book.issue("b", revision, list_terms, today, dropped) fails Refusal.answer_changed
   }
 
-  book.issue("b", revision, list_terms, today, named: [:thermostat, :fill_valve])
+  book.issue("b", revision, list_terms, today, [:thermostat, :fill_valve])
   expect book.at("b").quote.ticket.job.worn == [:water_tap]
 }

@@ -53,7 +53,7 @@ fn long_book() -> Book {
     ticket = Ticket { job: Job { worn: [:pump] }, customer: "Bar {at}", machine: "Aurora {at % 7}" }
     terms = Terms { name: "Bassi", address: "Roma", tariff: Tariff { hourly_rate: 4301 + at / 10 } }
     date = Date.of(2024 + at / 500, 2, 1) else panic("That's a date.")
-    long.issue("estimate {at}", Draft { ticket }, terms, date)
+    long.issue("estimate {at}", Draft { ticket }, terms, date, [])
   }
 
   long

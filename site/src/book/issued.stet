@@ -73,7 +73,7 @@ pub data Issued { quote: Quote, terms: Terms, standing: Standing }
 pub fn Issued.state_on(self, today: Date) -> State { @standing.state(@quote.valid_until, today) }
 
 // The repairs, and any offers that have been accepted.
-pub fn Issued.job(self) -> Job {
+pub fn Issued.agreed_job(self) -> Job {
   claim every part: Part {
     result.worn.has(part)
       == (@quote.ticket.job.worn.has(part) or (@standing is :accepted(offers) and offers.has(part)))
@@ -85,7 +85,7 @@ pub fn Issued.job(self) -> Job {
 }
 
 // What a revision begins with.
-pub fn Issued.to_revise(self) -> Ticket { Ticket { ..@quote.ticket, job: @job() } }
+pub fn Issued.to_revise(self) -> Ticket { Ticket { ..@quote.ticket, job: @agreed_job() } }
 
 // What the repairs and these offers come to as one job, at the issued prices.
 pub fn Issued.total_with(self, offers: [Part]) -> Int {
@@ -94,7 +94,7 @@ pub fn Issued.total_with(self, offers: [Part]) -> Int {
 
 pub fn Issued.total(self) -> Int {
   // It's the price of the bench's job, so all that's proved of one job's work holds of it.
-  claim result == estimate_for(@job(), @terms.tariff).total
+  claim result == estimate_for(@agreed_job(), @terms.tariff).total
 
   // It's the total that was shown as the offers were ticked.
   claim if @standing is :accepted(offers) { result == @total_with(offers) }
@@ -127,10 +127,10 @@ pub fn Issued.offers(self) -> List<Suggestion> {
 // However many offers are accepted, the customer pays no less than the copy's total, and no more
 // than that and one return visit for them.
 pub proof fn accepting_is_never_dearer(issued: Issued, offers: [Part]) {
-  spec quoted = estimate_for(issued.quote.ticket.job, issued.terms.tariff).total
-  claim quoted
+  spec printed = estimate_for(issued.quote.ticket.job, issued.terms.tariff).total
+  claim printed
     <= issued.total_with(offers)
-    <= quoted + estimate_for(Job { worn: offers }, issued.terms.tariff).total
+    <= printed + estimate_for(Job { worn: offers }, issued.terms.tariff).total
 
   now_is_never_dearer(issued.quote.ticket.job, offers, issued.terms.tariff)
 }

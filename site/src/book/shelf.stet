@@ -48,10 +48,10 @@ fn save(was: Loaded, now: Book) {
   catch_up()
 }
 
-pub fn issue(id: Str, draft: Draft, terms: Terms, named: [Part]) {
+pub fn issue(id: Str, draft: Draft, terms: Terms, dropped_offers: [Part]) {
   was = load_readable()
   var now = copy was.book
-  now.issue(id, draft, terms, calendar.read_date(), named: named)
+  now.issue(id, draft, terms, calendar.read_date(), dropped_offers)
   save(was, now)
 }
 

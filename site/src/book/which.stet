@@ -16,14 +16,16 @@ pub view WhichIsOpen() {
     }
     if not names.is_empty() { <span>{names.join(" · ")}</span> }
   </p>
-  if warning_of_lacking() is some(warning) { <p class="alert warning" role="status">{warning}</p> }
+  if dropped_offers_warning() is some(warning) {
+    <p class="alert warning" role="status">{warning}</p>
+  }
 }
 
-pub fn warning_of_lacking() -> Text? {
-  if shop.accepted_but_lacking.is_empty() { return none }
+pub fn dropped_offers_warning() -> Text? {
+  if shop.dropped_offers.is_empty() { return none }
 
   number = try shop.number_to_replace
-  names = shop.accepted_but_lacking.map(part => part.label).join(", ")
+  names = shop.dropped_offers.map(part => part.label).join(", ")
   "The customer accepted these on {number.label()}, and this revision lacks them: {names}."
 }
 

@@ -9,7 +9,7 @@ import ./paper { Paper }
 import ./wording { Language }
 
 pub view CustomerCopy(on.go_to_bench) {
-  if shop.job.worn.is_empty() {
+  if shop.printed_job.worn.is_empty() {
     <div class="panel empty">
       <WhichIsOpen/>
       <h2>"There’s nothing to quote yet"</h2>

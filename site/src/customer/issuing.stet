@@ -2,7 +2,7 @@
 import widgets/dialog
 import widgets/toasts
 import ../book/shelf
-import ../book/which { warning_of_lacking }
+import ../book/which { dropped_offers_warning }
 import ../figures { euros }
 import ../shop
 
@@ -16,14 +16,14 @@ pub view IssueButton() {
 action ask_to_issue() {
   skip if running
 
-  (draft, terms, lacking) = (copy shop.draft, copy shop.terms, copy shop.accepted_but_lacking)
+  (draft, terms, dropped_offers) = (copy shop.draft, copy shop.terms, copy shop.dropped_offers)
   if await dialog.confirm(
-    "Issue this estimate to {draft.ticket.customer.trim()}, at {euros(shop.quoted.total)}?",
+    "Issue this estimate to {draft.ticket.customer.trim()}, at {euros(shop.printed_estimate.total)}?",
     detail: what_issuing_does(),
     accept: "Issue it",
     decline: "Not yet",
   ) {
-    shop.issue(draft, terms, lacking) catch reason {
+    shop.issue(draft, terms, dropped_offers) catch reason {
       toasts.show("It wasn’t issued. {reason}", kind: :error)
     }
   }
@@ -32,7 +32,7 @@ action ask_to_issue() {
 fn what_issuing_does() -> Text {
   var said = "It gets a number and today’s date, and can never be changed or deleted."
   if shop.number_to_replace is some(number) { said.add(" It replaces {number.label()}.") }
-  if warning_of_lacking() is some(warning) { said.add(" {warning}") }
+  if dropped_offers_warning() is some(warning) { said.add(" {warning}") }
   if shelf.book.entries.is_empty() {
     said.add(" This book is empty. If you have a backup, restore it first, ")
     said.add("since it can’t be restored once this is issued.")

@@ -16,15 +16,15 @@ fn Row.new(title: Str, note: Str, price: Comparison, language: Language) -> Row 
 pub view Offers(language: Language) {
   // Someone who came back would have them all done in one visit, so that's the fair comparison.
   live offered = shop.offers.map(offer => offer.part)
-  live together = compare(shop.ticket.job, @offered, shop.tariff)
-  live closing = closing_for(shop.ticket.job, @offered, shop.tariff)
+  live together = compare(shop.printed_job, @offered, shop.tariff)
+  live closing = closing_for(shop.printed_job, @offered, shop.tariff)
 
   <section id="offers" class="lines">
     <h3>{language.say(:while_open)}</h3>
     <p>{why_now(language)}</p>
     <OfferTable rows={rows_for(@together, language)} language={language}/>
     // Each offer's price may use the same spare minutes, which can only be used once.
-    if shop.quoted.top_up() > 0 and @offered.size > 1 {
+    if shop.printed_estimate.top_up() > 0 and @offered.size > 1 {
       <small>{why_more_than_the_sum(language)}</small>
     }
     <small>{what_later_means(language)}</small>

@@ -65,7 +65,7 @@ view Detail(label: Str, text: Str) {
 }
 
 fn work_lines(language: Language) -> List<Line> {
-  work = shop.quoted.work
+  work = shop.printed_estimate.work
   final_test = work.final_test else return []
   dismantling = Line {
     title: language.say(:dismantling),
@@ -76,14 +76,14 @@ fn work_lines(language: Language) -> List<Line> {
   testing = Line { title: language.final_test_name(final_test), amount: "{final_test.minutes}" }
   work.repairs.map(part => repair_line(part, language))
     + [dismantling, testing]
-    + top_up_lines(shop.quoted, language.say(:top_up))
+    + top_up_lines(shop.printed_estimate, language.say(:top_up))
 }
 
 fn repair_line(part: Part, language: Language) -> Line {
   minutes = repair_of(part).minutes
   Line {
     title: language.names_of(part).repair,
-    note: if part == :element and shop.ticket.job.is_element_seized {
+    note: if part == :element and shop.printed_job.is_element_seized {
       language.say(:seized)
     } else {
       ""
@@ -93,14 +93,14 @@ fn repair_line(part: Part, language: Language) -> Line {
 }
 
 fn part_lines(language: Language) -> List<Line> {
-  shop.quoted.work.items.map(item => Line {
+  shop.printed_estimate.work.items.map(item => Line {
     title: language.item_name(item),
     amount: language.money(shop.tariff.price_of(item)),
   })
 }
 
 view Totals(language: Language) {
-  estimate = shop.quoted
+  estimate = shop.printed_estimate
   time = hours_and_minutes(estimate.minutes)
 
   <dl id="totals">

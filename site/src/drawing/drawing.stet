@@ -12,14 +12,14 @@ import ./picking
 type Look = natural | worn | comes_off | would_come_off | stays
 
 fn look_of(part: Part) -> Look {
-  if shop.job.worn.has(part) { return :worn }
-  if shop.estimate.work.removals.has(part) { return :comes_off }
+  if shop.agreed_job.worn.has(part) { return :worn }
+  if shop.agreed_estimate.work.removals.has(part) { return :comes_off }
   if preview.removals.has(part) { return :would_come_off }
-  if shop.job.worn.is_empty() { :natural } else { :stays }
+  if shop.agreed_job.worn.is_empty() { :natural } else { :stays }
 }
 
 pub view Drawing(is_assembled: Bool) {
-  var is_new_job = shop.job.worn.is_empty()
+  var is_new_job = shop.agreed_job.worn.is_empty()
 
   <svg
     class.arriving={@is_new_job}
@@ -31,12 +31,12 @@ pub view Drawing(is_assembled: Bool) {
     for index, (from, to) in leaders key index {
       <line x1={from.0} y1={from.1} x2={to.0} y2={to.1}/>
     }
-    <g class.stays={not shop.job.worn.is_empty()}>
+    <g class.stays={not shop.agreed_job.worn.is_empty()}>
       <Shifted shapes={base_shapes} shift={base_shift}/>
     </g>
     for piece in pieces { <DrawnPart piece={piece}/> }
     for seal in Seal.all {
-      if shop.estimate.work.items.has(:seal(seal)) { <DrawnSeal seal={seal}/> }
+      if shop.agreed_estimate.work.items.has(:seal(seal)) { <DrawnSeal seal={seal}/> }
     }
   </svg>
 }

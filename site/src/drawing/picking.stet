@@ -37,7 +37,7 @@ pub fn click(part: Part, event: PointerEvent) {
   if event.click_count == 2 {
     take_back()
   } else {
-    @last_pick = (part, shop.job)
+    @last_pick = (part, shop.agreed_job)
     shop.toggle(part)
   }
 }

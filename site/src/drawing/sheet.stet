@@ -41,10 +41,10 @@ pub view DrawingSheet() {
 view Caption(part: Part) {
   <p class="caption">
     <strong>{repair_of(part).title}</strong>
-    if shop.job.worn.has(part) {
+    if shop.agreed_job.worn.has(part) {
       <span>"Click to leave it out"</span>
     } else {
-      <span>"Adds {euros(compare(shop.job, [part], shop.tariff).now)} to the total"</span>
+      <span>"Adds {euros(compare(shop.agreed_job, [part], shop.tariff).now)} to the total"</span>
     }
   </p>
 }
