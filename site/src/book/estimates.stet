@@ -12,7 +12,7 @@ import ./backup_buttons { BackupButtons }
 import ./book { Entry }
 import ./issued { State }
 import ./shelf
-import ./which { StateBadge }
+import ./state_badge { StateBadge }
 
 data Row {
   id: Text,

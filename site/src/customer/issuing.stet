@@ -1,8 +1,8 @@
 // The buttons that issue a draft, and that start a new one from an issued estimate.
 import widgets/dialog
 import widgets/toasts
+import ../book/dropped_offers { dropped_offers_warning }
 import ../book/shelf
-import ../book/which { dropped_offers_warning }
 import ../figures { euros }
 import ../shop
 
