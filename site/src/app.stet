@@ -6,9 +6,9 @@ import widgets/tooltips
 import ./bench/bench { Bench }
 import ./book/estimates { Estimates }
 import ./book/shelf
+import ./crash_copy
 import ./customer/customer_copy { CustomerCopy }
 import ./prices { Prices }
-import ./saved_work
 import ./shop
 
 // Drafts that are deleted or restored over can't be brought back.
@@ -101,7 +101,7 @@ view Losses() {
       "Your draft estimates couldn’t be read. Pick their repairs and enter their customers again."
     </p>
   }
-  if saved_work.is_at_risk {
+  if crash_copy.is_at_risk {
     <p class="alert warning" role="alert">
       "This browser can’t keep your drafts and prices safe from a crash. Check them, and save a backup."
     </p>

@@ -7,12 +7,12 @@ import ./book/drafts { Draft, Drafts, first_id }
 import ./book/issued { Terms }
 import ./book/refusal { Refusal }
 import ./book/shelf
+import ./crash_copy { drafts_key, workshop_key }
 import ./customer/wording { Language }
 import ./estimate { estimate_for }
 import ./job { Job }
 import ./parts { Part }
-import ./saved_work { drafts_key, workshop_key }
-import ./storage_failure { StorageFailure }
+import ./raw_storage { Texts }
 import ./suggestions { suggestions_for }
 import ./tariff { HourlyRate, Item, MinimumMinutes, Percent, Price, Tariff }
 import ./ticket { Ticket }
@@ -42,7 +42,7 @@ task outlast_a_crash {
     @saved_workshop.found,
     @saved_workshop.has_failed
 
-  saved_work.keep_copy()
+  crash_copy.keep_copy()
 }
 
 // Each tab has its own estimate open, and a new tab begins with the last one that was opened.
@@ -203,23 +203,18 @@ pub fn restore(file: Backup) {
   }
 
   slots = [(drafts_key, @saved_drafts.is_unreadable), (workshop_key, @saved_workshop.is_unreadable)]
-  was = saved_work.read()
-  var now = copy was
+  was = raw_storage.read([drafts_key, workshop_key])
+  var now = Texts {}
   now.by_key[drafts_key] = json.encode(file.drafts)
   now.by_key[workshop_key] = json.encode(restored)
-  if not saved_work.replace(now) { fail StorageFailure.not_saved }
-  shelf.restore(file.book) catch e {
-    _ = saved_work.replace(was)
-    fail e
-  }
+  raw_storage.replace_along_with([drafts_key, workshop_key], now, () => shelf.restore(file.book))
 
   // A slot goes on showing a change that it couldn't save, so these are only told once all is
   // saved.
   @saved_drafts.set(file.drafts)
   @saved_workshop.set(restored)
 
-  // As with any save, what couldn't be read is set aside if there's room.
   for (key, was_unreadable) in slots {
-    if was_unreadable { _ = Storage.set(:local, "{key}.unread", was.by_key.get(key)) }
+    if was_unreadable { raw_storage.set_aside(:local, key, was.by_key.get(key)) }
   }
 }

@@ -7,13 +7,13 @@ import ./testing/working { open_with, pick, set_rate, show }
 with test_tabs
 
 // This asks the browser what's saved, so it covers any slot that's added later too. The stamp holds
-// no work, and saved_work.tests damages that.
+// no work, and crash_copy.tests damages that.
 test "the page says so if anything that it has saved can't be read" {
   set_time_limit(120s)
   tab = open_with(["Pump"])
   show(tab, "Prices")
   tab.type("Workshop name", "Officina Bassi")
-  keys = tab.stored_keys(:local).filter(key => key != saved_work.stamp_key)
+  keys = tab.stored_keys(:local).filter(key => key != crash_copy.stamp_key)
   expect keys.size >= 2
 
   for key in keys {

@@ -4,6 +4,7 @@ import json
 import storage
 import ../calendar
 import ../parts { Part }
+import ../raw_storage
 import ../storage_failure { StorageFailure }
 import ./book { Answer, Book, keeps_every_copy }
 import ./drafts { Draft }
@@ -43,8 +44,7 @@ fn save(was: Loaded, now: Book) {
     fail StorageFailure.not_saved
   }
 
-  // As with a slot, what couldn't be read is set aside if there's room.
-  if @is_unreadable { _ = Storage.set(:unsent, "{book_key}.unread", was.text) }
+  if @is_unreadable { raw_storage.set_aside(:unsent, book_key, was.text) }
   catch_up()
 }
 
