@@ -5,14 +5,17 @@ import widgets/toasts
 import widgets/tooltips
 import ./bench/bench { Bench }
 import ./book/estimates { Estimates }
+import ./book/restoring
 import ./book/shelf
 import ./crash_copy
 import ./customer/customer_copy { CustomerCopy }
 import ./prices { Prices }
+import ./saved_work
+import ./settings
 import ./shop
 
 // Drafts that are deleted or restored over can't be brought back.
-claim before shop.restore(_) { dialog.confirm returned true }
+claim before restoring.restore(_) { dialog.confirm returned true }
 claim before shop.delete_draft(_) { dialog.confirm returned true }
 
 // Nor can an estimate be taken back once it's issued.
@@ -90,13 +93,13 @@ view Losses() {
       <button class="small" on.click={ask_to_go_on()}>"I have no backup"</button>
     </p>
   }
-  if shop.were_prices_lost {
+  if saved_work.were_prices_lost {
     <p class="alert warning" role="alert">
       "Your saved prices couldn’t be read, and went back to the list’s. Enter yours under Prices."
-      <button class="small" on.click={shop.confirm_prices()}>"I’ve checked my prices"</button>
+      <button class="small" on.click={settings.confirm_prices()}>"I’ve checked my prices"</button>
     </p>
   }
-  if shop.were_drafts_lost {
+  if saved_work.were_drafts_lost {
     <p class="alert warning" role="alert">
       "Your draft estimates couldn’t be read. Pick their repairs and enter their customers again."
     </p>

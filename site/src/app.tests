@@ -1,7 +1,6 @@
 import test_tabs { css, open_tab }
 import ./parts { Part }
-import ./testing/reading { total, warnings }
-import ./testing/stored { store_draft_text }
+import ./testing/reading { total }
 import ./testing/working { draft, issue, open_copy, open_with, pick, show }
 
 with test_tabs
@@ -75,20 +74,6 @@ test "two open tabs that take turns lose none of each other's changes" {
 
   // That's 210 minutes, and 77.00 in parts.
   expect total(first) == "€315.70" and total(second) == "€315.70"
-}
-
-test "a saved job that makes no sense is set aside, and the page says so" {
-  is_old = each(false, true)
-  tab = open_with([])
-  if not is_old { pick(tab, "Pump") }
-  ticket = `{"job":{"worn":["pump"],"is_element_seized":true}}`
-  if is_old { tab.store(:local, "ticket", ticket) } else { store_draft_text(tab, ticket) }
-  tab.reload()
-  expect total(tab) == "€0.00"
-  expect warnings(tab, "estimate") == 1
-
-  pick(tab, "Pump")
-  expect total(tab) == "€134.51" and tab.count(css(".alert")) == 0
 }
 
 test "a new estimate has no job and no customer, and keeps the prices" {

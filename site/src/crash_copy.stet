@@ -6,12 +6,11 @@
 // later one, then `:local` has gone back.
 import json
 import ./raw_storage { Texts }
+import ./saved_work
 
-pub const drafts_key = "drafts"
-pub const workshop_key = "workshop"
 pub const stamp_key = "copied_at"
 
-const keys: List<Text> = [drafts_key, workshop_key, stamp_key]
+const keys: List<Text> = saved_work.keys + [stamp_key]
 const file_key = "saved_work"
 
 // It's in milliseconds. A stamp that's missing or isn't a time is earlier than any other.
@@ -25,8 +24,13 @@ var copied: Texts? = none
 
 pub var is_at_risk = false
 
-// This has to be called as the page opens, and after each save.
-pub action keep_copy() {
+task outlast_a_crash {
+  restart on saved_work.last_saves
+
+  keep_copy()
+}
+
+action keep_copy() {
   queue if running
 
   if @copied is none { @copied = await recover() }

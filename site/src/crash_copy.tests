@@ -94,8 +94,8 @@ fn open_with_lido() -> BrowserTab {
 test "work that was saved but never copied is kept, and is copied as the page opens" {
   tab = if each(true, false) { open_with_lido() } else { open_tab("/") }
   earlier = on_disk(tab)
-  tab.store(:local, drafts_key, verdi, is_heard: false)
-  tab.store(:local, workshop_key, `{"tariff":{"hourly_rate":6000}}`, is_heard: false)
+  tab.store(:local, "drafts", verdi, is_heard: false)
+  tab.store(:local, "workshop", `{"tariff":{"hourly_rate":6000}}`, is_heard: false)
   tab.reload()
   wait(1s)
   expect listed(tab) == ["Verdi | €101.63 | Draft"]
@@ -136,7 +136,7 @@ test "a damaged stamp or copy loses nothing, and later work is still kept" {
 
 test "if there's no room to put the work back, the page says so, and keeps it for the next visit" {
   tab = open_with_lido()
-  for key in [drafts_key, stamp_key] { tab.store(:local, key, none, is_heard: false) }
+  for key in ["drafts", stamp_key] { tab.store(:local, key, none, is_heard: false) }
 
   // Nothing is saved that could shrink, so this is as good as a real lack of room.
   refuse_every_save(tab)
@@ -155,7 +155,7 @@ test "if there's no room for the copy, the page says so until one is made" {
 
   // This stops the page's own saves, but not the test's, which stands for another tab.
   refuse_every_save(tab)
-  tab.store(:local, drafts_key, verdi)
+  tab.store(:local, "drafts", verdi)
   wait(1s)
   expect warnings(tab, "safe from a crash") == 1
 

@@ -12,13 +12,13 @@ import ./job { Job }
 import ./parts { Part }
 import ./repairs { repair_of }
 import ./seals { Seal }
-import ./shop { Workshop }
 import ./suggestions { suggestions_for }
 import ./tariff { Item, Tariff }
 import ./testing/reading { lines, total }
 import ./testing/stored { store_draft }
 import ./testing/working { open_with, pick, show }
 import ./ticket { Ticket }
+import ./workshop { Workshop }
 
 data Bill {
   removed: List<Part>,

@@ -4,8 +4,9 @@ import extra/data_table
 import widgets/toasts
 import ./figures { euros, read_amount, typed_amount }
 import ./parts { Part }
+import ./saved_work
 import ./seals { Seal }
-import ./shop
+import ./settings
 import ./tariff { HourlyRate, Item, MinimumMinutes, Percent, Price }
 
 pub view Prices() {
@@ -19,17 +20,21 @@ view Settings() {
   <section class="panel">
     <h2>"Your workshop"</h2>
     <label>
-      "Workshop name" <input value={shop.workshop.name} on.input={shop.set_workshop_name(value)}/>
+      "Workshop name"
+      <input value={saved_work.workshop.name} on.input={settings.set_workshop_name(value)}/>
     </label>
     <label>
       "Address, phone and VAT number"
-      <textarea value={shop.workshop.address} on.input={shop.set_address(value)}></textarea>
+      <textarea
+        value={saved_work.workshop.address}
+        on.input={settings.set_address(value)}
+      ></textarea>
     </label>
     <label>
       "Euros an hour, before VAT"
       <NumberField
         inputmode="decimal"
-        text={typed_amount(shop.workshop.tariff.hourly_rate)}
+        text={typed_amount(saved_work.workshop.tariff.hourly_rate)}
         on.enter={enter_rate(value)}
       />
     </label>
@@ -37,7 +42,7 @@ view Settings() {
       "Minimum labor, minutes"
       <NumberField
         inputmode="numeric"
-        text="{shop.workshop.tariff.minimum_minutes}"
+        text="{saved_work.workshop.tariff.minimum_minutes}"
         on.enter={enter_minimum(value)}
       />
     </label>
@@ -45,7 +50,7 @@ view Settings() {
       "VAT percent"
       <NumberField
         inputmode="numeric"
-        text="{shop.workshop.tariff.vat_percent}"
+        text="{saved_work.workshop.tariff.vat_percent}"
         on.enter={enter_vat(value)}
       />
     </label>
@@ -81,7 +86,7 @@ view NumberField(text: Str, on.enter: Text, ...input) {
 
 fn enter_rate(typed: Str) {
   if read_amount(typed) is some(cents) and HourlyRate.of(cents) is some(rate) {
-    shop.set_hourly_rate(rate)
+    settings.set_hourly_rate(rate)
   } else {
     toasts.show("The rate wasn’t changed. Enter one from 1 to 1000 euros.", kind: :error)
   }
@@ -90,7 +95,7 @@ fn enter_rate(typed: Str) {
 // A field that held a number would never pass on a bad entry, and would go on showing it.
 fn enter_vat(typed: Str) {
   if typed.trim().to_int() is some(number) and Percent.of(number) is some(percent) {
-    shop.set_vat(percent)
+    settings.set_vat(percent)
   } else {
     toasts.show("The VAT wasn’t changed. Enter a whole number from 0 to 100.", kind: :error)
   }
@@ -98,7 +103,7 @@ fn enter_vat(typed: Str) {
 
 fn enter_minimum(typed: Str) {
   if typed.trim().to_int() is some(number) and MinimumMinutes.of(number) is some(minutes) {
-    shop.set_minimum(minutes)
+    settings.set_minimum(minutes)
   } else {
     toasts.show("The minimum wasn’t changed. Enter a whole number from 0 to 240.", kind: :error)
   }
@@ -139,7 +144,7 @@ view PriceList() {
 }
 
 view OwnPrice(item: Item) {
-  price = shop.workshop.tariff.own_prices.get(item).map(cents => typed_amount(cents)) else ""
+  price = saved_work.workshop.tariff.own_prices.get(item).map(cents => typed_amount(cents)) else ""
 
   <NumberField
     class="own-price"
@@ -152,9 +157,9 @@ view OwnPrice(item: Item) {
 
 fn enter_price(item: Item, typed: Str) {
   if typed.is_blank() {
-    shop.set_price(item, none)
+    settings.set_price(item, none)
   } else if read_amount(typed) is some(cents) and Price.of(cents) is some(price) {
-    shop.set_price(item, price)
+    settings.set_price(item, price)
   } else {
     toasts.show("The price wasn’t changed. Enter one from 0 to 10000 euros.", kind: :error)
   }

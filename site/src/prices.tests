@@ -108,29 +108,6 @@ test "the parts list and the suggestions follow the workshop's own prices" {
   expect lines(tab, "parts") == ["Vacuum valve: €15.00", "Vacuum valve washer: €0.90"]
 }
 
-test "saved prices that can't be read aren't swapped for the list's in silence" {
-  warning =
-    "Your saved prices couldn’t be read, and went back to the list’s. Enter yours under Prices."
-  tab = open_with(["Shower screen"])
-  expect not tab.is_visible(warning)
-  tab.store(:local, "workshop", `{"tariff":{"hourly_rate":6000,"vat_percent":122}}`)
-  tab.reload()
-  expect total(tab) == "€41.48" and tab.is_visible(warning)
-
-  // It's for the mechanic, and not the customer.
-  show(tab, "Customer’s copy")
-  expect tab.is_visible(warning)
-  tab.set_printing(true)
-  expect not tab.is_visible(warning)
-  tab.set_printing(false)
-
-  expect total_after(tab, rate, "60") == "€50.63" and tab.is_visible(warning)
-  tab.click("I’ve checked my prices")
-  tab.reload()
-  expect total(tab) == "€50.63" and not tab.is_visible(warning)
-  expect tab.stored(:local, "workshop.unread") is not none
-}
-
 test "a rate that's typed just before a reload is kept" {
   tab = open_with(["Shower screen"])
   show(tab, "Prices")

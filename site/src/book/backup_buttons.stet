@@ -5,10 +5,10 @@ import uploads
 import widgets/dialog
 import widgets/toasts
 import ../calendar
-import ../shop
 import ../storage_failure { StorageFailure }
 import ./backup { Unreadable, read_backup }
 import ./book { NotInBackup }
+import ./restoring { make_backup, restore }
 import ./shelf
 
 pub view BackupButtons() {
@@ -25,7 +25,7 @@ pub view BackupButtons() {
 }
 
 fn save_backup() {
-  text = json.encode(shop.backup())
+  text = json.encode(make_backup())
   Files.download(Files.from_bytes("estimates-{calendar.today}.json", "application/json", text))
 }
 
@@ -54,7 +54,7 @@ fn restore_from(file: File) {
     decline: "Keep mine",
     is_destructive: true,
   ) {
-    shop.restore(backup)
+    restore(backup)
     toasts.show("The backup was restored.")
   }
 }

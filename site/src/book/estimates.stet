@@ -6,6 +6,7 @@ import widgets/dialog
 import ../calendar
 import ../estimate { estimate_for }
 import ../figures { day_month_year, euros }
+import ../saved_work
 import ../shop
 import ../ticket { Ticket }
 import ./backup_buttons { BackupButtons }
@@ -40,7 +41,7 @@ fn issued_row(id: Str, entry: Entry) -> Row {
 }
 
 fn all_rows() -> List<Row> {
-  drafts = shelf.book.drafts_to_list(shop.drafts)
+  drafts = shelf.book.drafts_to_list(saved_work.drafts)
   drafts.by_id.map((id, draft) => draft_row(id, draft.ticket)).reversed()
     + shelf.book.highest_first().map(((id, entry)) => issued_row(id, entry))
 }
@@ -54,7 +55,7 @@ fn narrowed_to_number(rows: [Row], typed: Str) -> List<Row> {
 // Only the rows that are on show are priced, which keeps a long book quick.
 fn total_of(id: Str) -> Int {
   if shelf.book.get(id) is some(issued) { return issued.total() }
-  estimate_for(shop.drafts.get(id).ticket.job, shop.workshop.tariff).total
+  estimate_for(saved_work.drafts.get(id).ticket.job, saved_work.workshop.tariff).total
 }
 
 pub view Estimates(on.open: Text) {

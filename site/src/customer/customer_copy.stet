@@ -2,6 +2,8 @@
 import icons { Icon }
 import ../book/which { WhichIsOpen }
 import ../figures { euros }
+import ../saved_work
+import ../settings
 import ../shop
 import ./answer { CustomersAnswer }
 import ./issuing { IssueButton, ReviseButton }
@@ -20,7 +22,7 @@ pub view CustomerCopy(on.go_to_bench) {
 
   <div class="customer-copy">
     <Controls on.go_to_bench={on.go_to_bench()}/>
-    <Paper language={shop.workshop.language}/>
+    <Paper language={saved_work.workshop.language}/>
   </div>
 }
 
@@ -31,8 +33,8 @@ view Controls(on.go_to_bench) {
     <div class="segmented" role="group" aria-label="Language">
       for language in Language.all {
         <button
-          aria-pressed={shop.workshop.language == language}
-          on.click={shop.set_language(language)}
+          aria-pressed={saved_work.workshop.language == language}
+          on.click={settings.set_language(language)}
         >
           {language.label}
         </button>

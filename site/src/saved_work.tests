@@ -1,7 +1,10 @@
 import json
 import test_tabs { BrowserTab, css, open_tab }
+import ./crash_copy
+import ./job { Job }
+import ./tariff { Tariff }
 import ./testing/reading { total, warnings }
-import ./testing/stored { store_draft }
+import ./testing/stored { store_draft, store_draft_text }
 import ./testing/working { open_with, pick, set_rate, show }
 
 with test_tabs
@@ -51,6 +54,45 @@ test "no one setting ends the warning that the prices were lost, since the rest 
   expect warnings(tab, "couldn’t be read") == 1
 }
 
+test "saved prices that can't be read aren't swapped for the list's in silence" {
+  warning =
+    "Your saved prices couldn’t be read, and went back to the list’s. Enter yours under Prices."
+  tab = open_with(["Shower screen"])
+  expect not tab.is_visible(warning)
+  tab.store(:local, "workshop", `{"tariff":{"hourly_rate":6000,"vat_percent":122}}`)
+  tab.reload()
+  expect total(tab) == "€41.48" and tab.is_visible(warning)
+
+  // It's for the mechanic, and not the customer.
+  show(tab, "Customer’s copy")
+  expect tab.is_visible(warning)
+  tab.set_printing(true)
+  expect not tab.is_visible(warning)
+  tab.set_printing(false)
+
+  set_rate(tab, "60")
+  show(tab, "Bench")
+  expect total(tab) == "€50.63" and tab.is_visible(warning)
+  tab.click("I’ve checked my prices")
+  tab.reload()
+  expect total(tab) == "€50.63" and not tab.is_visible(warning)
+  expect tab.stored(:local, "workshop.unread") is not none
+}
+
+test "a saved job that makes no sense is set aside, and the page says so" {
+  is_old = each(false, true)
+  tab = open_with([])
+  if not is_old { pick(tab, "Pump") }
+  ticket = `{"job":{"worn":["pump"],"is_element_seized":true}}`
+  if is_old { tab.store(:local, "ticket", ticket) } else { store_draft_text(tab, ticket) }
+  tab.reload()
+  expect total(tab) == "€0.00"
+  expect warnings(tab, "estimate") == 1
+
+  pick(tab, "Pump")
+  expect total(tab) == "€134.51" and tab.count(css(".alert")) == 0
+}
+
 test "the workshop's settings are read and saved in the form that browsers already have" {
   saved = `{"name":"Bassi","address":"Roma","tariff":{"hourly_rate":6000,"minimum_minutes":45,`
     + `"vat_percent":10,"own_prices":[[{"spare":"pump"},5000]]},"language":"italian",`
@@ -82,7 +124,7 @@ test "each control changes its own part of what's saved, and keeps the rest" {
     address: "Roma",
     tariff: Tariff { hourly_rate: 6000, minimum_minutes: 20, vat_percent: 10 },
     language: :italian,
-    needs_checking: true,
+    were_prices_lost: true,
   }
 
   settings.tariff.own_prices[:spare(:pump)] = 5000
@@ -122,7 +164,7 @@ test "each control changes its own part of what's saved, and keeps the rest" {
   tab.type("Machine", "Stella")
   tab.click("I’ve checked my prices")
   open.machine = "Stella"
-  settings.needs_checking = false
+  settings.were_prices_lost = false
   expect_saved(tab, open, settings)
 
   tab.click("English")
