@@ -134,6 +134,20 @@ test "a damaged stamp or copy loses nothing, and later work is still kept" {
   expect listed(kill_and_start(tab, earlier)) == ["Verdi | €86.38 | Draft", lido]
 }
 
+test "a copy that's missing or damaged erases nothing, even with a stamp from before 1970" {
+  tab = open_with_lido()
+  tab.store(:local, stamp_key, "-7")
+  if each(true, false) {
+    tab.store_file(file_key, none)
+  } else {
+    tab.store_file(file_key, "damaged")
+  }
+
+  tab.reload()
+  wait(1s)
+  expect listed(tab) == [lido] and tab.count(css(".alert")) == 0
+}
+
 test "if there's no room to put the work back, the page says so, and keeps it for the next visit" {
   tab = open_with_lido()
   for key in ["drafts", stamp_key] { tab.store(:local, key, none, is_heard: false) }
