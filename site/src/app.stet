@@ -4,6 +4,7 @@ import widgets/tabs
 import widgets/toasts
 import widgets/tooltips
 import ./bench/bench { Bench }
+import ./book/book { Book }
 import ./book/estimates { Estimates }
 import ./book/restoring
 import ./book/shelf
@@ -15,11 +16,11 @@ import ./settings
 import ./shop
 
 // Drafts that are deleted or restored over can't be brought back.
-claim before restoring.restore(_) { dialog.confirm returned true }
+claim before restoring.restore_backup(_) { dialog.confirm returned true }
 claim before shop.delete_draft(_) { dialog.confirm returned true }
 
 // Nor can an estimate be taken back once it's issued.
-claim before shelf.issue(_, _, _, _) { dialog.confirm returned true }
+claim before Book.issue(_, _, _, _, _, _) { dialog.confirm returned true }
 claim before shelf.set_aside_unreadable() { dialog.confirm returned true }
 
 table Screen | label: Str {

@@ -1,7 +1,6 @@
 // The estimate that's open in this tab: what the bench and the copy show, and the changes to it.
 import page
 import ./book/drafts { Draft, first_id }
-import ./book/issued { Terms }
 import ./book/refusal { Refusal }
 import ./book/shelf
 import ./estimate { estimate_for }
@@ -58,20 +57,6 @@ pub fn revise() {
 
 // app.stet claims that this waits for a yes, which may be to deleting the draft or to issuing it.
 pub fn delete_draft(id: Str) { change_drafts(it => it.remove(id)) }
-
-// The arguments are what the mechanic was shown before saying yes.
-pub fn issue(shown: Draft, shown_terms: Terms, shown_dropped_offers: [Part]) {
-  shelf.catch_up()
-  saved_work.catch_up()
-  if not @is_draft { fail Refusal.already_issued }
-  if @draft != shown or @terms != shown_terms { fail Refusal.changed }
-
-  draft_id = copy @open_id
-  id = saved_work.drafts.id_to_issue(draft_id, page.uuid())
-  shelf.issue(id, shown, shown_terms, shown_dropped_offers)
-  delete_draft(draft_id)
-  if id != draft_id { open(id) }
-}
 
 fn change_ticket(make_change: pure fn(edit Ticket)) {
   shelf.catch_up()

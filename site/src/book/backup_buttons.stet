@@ -8,7 +8,7 @@ import ../calendar
 import ../storage_failure { StorageFailure }
 import ./backup { Unreadable, read_backup }
 import ./book { NotInBackup }
-import ./restoring { make_backup, restore }
+import ./restoring { make_backup, restore_backup }
 import ./shelf
 
 pub view BackupButtons() {
@@ -54,7 +54,7 @@ fn restore_from(file: File) {
     decline: "Keep mine",
     is_destructive: true,
   ) {
-    restore(backup)
+    restore_backup(backup)
     toasts.show("The backup was restored.")
   }
 }

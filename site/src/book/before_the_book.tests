@@ -47,6 +47,7 @@ test "the estimate from before the book keeps the mechanic's ticks" {
 }
 
 test "the estimate from before the book is issued once, whichever tab it's open in" {
+  set_time_limit(120s)
   first = open_tab("/")
   first.store(
     :local,

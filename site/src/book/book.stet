@@ -103,7 +103,8 @@ fn Book.next_number(self, year: Int) -> Number {
   Number { year, serial: last + 1 }
 }
 
-pub fn Book.reason_not_to_issue(self, id: Str, draft: Draft) -> Refusal? {
+// `dropped_offers` are the accepted offers that the mechanic was told this draft lacks.
+pub fn Book.reason_not_to_issue(self, id: Str, draft: Draft, dropped_offers: [Part]) -> Refusal? {
   if @entries.has(id) { return :already_issued }
   if draft.ticket.job.worn.is_empty() { return :no_repair }
   if not draft.ticket.has_customer() { return :no_customer }
@@ -112,6 +113,7 @@ pub fn Book.reason_not_to_issue(self, id: Str, draft: Draft) -> Refusal? {
     if original.standing == :replaced { return :no_original }
   }
 
+  if dropped_offers != @offers_dropped_by(draft) { return :answer_changed }
   none
 }
 
@@ -163,7 +165,6 @@ pub proof fn alike_terms_charge_alike(job: Job, fixed: Terms, terms: Terms) {
   claim estimate_for(job, fixed.tariff) == estimate_for(job, terms.tariff)
 }
 
-// `dropped_offers` are the accepted offers that the mechanic was told this draft lacks.
 pub fn Book.issue(
   edit self,
   id: Str,
@@ -235,8 +236,7 @@ pub fn Book.issue(
     }
   }
 
-  if @reason_not_to_issue(id, draft) is some(refusal) { fail refusal }
-  if dropped_offers != @offers_dropped_by(draft) { fail Refusal.answer_changed }
+  if @reason_not_to_issue(id, draft, dropped_offers) is some(refusal) { fail refusal }
 
   ticket = draft.ticket
   quote = Quote {

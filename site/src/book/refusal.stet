@@ -1,6 +1,6 @@
 // What the rules of the book don't allow. The browser's own failures are in ../storage_failure.
 pub table Refusal  | reason: Str {
-  // To issue a draft.
+  // To issue a draft, in the order that issuing.stet tries them.
   already_issued   | "It has been issued already."
   changed          | "It or your prices were changed in another tab, so look at it again."
   no_repair        | "It needs a repair."

@@ -15,7 +15,7 @@ pub fn make_backup() -> Backup {
 }
 
 // It restores all of the file, or fails and changes nothing.
-pub fn restore(file: Backup) {
+pub fn restore_backup(file: Backup) {
   shelf.catch_up()
   saved_work.catch_up()
   var workshop = saved_work.workshop.with_terms(file.terms)

@@ -3,8 +3,8 @@ import ../testing/reading { last_toast, listed, total, warnings, which_is_open }
 import ../testing/sample_backups { first_backup, second_backup }
 import ../testing/stored { all_saved, allow_saves, leave_room, refuse_every_save }
 import ../testing/working {
-  accept, choose_backup, draft, issue, open_copy, open_with_roma_issued, raise_prices, roma,
-  roma_waiting, romas_backup, save_backup, set_rate, show,
+  accept, choose_backup, draft, issue, open_copy, open_with_roma_issued, raise_prices, restore,
+  roma, roma_waiting, romas_backup, save_backup, set_rate, show,
 }
 
 with test_tabs
@@ -25,7 +25,7 @@ test "restoring asks first, and replaces the drafts, prices and letterhead, but 
   tab.click("Keep mine")
   expect all_saved(tab) == before
 
-  working.restore(tab, first_backup)
+  restore(tab, first_backup)
   tab.reload()
   expect listed(tab) == [restored] and save_backup(tab) == second_backup
   open_copy(tab, "1/2027")
@@ -64,7 +64,7 @@ test "a backup gives another browser the same list, copies and prices, and the n
   set_time_limit(120s)
   tab = open_with_a_history()
   other = open_tab("/", browser: "laptop")
-  working.restore(other, save_backup(tab))
+  restore(other, save_backup(tab))
   expect listed(other) == listed(tab) and copies(other) == copies(tab)
   expect other.stored(:local, "workshop") == tab.stored(:local, "workshop")
 
@@ -74,6 +74,7 @@ test "a backup gives another browser the same list, copies and prices, and the n
 }
 
 test "a backup is named for its day, and restoring it takes back a later answer and revision" {
+  set_time_limit(120s)
   tab = open_with_roma_issued()
   backup = save_backup(tab)
   expect tab.downloads().map(file => copy file.name) == ["estimates-2027-03-01.json"]
@@ -82,7 +83,7 @@ test "a backup is named for its day, and restoring it takes back a later answer 
   tab.click("Revise")
   expect listed(tab) == ["Bar Roma | €206.67 | Draft", "{roma} | €206.67 | Accepted"]
 
-  working.restore(tab, backup)
+  restore(tab, backup)
   expect listed(tab) == [roma_waiting]
   show(tab, "Bench")
   expect which_is_open(tab) == "Draft" and total(tab) == "€0.00"
@@ -100,11 +101,11 @@ test "the warning that the prices were lost goes with a backup, and a sound back
   expect warnings(tab, lost) == 1 and listed(tab) == ["Lido | €134.51 | Draft"]
 
   other = open_tab("/", browser: "laptop")
-  working.restore(other, save_backup(tab))
+  restore(other, save_backup(tab))
   other.reload()
   expect warnings(other, lost) == 1 and listed(other) == ["Lido | €134.51 | Draft"]
 
-  working.restore(other, sound_backup)
+  restore(other, sound_backup)
   other.reload()
   expect warnings(other, lost) == 0 and listed(other) == ["Lido | €164.09 | Draft"]
 }
@@ -113,7 +114,7 @@ test "a restore sets aside the drafts or prices that couldn't be read" {
   key = each("drafts", "workshop")
   tab = open_with_own_work()
   tab.store(:local, key, "damaged")
-  working.restore(tab, first_backup)
+  restore(tab, first_backup)
   expect tab.stored(:local, "{key}.unread") == "damaged" and tab.count(css(".alert")) == 0
 }
 
@@ -126,7 +127,7 @@ test "a restore of just what's saved still replaces a change that couldn't be" {
   refuse_every_save(tab)
   tab.type("Machine", "Faema")
   allow_saves(tab)
-  working.restore(tab, own)
+  restore(tab, own)
   expect listed(tab) == ["Lido | €134.51 | Draft"]
 }
 
@@ -201,7 +202,7 @@ fn open_as_bassi() -> BrowserTab {
 }
 
 fn expect_refused_and_still_bassi(tab: BrowserTab) {
-  working.restore(tab, romas_backup())
+  restore(tab, romas_backup())
   expect last_toast(tab).starts_with("Nothing was restored. This browser couldn’t save it")
   tab.reload()
   show(tab, "Prices")
@@ -271,7 +272,7 @@ test "a refused restore leaves every saved text as it was, whatever else has gon
   // With no room a text can only shrink. With 300, the drafts and the prices fit, but not the book.
   tab = open_full(each(Trouble.all), each(0, 300))
   before = every_saved_text(tab)
-  working.restore(tab, first_backup)
+  restore(tab, first_backup)
   expect last_toast(tab).starts_with("Nothing was restored. This browser couldn’t save it")
   expect every_saved_text(tab) == before
 

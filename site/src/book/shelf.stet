@@ -2,13 +2,9 @@
 // lost would have its number given out again.
 import json
 import storage
-import ../calendar
-import ../parts { Part }
 import ../raw_storage
 import ../storage_failure { StorageFailure }
 import ./book { Answer, Book, keeps_every_copy }
-import ./drafts { Draft }
-import ./issued { Terms }
 
 const book_key = "book"
 
@@ -21,7 +17,8 @@ pub live is_unreadable = @saved.is_unreadable
 // A tab that has been asleep may not have heard what the others did.
 pub fn catch_up() { @saved.read_again() }
 
-data Loaded { text: Text?, book: Book }
+// Only this file can make one, so `save` is always judged against a book that was really saved.
+pub type Loaded { text: Text?, pub readonly book: Book }
 
 fn load() -> Loaded {
   text = Storage.get(:unsent, book_key)
@@ -30,13 +27,13 @@ fn load() -> Loaded {
 }
 
 // An empty book mustn't take a damaged one's place unasked, and give out its numbers again.
-fn load_readable() -> Loaded {
+pub fn load_readable() -> Loaded {
   loaded = load()
   if @is_unreadable { fail StorageFailure.unreadable_book }
   loaded
 }
 
-fn save(was: Loaded, now: Book) {
+pub fn save(was: Loaded, now: Book) {
   // Every save comes through here, so nothing on the page changes or removes an issued copy.
   proved require keeps_every_copy(was.book, now)
 
@@ -46,13 +43,6 @@ fn save(was: Loaded, now: Book) {
 
   if @is_unreadable { raw_storage.set_aside(:unsent, book_key, was.text) }
   catch_up()
-}
-
-pub fn issue(id: Str, draft: Draft, terms: Terms, dropped_offers: [Part]) {
-  was = load_readable()
-  var now = copy was.book
-  now.issue(id, draft, terms, calendar.read_date(), dropped_offers)
-  save(was, now)
 }
 
 pub fn answer(id: Str, given: Answer) {

@@ -1,6 +1,6 @@
 import test_tabs
 import ../testing/reading { last_toast, listed, warnings }
-import ../testing/working { draft, open_with_roma_issued, save_backup }
+import ../testing/working { draft, issue, open_with_roma_issued, save_backup }
 
 with test_tabs
 
@@ -13,7 +13,7 @@ test "a book that can't be read is left alone, and gives out no number until it'
   tab.store(:unsent, book_key, damaged)
   tab.reload()
   draft(tab, "Pump", "Lido")
-  working.issue(tab)
+  issue(tab)
   expect last_toast(tab) == "It wasn’t issued. The book of issued estimates can’t be read."
   expect warnings(tab, "couldn’t be read") == 1 and tab.stored(:unsent, book_key) == damaged
   expect listed(tab) == ["Lido | €134.51 | Draft"] and tab.is_disabled("Save a backup")
@@ -34,7 +34,7 @@ test "with no backup, the mechanic can choose to go on, and the damaged book is 
   tab.click("I have no backup")
   tab.click("Go on without them")
   draft(tab, "Pump", "Lido")
-  working.issue(tab)
+  issue(tab)
   expect listed(tab) == ["1/2027 | 01/03/2027 | Lido | €134.51 | Waiting"]
   expect warnings(tab, "couldn’t be read") == 0 and tab.stored(:unsent, "book.unread") == "damaged"
 }

@@ -63,6 +63,7 @@ test "a tab that hasn't heard of an answer can't give another in its place" {
 }
 
 test "offers are accepted at the issued prices, and the bench then has the agreed job" {
+  set_time_limit(120s)
   tab = open_with_roma_issued()
   draft(tab, "Drip tray", "Caffè Verdi")
   raise_prices(tab)

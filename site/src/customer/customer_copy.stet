@@ -6,7 +6,7 @@ import ../saved_work
 import ../settings
 import ../shop
 import ./answer { CustomersAnswer }
-import ./issuing { IssueButton, ReviseButton }
+import ./issue_buttons { IssueButton, ReviseButton }
 import ./paper { Paper }
 import ./wording { Language }
 

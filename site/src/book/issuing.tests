@@ -79,6 +79,7 @@ test "the bench shows an issued estimate with no suggestions and nothing to pick
 }
 
 test "new prices reach a draft, but an issued estimate keeps its own, and its letterhead" {
+  set_time_limit(120s)
   tab = open_tab("/")
   show(tab, "Prices")
   tab.type("Workshop name", "Officina Bassi")

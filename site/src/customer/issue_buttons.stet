@@ -2,12 +2,13 @@
 import widgets/dialog
 import widgets/toasts
 import ../book/dropped_offers { dropped_offers_warning }
+import ../book/issuing
 import ../book/shelf
 import ../figures { euros }
 import ../shop
 
 pub view IssueButton() {
-  live refusal = shelf.book.reason_not_to_issue(shop.open_id, shop.draft)
+  live refusal = shelf.book.reason_not_to_issue(shop.open_id, shop.draft, shop.dropped_offers)
 
   <button class="primary" disabled={@refusal is not none} on.click={ask_to_issue()}>"Issue"</button>
   if @refusal is some(refusal) { <small class="muted">{refusal.reason}</small> }
@@ -16,14 +17,15 @@ pub view IssueButton() {
 action ask_to_issue() {
   skip if running
 
-  (draft, terms, dropped_offers) = (copy shop.draft, copy shop.terms, copy shop.dropped_offers)
+  shown = issuing.propose()
+  (customer, total) = (shown.draft.ticket.customer.trim(), euros(shop.printed_estimate.total))
   if await dialog.confirm(
-    "Issue this estimate to {draft.ticket.customer.trim()}, at {euros(shop.printed_estimate.total)}?",
+    "Issue this estimate to {customer}, at {total}?",
     detail: what_issuing_does(),
     accept: "Issue it",
     decline: "Not yet",
   ) {
-    shop.issue(draft, terms, dropped_offers) catch reason {
+    issuing.issue_open_draft(shown) catch reason {
       toasts.show("It wasn’t issued. {reason}", kind: :error)
     }
   }

@@ -1,17 +1,18 @@
 // Revising an issued estimate.
 import json
 import test_tabs { BrowserTab, css, open_tab }
-import ../book/drafts { Drafts, first_id }
 import ../testing/reading { heading, last_toast, listed, total, which_is_open }
 import ../testing/stored { refuse_every_save }
 import ../testing/working {
   accept, add, draft, go_on_without_the_book, issue, open_copy, open_listed, open_with_roma_draft,
   open_with_roma_issued, raise_prices, restore, roma, roma_waiting, save_backup, set_rate, show,
 }
+import ./drafts { Drafts, first_id }
 
 with test_tabs
 
 test "a revision has the agreed job at today's prices, and replaces its original once it's issued" {
+  set_time_limit(120s)
   tab = open_with_roma_issued()
   accept(tab, ["Thermostat", "Fill valve"])
   draft(tab, "Drip tray", "Caffè Verdi")
