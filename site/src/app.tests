@@ -1,11 +1,36 @@
 import test_tabs { css, open_tab }
 import ./parts { Part }
-import ./testing/reading { total }
-import ./testing/working { draft, issue, open_copy, open_with, pick, show }
+import ./testing/reading { agreed, heading, listed, total }
+import ./testing/working { accept, draft, issue, open_copy, open_with, pick, roma, show }
 
 with test_tabs
 
 const seized = "It’s seized, so the boiler comes out too"
+
+test "the example in README.md is just as the page shows it" {
+  set_time_limit(120s)
+  tab = open_with(["Heating element"])
+  expect total(tab) == "€193.86" and tab.is_visible("While it’s open")
+  expect tab.texts(css(".total dl > *"))
+    == ["Labor, 2 h 02 min", "€91.50", "Parts and seals", "€67.40", "VAT 22%", "€34.96"]
+  expect tab.texts(css("#suggestions li:first-child :is(.title, .now, .later, button)"))
+    == ["Replace the thermostat", "+€12.81", "€38.43 later", "Add"]
+
+  show(tab, "Customer’s copy")
+  tab.type("Customer", "Bar Roma")
+  expect ["Thermostat", "Water tap", "Fill valve"].all(name => tab.is_checked("Offer: {name}"))
+  expect tab.texts(css("fieldset small"))[..3] == ["+€12.81", "+€35.68", "+€50.93"]
+  expect tab.texts(css("#offers dt"))
+    == ["Everything now", "This repair now, the rest later", "You save"]
+  expect tab.texts(css("#offers dd")) == ["€293.29", "€380.76", "€87.47"]
+
+  tab.click("Issue")
+  expect tab.is_visible("Issue this estimate to Bar Roma, at €193.86?")
+  tab.click("Issue it")
+  expect heading(tab)[..3] == ["No. 1/2027", "01/03/2027", "Valid until 31/03/2027"]
+  accept(tab, ["Thermostat"])
+  expect agreed(tab) == "€206.67" and listed(tab) == ["{roma} | €206.67 | Accepted"]
+}
 
 test "every part is drawn once, with its name" {
   tab = open_tab("/")
